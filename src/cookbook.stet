@@ -1,0 +1,112 @@
+// Traces a meal through its nested recipes, down to the ingredients that are bought.
+import graph
+import ./meal { Ingredient, Meal, Stock }
+
+pub data Cookbook {
+  recipes: Map<Text, List<Text>>,  // Each recipe's components, which may be recipes themselves.
+  stocks: Map<Text, List<Stock>>,  // The products for each bought ingredient.
+}
+
+fn Cookbook.components_of(self, name: Str) -> List<Text> { @recipes.get(name) else [] }
+
+fn Cookbook.stocks_of(self, name: Str) -> List<Stock> { @stocks.get(name) else [] }
+
+// Whether the chain starts at the meal, and each later name is a component of the one before it.
+spec fn is_chain(cookbook: Cookbook, meal: Text, chain: [Text]) -> Bool {
+  chain.size > 0 and chain[0] == meal and every i in 1..chain.size {
+    cookbook.recipes.get(chain[i - 1]) is some(components) and components.has(chain[i])
+  }
+}
+
+// Returns the meal and all that's in it, nearest first.
+fn Cookbook.parts_of(self, meal: Text) -> List<Text> {
+  claim result.has(meal)
+  claim is_closed(self, result)
+
+  graph.reachable([meal], name => @components_of(name)).keys()
+}
+
+spec fn is_closed(cookbook: Cookbook, parts: [Text]) -> Bool {
+  every part in parts {
+    if cookbook.recipes.get(part) is some(components) {
+      every component in components { parts.has(component) }
+    }
+  }
+}
+
+proof fn chain_stays_inside(cookbook: Cookbook, meal: Text, parts: [Text], chain: [Text]) {
+  require parts.has(meal), is_closed(cookbook, parts)
+  claim if is_chain(cookbook, meal, chain) { parts.has(chain[chain.size - 1]) }
+
+  if chain.size > 1 {
+    chain_stays_inside(cookbook, meal, parts, chain[..chain.size - 1])
+  }
+}
+
+// A component that has neither a recipe nor stock stays in the meal, as an unknown ingredient.
+pub fn Cookbook.meal(self, name: Text) -> Meal {
+  // Every bought ingredient is found, at any depth, and comes with all of its stocks.
+  claim every chain: List<Text> {
+    if is_chain(self, name, chain) and not @recipes.has(chain[chain.size - 1]) {
+      any ingredient in result.ingredients { ingredient.name == chain[chain.size - 1] }
+    }
+  }
+
+  claim every ingredient in result.ingredients {
+    ingredient.stocks == (@stocks.get(ingredient.name) else [])
+  }
+
+  parts = @parts_of(name)
+  prove every chain: List<Text> {
+    if is_chain(self, name, chain) { parts.has(chain[chain.size - 1]) }
+  } by {
+    chain_stays_inside(self, name, parts, chain)
+  }
+
+  users = @users_among(parts)
+  bought = parts.filter(part => not @recipes.has(part))
+  Meal {
+    name,
+    ingredients: bought.map(part => Ingredient {
+      name: part,
+      routes: routes_to(part, users),
+      stocks: @stocks_of(part),
+    }),
+  }
+}
+
+// Returns the recipes that directly use each part, in the order of `parts`.
+fn Cookbook.users_among(self, parts: [Text]) -> Map<Text, List<Text>> {
+  var users = Map<Text, List<Text>>()
+  for part in parts {
+    for component in @components_of(part) { users.get_or_insert(component, []).push(part) }
+  }
+
+  // The meal comes first, and a route ends there even if the recipes have a cycle.
+  if parts.first() is some(meal) { _ = users.swap_remove(meal) }
+  users
+}
+
+// Returns one shortest route from the meal to each recipe that uses the ingredient. There can be
+// exponentially many routes in all.
+fn routes_to(ingredient: Str, users: Map<Text, List<Text>>) -> List<Text> {
+  recipes = users.get(ingredient) else return []
+  recipes.map(recipe => {
+    var steps: List<Text> = [recipe]
+    while users.get(steps[steps.size - 1]) is some(outer) { steps.push(outer[0]) }
+    steps.reversed().join(" > ")
+  })
+}
+
+// Returns recipes that each contain the next, where the last contains the first, if there are any.
+pub fn Cookbook.cycle(self) -> List<Text>? {
+  var edges = List<(Text, Text)>()
+  for recipe, components in @recipes {
+    for component in components {
+      if @recipes.has(component) { edges.push((recipe, component)) }
+    }
+  }
+
+  :cycle(recipes) = graph.dependency_order(@recipes.keys(), edges) else return none
+  recipes
+}
