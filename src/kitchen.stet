@@ -1,0 +1,105 @@
+// Reads and checks the files that the kitchen keeps.
+import ./cookbook { Cookbook }
+import ./food { Allergen, Diet, Sheet }
+import ./meal { Stock }
+import ./rows { InputError, Row }
+
+const list_separators = ascii_set(";,")
+
+pub fn read_cookbook(recipes_csv: Str, sheets_csv: Str, stock_csv: Str) -> Cookbook {
+  recipes = read_recipes(recipes_csv)
+  stocks = read_stocks(stock_csv, recipes, read_sheets(sheets_csv))
+  cookbook = Cookbook { recipes, stocks }
+  if cookbook.cycle() is some(cycle) {
+    fail InputError {
+      file: "recipes.csv",
+      message: "a recipe contains itself: {cycle.join(" > ")} > {cycle[0]}",
+    }
+  }
+
+  cookbook
+}
+
+fn read_recipes(text: Str) -> Map<Text, List<Text>> {
+  var recipes = Map<Text, List<Text>>()
+  rows.for_each("recipes.csv", text, ["recipe", "component"], row => {
+    _ = recipes.get_or_insert(row.name("recipe"), []).push_unique(row.name("component"))
+  })
+
+  recipes
+}
+
+fn read_sheets(text: Str) -> Map<Text, Sheet> {
+  var sheets = Map<Text, Sheet>()
+  rows.for_each("sheets.csv", text, ["product", "contains", "may_contain", "suitable_for"], row => {
+    product = row.name("product")
+    if sheets.has(product) { fail row.error("{row.cell("product")} already has a sheet") }
+    sheets[product] = Sheet {
+      contains: read_allergens(row, "contains"),
+      may_contain: read_allergens(row, "may_contain"),
+      suitable_for: read_diets(row),
+    }
+  })
+
+  sheets
+}
+
+fn read_allergens(row: Row, column: Str) -> List<Allergen> {
+  terms = split_terms(row.cell(column))
+
+  // A cell that nobody filled in mustn't pass for "no allergens".
+  if terms.is_empty() {
+    fail row.error("{column} is empty: write none if the sheet says so, or leave the row out")
+  }
+
+  if terms is ["none"] { return [] }
+  terms.map(
+    term => Allergen.from_name(term) else fail row.error(
+      "\"{term}\" isn't one of {Allergen.all.map(known => known.name).join(", ")}"
+    )
+  )
+}
+
+fn read_diets(row: Row) -> List<Diet> {
+  terms = split_terms(row.cell("suitable_for"))
+  if terms is ["none"] { return [] }
+  terms.map(
+    term => Diet.from_name(term)
+      else fail row.error("\"{term}\" isn't one of {Diet.all.map(known => known.name).join(", ")}")
+  )
+}
+
+// Turns "Tree nuts; gluten-free" into tree_nuts and gluten_free.
+fn split_terms(cell: Str) -> List<Text> {
+  terms = cell.split_in(list_separators).filter(term => not term.is_blank())
+  terms.map(term => rows.normal_name(term).replace(" ", "_").replace("-", "_"))
+}
+
+fn read_stocks(
+  text: Str,
+  recipes: Map<Text, List<Text>>,
+  sheets: Map<Text, Sheet>,
+) -> Map<Text, List<Stock>> {
+  var stocks = Map<Text, List<Stock>>()
+  rows.for_each("stock.csv", text, ["ingredient", "product", "first_day", "last_day"], row => {
+    ingredient = row.name("ingredient")
+    if recipes.has(ingredient) {
+      fail row.error("{ingredient} is a recipe, so it can't be bought too")
+    }
+
+    first_day = row.optional_date("first_day")
+    last_day = row.optional_date("last_day")
+    if first_day is some(first) and last_day is some(last) and last < first {
+      fail row.error("last_day is before first_day")
+    }
+
+    stocks.get_or_insert(ingredient, []).push(Stock {
+      product: row.text("product"),
+      sheet: sheets.get(row.name("product")),
+      first_day,
+      gone_on: last_day?.plus_days(1),
+    })
+  })
+
+  stocks
+}

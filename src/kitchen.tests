@@ -1,0 +1,73 @@
+import ./samples { march }
+
+fn cookbook_of(
+  recipes: Str = "soup,broth",
+  sheets: Str = "B1,soya,none,",
+  stock: Str = "broth,B1,,",
+) -> Cookbook {
+  read_cookbook(
+    "recipe,component\n{recipes}",
+    "product,contains,may_contain,suitable_for\n{sheets}",
+    "ingredient,product,first_day,last_day\n{stock}",
+  )
+}
+
+fn refusal<T>(read: fn() -> T fails InputError) -> Text {
+  _ = read() catch e { return e.describe() }
+  "accepted"
+}
+
+test "a spreadsheet's export is read, whatever its case, spacing and extra columns" {
+  cookbook = read_cookbook(
+    "\u{feff}Grams, Component ,Recipe\r\n5,Veg  Broth,Soup\r\n,,\r\n9,nuts, SOUP \r\n",
+    "product,contains,may_contain,suitable_for\nb1,\"Soya, celery\",None,Gluten-free\nN,Tree nuts;,peanuts,gluten free",
+    "ingredient,product,first_day,last_day\nveg broth,B1,,\nnuts,n,,9999-12-31",
+  )
+  expect cookbook.meal("soup").declaration_on(march(1)) == food.Declaration {
+    is_complete: true,
+    contains: [:celery, :soya, :tree_nuts],
+    may_contain: [:peanuts],
+    suitable_for: [:gluten_free],
+  }
+}
+
+test "stock is in use on its first and last days" {
+  soup = cookbook_of(stock: "broth,B1,2025-03-05,2025-03-05").meal("soup")
+  expect soup.declaration_on(march(5)).contains == [:soya]
+  expect not soup.declaration_on(march(each(4, 6))).is_complete
+}
+
+test "a product with no row has no sheet" {
+  expect not cookbook_of(sheets: "").meal("soup").declaration_on(march(1)).is_complete
+}
+
+test "a sheet that's blank, misspelled or repeated is refused" {
+  expect refusal(() => cookbook_of(sheets: "B1,{each("", " ; ")},none,"))
+    == "sheets.csv line 2: contains is empty: write none if the sheet says so, or leave the row out"
+  expect refusal(() => cookbook_of(sheets: "B1,none,,")).contains("may_contain is empty")
+  expect refusal(() => cookbook_of(sheets: "B1,penuts,none,"))
+    .contains("\"penuts\" isn't one of celery,")
+  expect refusal(() => cookbook_of(sheets: "B1,none;milk,none,")).contains("\"none\" isn't")
+  expect refusal(() => cookbook_of(sheets: "B1,none,none,keto")).contains("\"keto\" isn't")
+  expect refusal(() => cookbook_of(sheets: "B1,milk,none,\nb1,none,none,"))
+    == "sheets.csv line 3: b1 already has a sheet"
+}
+
+test "impossible stock is refused" {
+  expect refusal(() => cookbook_of(stock: "broth,B1,2025-03-05,2025-03-04"))
+    == "stock.csv line 2: last_day is before first_day"
+  expect refusal(() => cookbook_of(stock: "broth,B1,,2025-02-30"))
+    == "stock.csv line 2: last_day must be a date such as 2025-03-31"
+  expect refusal(() => cookbook_of(stock: "soup,B1,,"))
+    == "stock.csv line 2: soup is a recipe, so it can't be bought too"
+}
+
+test "damaged recipes are refused" {
+  expect refusal(() => cookbook_of(recipes: "soup,soup"))
+    == "recipes.csv: a recipe contains itself: soup > soup"
+  expect refusal(() => cookbook_of(recipes: "soup,")) == "recipes.csv line 2: component is empty"
+  expect refusal(() => cookbook_of(recipes: "soup,\"a\nb\""))
+    == "recipes.csv line 2: component has a control character"
+  expect refusal(() => cookbook_of(recipes: "soup,broth,cream")).starts_with("recipes.csv line 2:")
+  expect refusal(() => read_cookbook("", "", "")) == "recipes.csv: the header has no recipe column"
+}
