@@ -7,6 +7,8 @@ pub data Cookbook {
   stocks: Map<Text, List<Stock>>,  // The products for each bought ingredient.
 }
 
+pub fn Cookbook.has(self, name: Str) -> Bool { @recipes.has(name) or @stocks.has(name) }
+
 fn Cookbook.components_of(self, name: Str) -> List<Text> { @recipes.get(name) else [] }
 
 fn Cookbook.stocks_of(self, name: Str) -> List<Stock> { @stocks.get(name) else [] }

@@ -97,3 +97,17 @@ pub fn Meal.declaration_on(self, day: Date) -> Declaration {
 
   food.declare(@sheets_on(day))
 }
+
+// One product's part in a meal on some day. It has no product if the ingredient has no stock then.
+pub data Source { ingredient: Text, routes: List<Text>, product: Text?, sheet: Sheet? }
+
+pub fn Meal.sources_on(self, day: Date) -> List<Source> {
+  @ingredients.flat_map(ingredient => ingredient.sources_on(day))
+}
+
+fn Ingredient.sources_on(self, day: Date) -> List<Source> {
+  unstocked = Source { ingredient: @name, routes: @routes, product: none, sheet: none }
+  in_use = @stocks.filter(stock => stock.is_used_on(day))
+  if in_use.is_empty() { return [unstocked] }
+  in_use.map(stock => Source { ..unstocked, product: stock.product, sheet: stock.sheet })
+}
