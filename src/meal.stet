@@ -31,6 +31,7 @@ fn Ingredient.sheets_on(self, day: Date) -> List<Sheet?> {
   }
 
   claim result.has(none) == not is_documented(self, day)
+  claim every sheet: Sheet? { result.has(sheet) == brings(self, day, sheet) }
 
   in_use = @stocks.filter(stock => stock.is_used_on(day))
   if in_use.is_empty() { [none] } else { in_use.map(stock => stock.sheet) }
@@ -44,6 +45,7 @@ fn Meal.sheets_on(self, day: Date) -> List<Sheet?> {
   }
 
   claim result.has(none) == any ingredient in @ingredients { not is_documented(ingredient, day) }
+  claim every sheet: Sheet? { result.has(sheet) == has_sheet(self, day, sheet) }
 
   @ingredients.flat_map(ingredient => ingredient.sheets_on(day))
 }
@@ -59,7 +61,43 @@ pub spec fn is_documented(ingredient: Ingredient, day: Date) -> Bool {
   }
 }
 
+// Whether this sheet, or a missing one for none, is in the ingredient that day.
+spec fn brings(ingredient: Ingredient, day: Date, sheet: Sheet?) -> Bool {
+  any stock in ingredient.stocks { covers(stock, day) and stock.sheet == sheet }
+    or (sheet is none and not is_documented(ingredient, day))
+}
+
+spec fn has_sheet(meal: Meal, day: Date, sheet: Sheet?) -> Bool {
+  any ingredient in meal.ingredients { brings(ingredient, day, sheet) }
+}
+
+// Whether the declaration says all that the meal's sheets say that day, and nothing more.
+pub spec fn describes(declared: Declaration, meal: Meal, day: Date) -> Bool {
+  opaque
+  declared.is_complete != has_sheet(meal, day, none)
+    and every allergen: Allergen {
+      every sheet: Sheet? {
+        if has_sheet(meal, day, sheet) {
+          food.presence_in(sheet, allergen).risk <= declared.presence(allergen).risk
+        }
+      }
+    }
+    and every allergen: Allergen {
+      declared.presence(allergen) is :absent or any sheet: Sheet? {
+        has_sheet(meal, day, sheet)
+          and food.presence_in(sheet, allergen) == declared.presence(allergen)
+      }
+    }
+    and every diet: Diet {
+      declared.suitable_for.has(diet) == every sheet: Sheet? {
+        if has_sheet(meal, day, sheet) { food.supports(sheet, diet) }
+      }
+    }
+}
+
 pub fn Meal.declaration_on(self, day: Date) -> Declaration {
+  claim describes(result, self, day)
+
   // The meal carries the allergens of every stock that's in use, old or new.
   claim every ingredient in @ingredients {
     every stock in ingredient.stocks {
@@ -110,4 +148,47 @@ fn Ingredient.sources_on(self, day: Date) -> List<Source> {
   in_use = @stocks.filter(stock => stock.is_used_on(day))
   if in_use.is_empty() { return [unstocked] }
   in_use.map(stock => Source { ..unstocked, product: stock.product, sheet: stock.sheet })
+}
+
+// Returns the first day after this one on which some stock comes in or is gone.
+pub fn Meal.next_changeover(self, after: Date) -> Date? {
+  claim if result is some(next) { after < next }
+  claim every day: Date {
+    if after <= day and is_before(day, result) { has_same_stocks(self, after, day) }
+  }
+
+  @ingredients.filter_map(ingredient => ingredient.next_changeover(after)).min()
+}
+
+fn Ingredient.next_changeover(self, after: Date) -> Date? {
+  claim if result is some(next) { after < next }
+  claim every day: Date {
+    if after <= day and is_before(day, result) {
+      every stock in @stocks { covers(stock, after) == covers(stock, day) }
+    }
+  }
+
+  @stocks.filter_map(stock => stock.next_changeover(after)).min()
+}
+
+fn Stock.next_changeover(self, after: Date) -> Date? {
+  if @first_day is some(first) and after < first { return first }
+  if @gone_on is some(gone) and after < gone { gone } else { none }
+}
+
+pub spec fn is_before(day: Date, end: Date?) -> Bool {
+  if end is some(limit) { day < limit } else { true }
+}
+
+pub spec fn has_same_stocks(meal: Meal, one: Date, other: Date) -> Bool {
+  every ingredient in meal.ingredients {
+    every stock in ingredient.stocks { covers(stock, one) == covers(stock, other) }
+  }
+}
+
+pub proof fn same_stocks_declare_alike(declared: Declaration, meal: Meal, one: Date, other: Date) {
+  require has_same_stocks(meal, one, other), describes(declared, meal, one)
+  claim describes(declared, meal, other)
+
+  prove every sheet: Sheet? { has_sheet(meal, one, sheet) == has_sheet(meal, other, sheet) }
 }

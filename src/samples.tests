@@ -24,3 +24,22 @@ pub fn product(
 pub fn soup(take stocks: List<Stock>) -> Meal {
   Meal { name: "soup", ingredients: [Ingredient { name: "broth", routes: ["soup"], stocks }] }
 }
+
+// A generated stock, whose few days and allergens often coincide with another's.
+pub data SmallStock { first_day: SmallDay?, gone_on: SmallDay?, kind: SmallSheet }
+pub type SmallDay = Int where 2 <= it <= 7
+pub type SmallSheet = missing | plain | vegan | milk | milk_traces | celery
+
+pub fn small_soup(stocks: [SmallStock]) -> Meal {
+  soup(stocks.map(stock => Stock {
+    ..product(stock.kind.name, [], stock.first_day, stock.gone_on),
+    sheet: match stock.kind {
+      :missing => none
+      :plain => Sheet {}
+      :vegan => Sheet { suitable_for: [:vegan] }
+      :milk => Sheet { contains: [:milk] }
+      :milk_traces => Sheet { may_contain: [:milk], suitable_for: [:vegan] }
+      :celery => Sheet { contains: [:celery], suitable_for: [:vegan] }
+    },
+  }))
+}
