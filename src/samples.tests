@@ -1,7 +1,9 @@
 // Values that several modules' tests share.
 import time { Date }
+import ./account { Account, Acknowledgement }
 import ./food { Allergen, Sheet }
 import ./meal { Ingredient, Meal, Stock }
+import ./schedule { Schedule }
 
 pub fn march(day: Int) -> Date { Date.of(2025, 3, day) else panic("March has no such day") }
 
@@ -42,4 +44,19 @@ pub fn small_soup(stocks: [SmallStock]) -> Meal {
       :celery => Sheet { contains: [:celery], suitable_for: [:vegan] }
     },
   }))
+}
+
+// A soup whose broth always has just this allergen, and is a product of the same name.
+pub fn soup_with(allergen: Allergen) -> Meal { soup([product(allergen.name, [allergen])]) }
+
+// Returns whether a notice was issued.
+pub fn notify(edit airline: Account, meal: Meal, day: Int = 1) -> Bool {
+  count = airline.notices.size
+  airline.notify(meal, Schedule.of(meal, march(day)), march(day))
+  airline.notices.size > count
+}
+
+pub fn accept(edit airline: Account, number: Int) {
+  expect airline.acknowledge(number, Acknowledgement { recorded: march(1), signer: none })
+    is :recorded
 }

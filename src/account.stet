@@ -1,0 +1,136 @@
+// One airline's notices and acknowledgements. Both are only ever added to.
+import time { Date }
+import ./meal { Meal }
+import ./schedule { Schedule, agree }
+
+// A notice declares one meal in full, so accepting it doesn't depend on any other notice.
+pub data Notice {
+  number: Int,
+  issued: Date,
+  meal: Meal,  // As it was then, so that a later notice can name a product that has gone.
+  schedule: Schedule,
+  baseline: Int?,  // The notice that the airline had accepted for this meal.
+  replaces: Int?,  // The meal's previous notice, if that was still outstanding.
+} where is_earlier(baseline, number) and is_earlier(replaces, number)
+
+fn is_earlier(reference: Int?, number: Int) -> Bool {
+  if reference is some(earlier) { 1 <= earlier < number } else { true }
+}
+
+pub data Acknowledgement { recorded: Date, signer: Text? }
+
+pub type Account {
+  pub readonly notices: List<Notice> = [],
+  pub readonly acknowledgements: Map<Int, Acknowledgement> = Map(),
+}
+  claim every index, notice in @notices { notice.number == index + 1 }
+  claim every number, _ in @acknowledgements { 1 <= number <= @notices.size }
+  claim every method { keeps_history(old self, self) }
+
+spec fn keeps_history(before: Account, after: Account) -> Bool {
+  before.notices.size <= after.notices.size
+    and every index, notice in before.notices { identical(after.notices[index], notice) }
+    and every number, recorded in before.acknowledgements {
+      after.acknowledgements.get(number) == recorded
+    }
+}
+
+pub fn Account.new() -> Account { Account {} }
+
+pub fn Account.notice(self, number: Int) -> read Notice? {
+  if not 1 <= number <= @notices.size { return none }
+  @notices[number - 1]
+}
+
+pub fn Account.is_outstanding(self, number: Int) -> Bool {
+  1 <= number <= @notices.size and not @acknowledgements.has(number)
+}
+
+pub fn Account.latest(self, meal: Str) -> read Notice? {
+  @notices[try @notices.find_last_where(notice => notice.meal.name == meal)]
+}
+
+// Returns the newest acknowledged notice, so a late reply to an older one turns nothing back.
+pub fn Account.accepted(self, meal: Str) -> read Notice? {
+  claim if result is some(found) {
+    @notices.has(found) and found.meal.name == meal and @acknowledgements.has(found.number)
+  }
+
+  claim every notice in @notices {
+    if notice.meal.name == meal and @acknowledgements.has(notice.number) {
+      result is some(found) and notice.number <= found.number
+    }
+  }
+
+  @notices[
+    try @notices.find_last_where(
+      notice => notice.meal.name == meal and @acknowledgements.has(notice.number)
+    )
+  ]
+}
+
+// The airline's latest notice is still true. And either what it accepted is true too, or that
+// latest notice is outstanding, and was compared with what it accepted.
+spec fn is_informed(account: Account, meal: Str, current: Schedule, today: Date) -> Bool {
+  latest = account.latest(meal) else return false
+  if not agree(latest.schedule, current, today) { return false }
+  accepted = account.accepted(meal) else return account.is_outstanding(latest.number)
+  agree(accepted.schedule, current, today)
+    or (account.is_outstanding(latest.number)
+      and (latest.baseline == accepted.number or latest.replaces == accepted.number))
+}
+
+fn Account.needs_notice(self, meal: Str, current: Schedule, today: Date) -> Bool {
+  claim result == not is_informed(self, meal, current, today)
+
+  latest = @latest(meal) else return true
+  if not latest.schedule.agrees_with(current, today) { return true }
+
+  // The airline may since have accepted a notice that the latest one wasn't compared with.
+  accepted = @accepted(meal) else return false
+  latest.baseline != accepted.number
+    and latest.replaces != accepted.number
+    and not accepted.schedule.agrees_with(current, today)
+}
+
+// Issues a notice if the airline needs one.
+pub fn Account.notify(edit self, meal: Meal, current: Schedule, today: Date) {
+  claim is_informed(self, meal.name, current, today)
+  claim @notices.size
+    == old @notices.size + if is_informed(old self, meal.name, current, today) { 0 } else { 1 }
+
+  // A new notice settles nothing, even if it takes back a change.
+  claim every number: Int {
+    if (old self).is_outstanding(number) { @is_outstanding(number) }
+  }
+
+  claim identical(@acknowledgements, old @acknowledgements)
+
+  if not @needs_notice(meal.name, current, today) { return }
+  baseline = @accepted(meal.name)?.number
+  previous = @latest(meal.name)?.number
+  @notices.push(Notice {
+    number: @notices.size + 1,
+    issued: today,
+    meal,
+    schedule: current,
+    baseline,
+    replaces: if previous == baseline { none } else { previous },
+  })
+}
+
+pub type Outcome = recorded | already_recorded | no_such_notice
+
+pub fn Account.acknowledge(edit self, number: Int, acknowledgement: Acknowledgement) -> Outcome {
+  // That exact notice is settled, and no other.
+  claim every other: Int {
+    @is_outstanding(other) == ((old self).is_outstanding(other) and other != number)
+  }
+
+  claim (result is :recorded) == (old self).is_outstanding(number)
+
+  if @notice(number) is none { return :no_such_notice }
+  if @acknowledgements.has(number) { return :already_recorded }
+  @acknowledgements[number] = acknowledgement
+  :recorded
+}
