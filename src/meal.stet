@@ -192,3 +192,24 @@ pub proof fn same_stocks_declare_alike(declared: Declaration, meal: Meal, one: D
 
   prove every sheet: Sheet? { has_sheet(meal, one, sheet) == has_sheet(meal, other, sheet) }
 }
+
+// A missing sheet or missing stock, and the first day that it matters.
+pub data Gap { first_day: Date, source: Source }
+
+pub fn Meal.gaps_from(self, today: Date) -> List<Gap> {
+  var gaps = List<Gap>()
+  for ingredient in @ingredients {
+    var next: Date? = today, products = Set<Text?>()
+    while next is some(day) {
+      for source in ingredient.sources_on(day) {
+        if source.sheet is none and products.add(source.product) {
+          gaps.push(Gap { first_day: day, source })
+        }
+      }
+
+      next = ingredient.next_changeover(day)
+    }
+  }
+
+  gaps
+}

@@ -1,6 +1,7 @@
 // Puts declarations into words.
 import time { Date }
 import unicode
+import ./changes { Change }
 import ./food { Allergen, Declaration, Diet }
 import ./meal { Meal, Source }
 
@@ -48,4 +49,35 @@ pub fn breakdown(meal: Meal, day: Date) -> Text {
 
 fn sheet_summary(source: Source) -> Text {
   if source.sheet is none { "MISSING" } else { label(food.declare([source.sheet])) }
+}
+
+pub fn source_name(source: Source) -> Text {
+  product = source.product else return "{source.ingredient} (no stock listed)"
+  if source.sheet is none {
+    "{source.ingredient} ({product}, no sheet)"
+  } else {
+    "{source.ingredient} ({product})"
+  }
+}
+
+// Returns a phrase for each kind of change, such as "celery, milk: absent -> contains".
+pub fn change_phrases(changes: [Change]) -> List<Text> {
+  changes
+    .group_by(change => movement(change))
+    .map((how, group) => "{list(group.map(change => subject(change)))}: {how}")
+}
+
+fn subject(change: Change) -> Str {
+  match change {
+    :allergen(allergen, _, _) => allergen.name
+    :claim_lost(diet) | :claim_gained(diet) => diet.name
+  }
+}
+
+fn movement(change: Change) -> Text {
+  match change {
+    :allergen(_, was, now) => "{was.words} -> {now.words}"
+    :claim_lost(_) => "no longer claimed"
+    :claim_gained(_) => "now claimed"
+  }
 }
