@@ -1,4 +1,5 @@
 // One airline's notices and acknowledgements. Both are only ever added to.
+import json { Json }
 import time { Date }
 import ./meal { Meal }
 import ./schedule { Schedule, agree }
@@ -26,6 +27,8 @@ pub type Account {
   claim every index, notice in @notices { notice.number == index + 1 }
   claim every number, _ in @acknowledgements { 1 <= number <= @notices.size }
   claim every method { keeps_history(old self, self) }
+
+pub Account is Json
 
 spec fn keeps_history(before: Account, after: Account) -> Bool {
   before.notices.size <= after.notices.size

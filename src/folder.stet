@@ -1,7 +1,13 @@
 // The files in a kitchen's folder.
+import file_changes
 import io
+import json
+import ./airline { Reference }
 import ./cookbook { Cookbook }
-import ./kitchen
+import ./kitchen { MenuItem }
+import ./ledger { Ledger }
+import ./letter
+import ./rows { InputError }
 
 pub fn read_cookbook(folder: Path) -> Cookbook {
   kitchen.read_cookbook(
@@ -9,4 +15,54 @@ pub fn read_cookbook(folder: Path) -> Cookbook {
     io.read_text("{folder}/sheets.csv"),
     io.read_text("{folder}/stock.csv"),
   )
+}
+
+pub fn read_menus(folder: Path, cookbook: Cookbook) -> Set<MenuItem> {
+  kitchen.read_menus(io.read_text("{folder}/menus.csv"), cookbook)
+}
+
+pub fn load_ledger(folder: Path) -> Ledger {
+  loaded = json.decode_saved<Ledger>(io.read("{folder}/ledger.json")) catch failure {
+    match failure {
+      io.Error(e) => if e.reason is :missing { Ledger() } else { fail e }
+      json.Error(e) => fail InputError { file: "ledger.json", message: "it's damaged: {e}" }
+    }
+  }
+
+  // A ledger that was deleted, or restored from an old backup, would use numbers a second time.
+  for name in notice_files(folder) {
+    reference = Reference.parse(name.strip_suffix(".txt") else continue) else continue
+    if not loaded.has(reference) {
+      fail InputError {
+        file: "ledger.json",
+        message: "it has no record of notices/{name}, so restore its latest copy",
+      }
+    }
+  }
+
+  loaded
+}
+
+pub fn save_ledger(folder: Path, ledger: Ledger) {
+  io.save("{folder}/ledger.json", json.encode(ledger))
+}
+
+fn notice_files(folder: Path) -> List<Text> {
+  io.list_names("{folder}/notices") catch io.Error { reason: :missing, .. } { [] }
+}
+
+// Writes every notice that has no file, including any that an interrupted run left unwritten.
+pub fn write_notices(folder: Path, ledger: Ledger) {
+  written = Set.of(notice_files(folder))
+  notices = io.Folder.open_or_create("{folder}/notices")
+  file_changes.save_many((edit batch) => {
+    for airline, account in ledger.accounts {
+      for notice in account.notices {
+        name = "{Reference { airline, number: notice.number }}.txt"
+        if written.has(name) { continue }
+        text = letter.compose(airline, account, notice)
+        batch.stage(notices, name, file_changes.SaveOptions { mode: 0o666 }, add => add(text))
+      }
+    }
+  })
 }

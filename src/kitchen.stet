@@ -1,8 +1,11 @@
 // Reads and checks the files that the kitchen keeps.
+import ./airline { Airline }
 import ./cookbook { Cookbook }
 import ./food { Allergen, Diet, Sheet }
 import ./meal { Stock }
 import ./rows { InputError, Row }
+
+pub data MenuItem { airline: Airline, meal: Text }
 
 const list_separators = ascii_set(";,")
 
@@ -23,7 +26,7 @@ pub fn read_cookbook(recipes_csv: Str, sheets_csv: Str, stock_csv: Str) -> Cookb
 fn read_recipes(text: Str) -> Map<Text, List<Text>> {
   var recipes = Map<Text, List<Text>>()
   rows.for_each("recipes.csv", text, ["recipe", "component"], row => {
-    _ = recipes.get_or_insert(row.name("recipe"), []).push_unique(row.name("component"))
+    recipes.get_or_insert(row.name("recipe"), []).push_unique(row.name("component"))
   })
 
   recipes
@@ -102,4 +105,21 @@ fn read_stocks(
   })
 
   stocks
+}
+
+pub fn read_menus(text: Str, cookbook: Cookbook) -> Set<MenuItem> {
+  var menus = Set<MenuItem>()
+  rows.for_each("menus.csv", text, ["airline", "meal"], row => {
+    item = read_menu_item(row)
+    if not cookbook.has(item.meal) { fail row.error("{item.meal} has no recipe and no stock") }
+    _ = menus.add(item)
+  })
+
+  menus
+}
+
+fn read_menu_item(row: Row) -> MenuItem {
+  code = airline.parse(row.cell("airline"))
+    else fail row.error("airline must be a code of 1 to 32 letters and digits")
+  MenuItem { airline: code, meal: row.name("meal") }
 }

@@ -71,3 +71,12 @@ test "damaged recipes are refused" {
   expect refusal(() => cookbook_of(recipes: "soup,broth,cream")).starts_with("recipes.csv line 2:")
   expect refusal(() => read_cookbook("", "", "")) == "recipes.csv: the header has no recipe column"
 }
+
+test "a menu needs a plain airline code and a known meal" {
+  expect read_menus("airline,meal\nnw,Soup\nNW,soup", cookbook_of()).keys()
+    == [MenuItem { airline: "NW", meal: "soup" }]
+  expect refusal(() => read_menus("airline,meal\n../x,soup", cookbook_of()))
+    .contains("airline must be")
+  expect refusal(() => read_menus("airline,meal\nNW,stew", cookbook_of()))
+    == "menus.csv line 2: stew has no recipe and no stock"
+}

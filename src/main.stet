@@ -5,18 +5,26 @@ import system
 import time { Date }
 import zone
 import ./folder
+import ./ledger { Ledger }
 import ./rows { InputError }
+import ./schedule { Schedule }
 import ./wording
 
 // Tells each airline how its meals differ from the declarations that it last accepted.
 type Command =
+  | run(kitchen: cli.File, RunOptions)                // issue notices
   | show(kitchen: cli.File, meal: Text, ShowOptions)  // explain a meal's declaration
+
+data RunOptions {
+  today: Date?,  // run as of an earlier date
+}
 
 data ShowOptions {
   on: Date?,  // the day to show, if not today
 }
 
 Command is cli.Cli
+RunOptions is cli.Cli { today as "--today DATE" }
 ShowOptions is cli.Cli { on as "--on DATE" }
 
 // A request that can't be met, although the kitchen's files are in order.
@@ -25,6 +33,44 @@ data Refusal { message: Text }
 fn local_date() -> Date {
   local = zone.local(system.time_zone()) catch e { fail Refusal { message: "{e}" } }
   local.to_local(Clock.now()).date
+}
+
+// A mistyped date mustn't reach the ledger, since nothing there can be taken back.
+fn working_date(requested: Date?, ledger: Ledger) -> Date {
+  now = local_date()
+  today = requested else now
+  if now < today { fail Refusal { message: "{today} is in the future" } }
+  if ledger.last_issued() is some(issued) and today < issued {
+    fail Refusal { message: "{today} is before the last notice, which was issued on {issued}" }
+  }
+
+  today
+}
+
+fn run(path: Path, options: RunOptions) -> Text {
+  // No airline can be sent a notice whose number a crash could free again.
+  claim before folder.write_notices(_, written) { folder.save_ledger(ledger: written) returned _ }
+
+  _lock = io.lock("{path}/")
+  var ledger = folder.load_ledger(path)
+  today = working_date(options.today, ledger)
+  cookbook = folder.read_cookbook(path)
+  menus = folder.read_menus(path, cookbook)
+
+  var issued = List<Text>()
+  for name, items in menus.keys().group_by(item => item.meal) {
+    meal = cookbook.meal(name)
+    current = Schedule.of(meal, today)
+    for item in items {
+      if ledger.notify(item.airline, meal, current, today) is some(reference) {
+        issued.push("{reference}  {name}\n")
+      }
+    }
+  }
+
+  folder.save_ledger(path, ledger)
+  folder.write_notices(path, ledger)
+  "{issued.sorted().join("")}{issued.size.with_noun("new notice", "new notices")}.\n"
 }
 
 fn show(path: Path, typed_name: Str, options: ShowOptions) -> Text {
@@ -39,6 +85,7 @@ fn show(path: Path, typed_name: Str, options: ShowOptions) -> Text {
 
 fn perform(command: Command) -> Text {
   match command {
+    :run(kitchen, options) => run(kitchen.path(), options)
     :show(kitchen, meal, options) => show(kitchen.path(), meal, options)
   }
 }

@@ -1,15 +1,21 @@
 // These tests run the real main on a simulated machine, whose folder k holds the example kitchen.
-import server/scenarios { CommandResult, read_file, run_command, write_file }
+import server/scenarios { CommandResult, check_all_or_nothing, read_file, run_command, write_file }
 
 const recipes: [u8] = embed "../example/recipes.csv"
 const sheets: [u8] = embed "../example/sheets.csv"
 const stock: [u8] = embed "../example/stock.csv"
+const menus: [u8] = embed "../example/menus.csv"
 
 fn with_kitchen(scene: fn()) {
   scenarios.run(
     main,
     autostart: false,
-    files: [("k/recipes.csv", recipes), ("k/sheets.csv", sheets), ("k/stock.csv", stock)],
+    files: [
+      ("k/recipes.csv", recipes),
+      ("k/sheets.csv", sheets),
+      ("k/stock.csv", stock),
+      ("k/menus.csv", menus),
+    ],
     scene,
   )
 }
@@ -76,5 +82,49 @@ test "each kind of failure has its exit code" with scenarios {
     expect run_command("show x stew") == refused("x/recipes.csv: no such file or folder", 3)
     edit_file("recipes.csv", "pie,pastry", "pie,")
     expect run_command("show k risotto") == refused("recipes.csv line 2: component is empty")
+  })
+}
+
+const run_on_3rd = "run k --today 2025-03-03"
+
+test "one substitution reaches every meal that uses it, and no other" with scenarios {
+  with_kitchen(() => {
+    expect output(run_on_3rd).starts_with(
+      "NW-0001  chicken pie\nNW-0002  risotto\nSK-0001  risotto\nSK-0002  fruit plate\n4 new notices"
+    )
+    substitute_stock()
+    expect output(run_on_3rd)
+      .starts_with("NW-0003  chicken pie\nNW-0004  risotto\nSK-0003  risotto\n3 new notices")
+    expect contents("notices/NW-0003.txt").contains(
+      "due to vegetable stock (Marlow Bouillon) in chicken pie > gravy; chicken pie > pie filling > white sauce"
+    )
+    expect output(run_on_3rd).starts_with("0 new notices")
+  })
+}
+
+test "a run can't be dated in the future, or before the last notice" with scenarios {
+  with_kitchen(() => {
+    expect run_command("run k --today 2205-03-03") == refused("2205-03-03 is in the future")
+    _ = output(run_on_3rd)
+    expect run_command("run k --today 2025-03-02")
+      == refused("2025-03-02 is before the last notice, which was issued on 2025-03-03")
+  })
+}
+
+test "a ledger that's damaged or out of date is refused, and left as it is" with scenarios {
+  with_kitchen(() => {
+    _ = output(run_on_3rd)
+    backup = contents("ledger.json")
+    substitute_stock()
+    _ = output(run_on_3rd)
+    write_file("k/ledger.json", backup)
+    expect run_command(run_on_3rd)
+      == refused("ledger.json: it has no record of notices/NW-0003.txt, so restore its latest copy")
+
+    for damaged in ["", backup.first_bytes(99), backup.replace(`"number":2`, `"number":1`)] {
+      write_file("k/ledger.json", damaged)
+      expect run_command(run_on_3rd).stderr.contains("ledger.json: it's damaged")
+      expect contents("ledger.json") == damaged
+    }
   })
 }

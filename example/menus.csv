@@ -1,0 +1,5 @@
+airline,meal
+NW,chicken pie
+NW,risotto
+SK,risotto
+SK,fruit plate
