@@ -1,7 +1,7 @@
 // Every airline's account. This is all that the program remembers between runs.
 import json { Json }
 import time { Date }
-import ./account { Account }
+import ./account { Account, Acknowledgement, Outcome }
 import ./airline { Airline, Reference }
 import ./meal { Meal }
 import ./schedule { Schedule }
@@ -42,4 +42,22 @@ pub fn Ledger.notify(
   count = account.notices.size
   account.notify(meal, current, today)
   if account.notices.size == count { none } else { Reference { airline, number: count + 1 } }
+}
+
+pub fn Ledger.acknowledge(
+  edit self,
+  reference: Reference,
+  acknowledgement: Acknowledgement,
+) -> Outcome {
+  // It settles that exact notice, and none of another airline's.
+  claim every other: Reference {
+    @is_outstanding(other) == ((old self).is_outstanding(other) and other != reference)
+  }
+
+  edit account = @accounts.get(reference.airline) else return :no_such_notice
+  account.acknowledge(reference.number, acknowledgement)
+}
+
+pub fn Ledger.outstanding_count(self) -> Int {
+  @accounts.map((_, account) => account.notices.size - account.acknowledgements.size).sum()
 }

@@ -4,19 +4,35 @@ import io
 import system
 import time { Date }
 import zone
+import ./account { Acknowledgement }
+import ./airline { Reference }
 import ./folder
 import ./ledger { Ledger }
 import ./rows { InputError }
 import ./schedule { Schedule }
+import ./status
 import ./wording
 
 // Tells each airline how its meals differ from the declarations that it last accepted.
 type Command =
-  | run(kitchen: cli.File, RunOptions)                // issue notices
-  | show(kitchen: cli.File, meal: Text, ShowOptions)  // explain a meal's declaration
+  | run(kitchen: cli.File, RunOptions)                    // issue notices
+  | ack(kitchen: cli.File, notices: Notices, AckOptions)  // record that notices were acknowledged
+  | status(kitchen: cli.File, StatusOptions)              // list the outstanding notices
+  | show(kitchen: cli.File, meal: Text, ShowOptions)      // explain a meal's declaration
 
 data RunOptions {
   today: Date?,  // run as of an earlier date
+}
+
+type Notices = List<Text> where it.size > 0
+
+data AckOptions {
+  signer: Text?,  // who acknowledged them for the airline
+  today: Date?,   // record it as of an earlier date
+}
+
+data StatusOptions {
+  all: Bool,  // list the acknowledged ones too
 }
 
 data ShowOptions {
@@ -25,6 +41,12 @@ data ShowOptions {
 
 Command is cli.Cli
 RunOptions is cli.Cli { today as "--today DATE" }
+
+AckOptions is cli.Cli {
+  signer as "--by NAME"
+  today as "--today DATE"
+}
+
 ShowOptions is cli.Cli { on as "--on DATE" }
 
 // A request that can't be met, although the kitchen's files are in order.
@@ -70,7 +92,34 @@ fn run(path: Path, options: RunOptions) -> Text {
 
   folder.save_ledger(path, ledger)
   folder.write_notices(path, ledger)
-  "{issued.sorted().join("")}{issued.size.with_noun("new notice", "new notices")}.\n"
+  counts = "{issued.size.with_noun("new notice", "new notices")}, {ledger.outstanding_count()} outstanding."
+  "{issued.sorted().join("")}{counts}\n"
+}
+
+// Records all of the acknowledgements, or none if one is wrong.
+fn acknowledge(path: Path, notices: [Text], options: AckOptions) -> Text {
+  _lock = io.lock("{path}/")
+  var ledger = folder.load_ledger(path), report = ""
+  reply = Acknowledgement { recorded: working_date(options.today, ledger), signer: options.signer }
+  for typed in notices {
+    reference = Reference.parse(typed)
+      else fail Refusal { message: "{typed} isn't a notice number, such as NW-0001" }
+    match ledger.acknowledge(reference, reply) {
+      :recorded => report.add("{reference} is acknowledged.\n")
+      :already_recorded => report.add("{reference} was already acknowledged.\n")
+      :no_such_notice => fail Refusal {
+        message: "there is no notice {reference}, so nothing was recorded",
+      }
+    }
+  }
+
+  folder.save_ledger(path, ledger)
+  report
+}
+
+fn list_notices(path: Path, options: StatusOptions) -> Text {
+  _lock = io.lock("{path}/", shared: true)
+  status.report(folder.load_ledger(path), options.all)
 }
 
 fn show(path: Path, typed_name: Str, options: ShowOptions) -> Text {
@@ -86,6 +135,8 @@ fn show(path: Path, typed_name: Str, options: ShowOptions) -> Text {
 fn perform(command: Command) -> Text {
   match command {
     :run(kitchen, options) => run(kitchen.path(), options)
+    :ack(kitchen, notices, options) => acknowledge(kitchen.path(), notices, options)
+    :status(kitchen, options) => list_notices(kitchen.path(), options)
     :show(kitchen, meal, options) => show(kitchen.path(), meal, options)
   }
 }

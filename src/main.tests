@@ -1,5 +1,7 @@
 // These tests run the real main on a simulated machine, whose folder k holds the example kitchen.
-import server/scenarios { CommandResult, check_all_or_nothing, read_file, run_command, write_file }
+import server/scenarios {
+  CommandResult, check_all_or_nothing, check_concurrent, read_file, run_command, write_file,
+}
 
 const recipes: [u8] = embed "../example/recipes.csv"
 const sheets: [u8] = embed "../example/sheets.csv"
@@ -126,5 +128,116 @@ test "a ledger that's damaged or out of date is refused, and left as it is" with
       expect run_command(run_on_3rd).stderr.contains("ledger.json: it's damaged")
       expect contents("ledger.json") == damaged
     }
+  })
+}
+
+fn ack_on_3rd(notices: Str) -> Text { "ack k {notices} --today 2025-03-03" }
+
+// Both airlines accept their first declarations, and then the stock is substituted.
+fn with_substitution(scene: fn()) {
+  with_kitchen(() => {
+    _ = output(run_on_3rd)
+    _ = output(ack_on_3rd("NW-1 NW-2 SK-1 SK-2"))
+    substitute_stock()
+    scene()
+  })
+}
+
+test "a notice says how the meal differs from what was accepted, and why" with scenarios {
+  with_substitution(() => {
+    _ = output(run_on_3rd)
+    expect contents("notices/SK-0003.txt") == """
+      MEAL NOTICE SK-0003
+      Airline: SK
+      Meal:    risotto
+      Issued:  2025-03-03
+
+      CHANGES FROM SK-0001, WHICH YOU LAST ACCEPTED
+      2025-03-10 to 2025-03-12
+        celery: absent -> contains
+        gluten: absent -> may contain
+        gluten free: no longer claimed
+          due to vegetable stock (Marlow Bouillon) in risotto
+      From 2025-03-13
+        celery: absent -> contains
+        gluten: absent -> may contain
+        gluten free: no longer claimed
+          due to vegetable stock (Marlow Bouillon) in risotto
+        soya: contains -> absent
+          previously due to vegetable stock (Goldpot Stock) in risotto
+
+      FULL DECLARATION
+      2025-03-03 to 2025-03-09
+        Contains soya. Claims: vegetarian, vegan, halal, gluten free, dairy free.
+      2025-03-10 to 2025-03-12
+        Contains celery, soya. May contain gluten. Claims: vegetarian, vegan, halal, dairy free.
+      From 2025-03-13
+        Contains celery. May contain gluten. Claims: vegetarian, vegan, halal, dairy free.
+
+      Please acknowledge SK-0003 by its number. It stays outstanding until you do.
+
+      """
+  })
+}
+
+test "a change stays outstanding for each airline until it acknowledges that exact notice"
+    with scenarios {
+  with_substitution(() => {
+    expect output("status k") == "No notices are outstanding.\n"
+    _ = output(run_on_3rd)
+    edit_file("sheets.csv", "Arborio,none", "Arborio,lupin")
+    _ = output(run_on_3rd)
+    expect output(ack_on_3rd("SK-3 NW-5 NW-1 --by Ann"))
+      == "SK-0003 is acknowledged.\nNW-0005 is acknowledged.\nNW-0001 was already acknowledged.\n"
+    expect output("run k --today 2025-06-01").starts_with("0 new notices, 3 outstanding.")
+    expect output("status k") == """
+      Notice   Meal         Issued      State
+      NW-0003  chicken pie  2025-03-03  outstanding
+      NW-0004  risotto      2025-03-03  outstanding, and NW-0005 is newer
+      SK-0004  risotto      2025-03-03  outstanding
+
+      """
+    expect output("status k --all")
+      .contains("SK-0003  risotto      2025-03-03  acknowledged 2025-03-03 by Ann\n")
+  })
+}
+
+test "one wrong number records no acknowledgement" with scenarios {
+  with_kitchen(() => {
+    _ = output(run_on_3rd)
+    before = contents("ledger.json")
+    wrong = each("NW-0003", "XX-0001")
+    expect run_command(ack_on_3rd("NW-1 {wrong}"))
+      == refused("there is no notice {wrong}, so nothing was recorded")
+    expect run_command(ack_on_3rd("NW-1 2")) == refused("2 isn't a notice number, such as NW-0001")
+    expect contents("ledger.json") == before
+  })
+}
+
+test "whatever fails, no notice or acknowledgement is lost or doubled" with scenarios {
+  with_kitchen(() => {
+    _ = output(run_on_3rd)
+    substitute_stock()
+    check_all_or_nothing(each(run_on_3rd, "ack k NW-1 SK-1 --today 2025-03-03"), reads: [
+      "status k --all",
+    ])
+  })
+}
+
+table Concurrent | arguments: Str {
+  run            | run_on_3rd
+  ack            | "ack k NW-1 --today 2025-03-03"
+  other_ack      | "ack k SK-1 --today 2025-03-03"
+  status         | "status k"
+}
+
+test "two commands at once act as if one ran after the other" (
+  first: Concurrent,
+  second: Concurrent,
+) with scenarios {
+  with_kitchen(() => {
+    _ = output(run_on_3rd)
+    substitute_stock()
+    check_concurrent(first.arguments, second.arguments)
   })
 }
