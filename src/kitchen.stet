@@ -1,4 +1,5 @@
 // Reads and checks the files that the kitchen keeps.
+import time { Date }
 import ./airline { Airline }
 import ./cookbook { Cookbook }
 import ./food { Allergen, Diet, Sheet }
@@ -6,6 +7,11 @@ import ./meal { Stock }
 import ./rows { InputError, Row }
 
 pub data MenuItem { airline: Airline, meal: Text }
+
+// One meal on one flight.
+pub data Flight { date: Date, number: Text, airline: Airline, meal: Text }
+
+pub Flight is Ordered
 
 const list_separators = ascii_set(";,")
 
@@ -116,6 +122,28 @@ pub fn read_menus(text: Str, cookbook: Cookbook) -> Set<MenuItem> {
   })
 
   menus
+}
+
+// Returns the flights from today onward. Earlier ones may name meals that have since been dropped.
+pub fn read_flights(text: Str, menus: Set<MenuItem>, today: Date) -> List<Flight> {
+  var flights = Set<Flight>()
+  rows.for_each("flights.csv", text, ["date", "flight", "airline", "meal"], row => {
+    date = row.date("date")
+    if date < today { return }
+    item = read_menu_item(row)
+    if not menus.has(item) {
+      fail row.error("menus.csv has no {item.meal} for {item.airline}")
+    }
+
+    _ = flights.add(Flight {
+      date,
+      number: row.text("flight"),
+      airline: item.airline,
+      meal: item.meal,
+    })
+  })
+
+  flights.keys()
 }
 
 fn read_menu_item(row: Row) -> MenuItem {

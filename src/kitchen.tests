@@ -80,3 +80,11 @@ test "a menu needs a plain airline code and a known meal" {
   expect refusal(() => read_menus("airline,meal\nNW,stew", cookbook_of()))
     == "menus.csv line 2: stew has no recipe and no stock"
 }
+
+test "a flight's meal has to be on its airline's menu, unless the flight has left" {
+  menus = read_menus("airline,meal\nNW,soup", cookbook_of())
+  flights = "date,flight,airline,meal\n2025-03-01,SK1,SK,soup\n2025-03-02,NW1,NW,soup"
+  expect read_flights(flights, menus, march(2)).map(flight => flight.number) == ["NW1"]
+  expect refusal(() => read_flights(flights, menus, march(1)))
+    == "flights.csv line 2: menus.csv has no soup for SK"
+}

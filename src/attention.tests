@@ -1,0 +1,48 @@
+import ./samples { accept, march, notify, product, soup, soup_with }
+
+// Notifies the airline, and then returns the concerns for its flights on the first four days.
+fn concerns(edit account: Account, meal: Meal) -> List<(Int, Concern)> {
+  _ = notify(edit account, meal)
+  flights = march(1)
+    .through(march(4))
+    .map(date => Flight { date, number: "NW1", airline: "NW", meal: "soup" })
+  entries = review(flights, account, meal, Schedule.of(meal, march(1)))
+  entries.map(entry => (Int(entry.flight.date.day), entry.concern))
+}
+
+fn accepting(meal: Meal) -> Account {
+  var account = Account()
+  expect concerns(edit account, meal).count(found => found.1 is :never_approved) == 4
+  accept(edit account, 1)
+  account
+}
+
+test "only the flights that a change reaches are listed, until it's acknowledged" {
+  var account = accepting(soup_with(:soya))
+  meal = soup([
+    product("Old", [:soya], gone_on: 4),
+    product("Spare", [:milk], 2, 3),
+    product("New", [], 4),
+  ])
+  expect concerns(edit account, meal) == [(2, :label_unsafe), (4, :label_outdated)]
+  accept(edit account, 2)
+  expect concerns(edit account, meal).is_empty()
+}
+
+test "acknowledging that a meal is unknown doesn't clear its flights" {
+  var account = accepting(soup_with(:soya))
+  meal = soup([product("Old", [:soya], gone_on: 4)])
+  expect concerns(edit account, meal) == [(4, :unknown)]
+  accept(edit account, 2)
+  expect concerns(edit account, meal) == [(4, :unknown)]
+}
+
+test "a change that was taken back keeps its flights listed until the airline knows" {
+  var account = accepting(soup_with(:soya))
+  expect notify(edit account, soup([product("Old", [:soya]), product("New", [:milk], 4)]))
+  expect concerns(edit account, soup_with(:soya)) == [(4, :approval_pending)]
+  accept(edit account, 2)
+  expect concerns(edit account, soup_with(:soya)) == [(4, :label_outdated)]
+  accept(edit account, 3)
+  expect concerns(edit account, soup_with(:soya)).is_empty()
+}
