@@ -2,9 +2,11 @@
 import file_changes
 import io
 import json
+import time { Date }
 import ./airline { Reference }
+import ./attention
 import ./cookbook { Cookbook }
-import ./kitchen { MenuItem }
+import ./kitchen { Kitchen }
 import ./ledger { Ledger }
 import ./letter
 import ./rows { InputError }
@@ -17,8 +19,11 @@ pub fn read_cookbook(folder: Path) -> Cookbook {
   )
 }
 
-pub fn read_menus(folder: Path, cookbook: Cookbook) -> Set<MenuItem> {
-  kitchen.read_menus(io.read_text("{folder}/menus.csv"), cookbook)
+pub fn read_kitchen(folder: Path, today: Date) -> Kitchen {
+  cookbook = read_cookbook(folder)
+  menus = kitchen.read_menus(io.read_text("{folder}/menus.csv"), cookbook)
+  flights = kitchen.read_flights(io.read_text("{folder}/flights.csv"), menus, today)
+  Kitchen { cookbook, menus, flights }
 }
 
 pub fn load_ledger(folder: Path) -> Ledger {
@@ -65,4 +70,8 @@ pub fn write_notices(folder: Path, ledger: Ledger) {
       }
     }
   })
+}
+
+pub fn write_attention(folder: Path, entries: [attention.Entry]) {
+  io.save("{folder}/attention.csv", attention.to_csv(entries))
 }

@@ -13,6 +13,8 @@ pub data Flight { date: Date, number: Text, airline: Airline, meal: Text }
 
 pub Flight is Ordered
 
+pub data Kitchen { cookbook: Cookbook, menus: Set<MenuItem>, flights: List<Flight> }
+
 const list_separators = ascii_set(";,")
 
 pub fn read_cookbook(recipes_csv: Str, sheets_csv: Str, stock_csv: Str) -> Cookbook {

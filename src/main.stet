@@ -8,14 +8,14 @@ import ./account { Acknowledgement }
 import ./airline { Reference }
 import ./folder
 import ./ledger { Ledger }
+import ./review { Review }
 import ./rows { InputError }
-import ./schedule { Schedule }
 import ./status
 import ./wording
 
 // Tells each airline how its meals differ from the declarations that it last accepted.
 type Command =
-  | run(kitchen: cli.File, RunOptions)                    // issue notices
+  | run(kitchen: cli.File, RunOptions)                    // write notices and attention.csv
   | ack(kitchen: cli.File, notices: Notices, AckOptions)  // record that notices were acknowledged
   | status(kitchen: cli.File, StatusOptions)              // list the outstanding notices
   | show(kitchen: cli.File, meal: Text, ShowOptions)      // explain a meal's declaration
@@ -76,24 +76,11 @@ fn run(path: Path, options: RunOptions) -> Text {
   _lock = io.lock("{path}/")
   var ledger = folder.load_ledger(path)
   today = working_date(options.today, ledger)
-  cookbook = folder.read_cookbook(path)
-  menus = folder.read_menus(path, cookbook)
-
-  var issued = List<Text>()
-  for name, items in menus.keys().group_by(item => item.meal) {
-    meal = cookbook.meal(name)
-    current = Schedule.of(meal, today)
-    for item in items {
-      if ledger.notify(item.airline, meal, current, today) is some(reference) {
-        issued.push("{reference}  {name}\n")
-      }
-    }
-  }
-
+  review = Review.of(folder.read_kitchen(path, today), edit ledger, today)
   folder.save_ledger(path, ledger)
   folder.write_notices(path, ledger)
-  counts = "{issued.size.with_noun("new notice", "new notices")}, {ledger.outstanding_count()} outstanding."
-  "{issued.sorted().join("")}{counts}\n"
+  folder.write_attention(path, review.flights)
+  review.summary(ledger)
 }
 
 // Records all of the acknowledgements, or none if one is wrong.

@@ -1,4 +1,5 @@
 // These tests run the real main on a simulated machine, whose folder k holds the example kitchen.
+import csv
 import server/scenarios {
   CommandResult, check_all_or_nothing, check_concurrent, read_file, run_command, write_file,
 }
@@ -7,6 +8,7 @@ const recipes: [u8] = embed "../example/recipes.csv"
 const sheets: [u8] = embed "../example/sheets.csv"
 const stock: [u8] = embed "../example/stock.csv"
 const menus: [u8] = embed "../example/menus.csv"
+const flights: [u8] = embed "../example/flights.csv"
 
 fn with_kitchen(scene: fn()) {
   scenarios.run(
@@ -17,6 +19,7 @@ fn with_kitchen(scene: fn()) {
       ("k/sheets.csv", sheets),
       ("k/stock.csv", stock),
       ("k/menus.csv", menus),
+      ("k/flights.csv", flights),
     ],
     scene,
   )
@@ -199,6 +202,33 @@ test "a change stays outstanding for each airline until it acknowledges that exa
       """
     expect output("status k --all")
       .contains("SK-0003  risotto      2025-03-03  acknowledged 2025-03-03 by Ann\n")
+  })
+}
+
+fn attention_rows() -> List<Text> {
+  csv.rows(contents("attention.csv"), ',')[1..].map(row => row.join("|"))
+}
+
+test "flights are listed until their own airline acknowledges" with scenarios {
+  with_substitution(() => {
+    expect output(run_on_3rd).ends_with("3 meals on flights need attention.\n")
+    added = "celery: absent -> contains; gluten: absent -> may contain"
+    claims = "May contain gluten. Claims: vegetarian, vegan, halal, dairy free."
+    expected: List<Text> = [
+      "2025-03-11|NW101|NW|chicken pie|label unsafe|NW-0003|celery: absent -> contains"
+        + "|Contains celery, gluten, milk, soya. Claims: halal.",
+      "2025-03-11|SK22|SK|risotto|label unsafe|SK-0003|{added}; gluten free: no longer claimed"
+        + "|Contains celery, soya. {claims}",
+      "2025-03-14|NW305|NW|risotto|label unsafe|NW-0004|{added}; soya: contains -> absent; "
+        + "gluten free: no longer claimed|Contains celery. {claims}",
+    ]
+    expect attention_rows() == expected
+
+    _ = output(ack_on_3rd("NW-3 NW-4"))
+    _ = output("run k --today 2025-03-11")
+    expect attention_rows() == [expected[1]]
+    _ = output("run k --today 2025-03-12")
+    expect attention_rows().is_empty()
   })
 }
 

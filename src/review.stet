@@ -1,0 +1,38 @@
+// One run's work, apart from its files: every meal, for every airline that's served it.
+import time { Date }
+import ./airline { Reference }
+import ./attention
+import ./kitchen { Kitchen, MenuItem }
+import ./ledger { Ledger }
+import ./schedule { Schedule }
+
+pub data Review { issued: List<(Reference, Text)> = [], flights: List<attention.Entry> = [] }
+
+pub fn Review.of(kitchen: Kitchen, edit ledger: Ledger, today: Date) -> Review {
+  flights_by_item =
+    kitchen.flights.group_by(flight => MenuItem { airline: flight.airline, meal: flight.meal })
+  var review = Review {}
+  for name, items in kitchen.menus.keys().group_by(item => item.meal) {
+    meal = kitchen.cookbook.meal(name)
+    current = Schedule.of(meal, today)
+    for item in items {
+      if ledger.notify(item.airline, meal, current, today) is some(reference) {
+        review.issued.push((reference, name))
+      }
+
+      flights = flights_by_item.get(item) else continue
+      review.flights.append(attention.review(flights, ledger.accounts[item.airline], meal, current))
+    }
+  }
+
+  review.issued.sort_by(((reference, _)) => (reference.airline[..], reference.number))
+  review
+}
+
+pub fn Review.summary(self, ledger: Ledger) -> Text {
+  var text = ""
+  for (reference, meal) in @issued { text.add("{reference}  {meal}\n") }
+  text.add("{@issued.size.with_noun("new notice", "new notices")}, ")
+  text.add("{ledger.outstanding_count()} outstanding.\n")
+  text + "{@flights.size.with_noun("meal on a flight needs", "meals on flights need")} attention.\n"
+}
