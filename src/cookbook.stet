@@ -21,7 +21,7 @@ spec fn is_chain(cookbook: Cookbook, meal: Text, chain: [Text]) -> Bool {
 }
 
 // Returns the meal and all that's in it, nearest first.
-fn Cookbook.parts_of(self, meal: Text) -> List<Text> {
+pub fn Cookbook.parts_of(self, meal: Text) -> List<Text> {
   claim result.has(meal)
   claim is_closed(self, result)
 

@@ -9,8 +9,16 @@ import ./wording
 
 pub fn compose(airline: Airline, account: Account, notice: Notice) -> Text {
   reference = Reference { airline, number: notice.number }
-  var text = """
+  """
     MEAL NOTICE {reference}
+    {body(airline, account, notice)}
+    Please acknowledge {reference} by its number. It stays outstanding until you do.
+
+    """
+}
+
+pub fn body(airline: Airline, account: Account, notice: Notice) -> Text {
+  var text = """
     Airline: {airline}
     Meal:    {notice.meal.name}
     Issued:  {notice.issued}
@@ -35,7 +43,7 @@ pub fn compose(airline: Airline, account: Account, notice: Notice) -> Text {
     text.add("{traced(gap.source)}, first needed on {gap.first_day}\n")
   }
 
-  text + "\nPlease acknowledge {reference} by its number. It stays outstanding until you do.\n"
+  text
 }
 
 fn comparison(account: Account, earlier_number: Int, notice: Notice) -> Text {

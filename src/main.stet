@@ -11,6 +11,7 @@ import ./ledger { Ledger }
 import ./review { Review }
 import ./rows { InputError }
 import ./status
+import ./warnings
 import ./wording
 
 // Tells each airline how its meals differ from the declarations that it last accepted.
@@ -21,7 +22,8 @@ type Command =
   | show(kitchen: cli.File, meal: Text, ShowOptions)      // explain a meal's declaration
 
 data RunOptions {
-  today: Date?,  // run as of an earlier date
+  dry_run: Bool,  // print drafts of the notices, and change nothing
+  today: Date?,   // run as of an earlier date
 }
 
 type Notices = List<Text> where it.size > 0
@@ -72,11 +74,21 @@ fn working_date(requested: Date?, ledger: Ledger) -> Date {
 fn run(path: Path, options: RunOptions) -> Text {
   // No airline can be sent a notice whose number a crash could free again.
   claim before folder.write_notices(_, written) { folder.save_ledger(ledger: written) returned _ }
+  claim if options.dry_run {
+    folder.save_ledger never called and folder.write_attention never called
+  }
 
   _lock = io.lock("{path}/")
   var ledger = folder.load_ledger(path)
   today = working_date(options.today, ledger)
-  review = Review.of(folder.read_kitchen(path, today), edit ledger, today)
+  kitchen = folder.read_kitchen(path, today)
+  for warning in warnings.find(kitchen.cookbook, kitchen.menus.map(item => item.meal), today) {
+    io.print_error("meal-notices: warning: {warning}")
+  }
+
+  review = Review.of(kitchen, edit ledger, today)
+  if options.dry_run { return review.drafts(ledger) }
+
   folder.save_ledger(path, ledger)
   folder.write_notices(path, ledger)
   folder.write_attention(path, review.flights)

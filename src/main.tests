@@ -232,6 +232,40 @@ test "flights are listed until their own airline acknowledges" with scenarios {
   })
 }
 
+test "a dry run prints drafts with no numbers, and changes nothing" with scenarios {
+  with_substitution(() => {
+    before = (contents("ledger.json"), contents("attention.csv"))
+    printed = output("{run_on_3rd} --dry-run")
+    expect printed.starts_with("DRAFT\nAirline: NW\n")
+      and printed.contains("celery: absent -> contains")
+    expect printed.ends_with("A run would issue 3 notices, and list 3 meals on flights.\n")
+    expect not printed.contains("NW-0003") and read_file("k/notices/NW-0003.txt") is none
+    expect (contents("ledger.json"), contents("attention.csv")) == before
+  })
+}
+
+test "a run warns of misspelled rows, contradictory sheets and what's missing" with scenarios {
+  with_kitchen(() => {
+    edit_file("recipes.csv", "white sauce,cream", "white sause,cream")
+    edit_file("sheets.csv", "Arborio,none", "Arborio,eggs")
+    edit_file("stock.csv", "Sunfield Melon,,", "Market Melon,,2025-03-20")
+    ran = run_command(run_on_3rd)
+    expect ran.exit_code == 0
+    expect ran.stderr.replace("meal-notices: warning: ", "") == """
+      recipes.csv: no meal on a menu uses white sause
+      stock.csv: no meal on a menu uses cream
+      sheets.csv: the allergens of Po Arborio rule out vegan
+      melon (Market Melon, no sheet) is needed on 2025-03-03
+      melon (no stock listed) is needed on 2025-03-21
+
+      """
+    expect attention_rows().has(
+      "2025-03-11|SK22|SK|fruit plate|allergens unknown|SK-0002|melon (Market Melon, no sheet)"
+        + "|ALLERGENS UNKNOWN: none can be ruled out. Claims: none."
+    )
+  })
+}
+
 test "one wrong number records no acknowledgement" with scenarios {
   with_kitchen(() => {
     _ = output(run_on_3rd)

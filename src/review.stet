@@ -4,6 +4,7 @@ import ./airline { Reference }
 import ./attention
 import ./kitchen { Kitchen, MenuItem }
 import ./ledger { Ledger }
+import ./letter
 import ./schedule { Schedule }
 
 pub data Review { issued: List<(Reference, Text)> = [], flights: List<attention.Entry> = [] }
@@ -35,4 +36,18 @@ pub fn Review.summary(self, ledger: Ledger) -> Text {
   text.add("{@issued.size.with_noun("new notice", "new notices")}, ")
   text.add("{ledger.outstanding_count()} outstanding.\n")
   text + "{@flights.size.with_noun("meal on a flight needs", "meals on flights need")} attention.\n"
+}
+
+// Returns the new notices' text, without their numbers. A draft's number may go to another notice,
+// so no airline must be able to quote it.
+pub fn Review.drafts(self, ledger: Ledger) -> Text {
+  var text = ""
+  for (reference, _) in @issued {
+    account = ledger.accounts[reference.airline]
+    notice = account.notice(reference.number) else panic("it was just issued")
+    text.add("DRAFT\n{letter.body(reference.airline, account, notice)}\n")
+  }
+
+  text.add("A run would issue {@issued.size.with_noun("notice", "notices")}, ")
+  text + "and list {@flights.size.with_noun("meal on a flight", "meals on flights")}.\n"
 }

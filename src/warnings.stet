@@ -1,0 +1,40 @@
+// Things in the kitchen's files that don't stop a run, but that someone should look at.
+import time { Date }
+import ./cookbook { Cookbook }
+import ./wording
+
+pub fn find(cookbook: Cookbook, meals: [Text], today: Date) -> List<Text> {
+  served = Set.of(meals.flat_map(meal => cookbook.parts_of(meal)))
+  var found = Set<Text>()
+
+  // A row under a misspelled name is in no meal, so its allergens would go unnoticed.
+  for recipe, _ in cookbook.recipes {
+    if not served.has(recipe) {
+      _ = found.add("recipes.csv: no meal on a menu uses {recipe}")
+    }
+  }
+
+  for ingredient, stocks in cookbook.stocks {
+    if not served.has(ingredient) {
+      _ = found.add("stock.csv: no meal on a menu uses {ingredient}")
+    }
+
+    for stock in stocks {
+      sheet = stock.sheet else continue
+      dropped = sheet.suitable_for.filter(diet => sheet.contradicts(diet))
+      if dropped.is_empty() { continue }
+      _ = found.add(
+        "sheets.csv: the allergens of {stock.product} rule out {wording.diet_list(dropped)}"
+      )
+    }
+  }
+
+  for name in served {
+    if cookbook.recipes.has(name) { continue }
+    for gap in cookbook.meal(name).gaps_from(today) {
+      _ = found.add("{wording.source_name(gap.source)} is needed on {gap.first_day}")
+    }
+  }
+
+  found.keys()
+}
