@@ -118,7 +118,14 @@ fn acknowledge(path: Path, notices: [Text], options: AckOptions) -> Text {
 
 fn list_notices(path: Path, options: StatusOptions) -> Text {
   _lock = io.lock("{path}/", shared: true)
-  status.report(folder.load_ledger(path), options.all)
+  ledger = folder.load_ledger(path)
+
+  // In the wrong folder, "nothing is outstanding" would be a false comfort.
+  if ledger.accounts.is_empty() {
+    fail Refusal { message: "no notice has been issued in that folder" }
+  }
+
+  status.report(ledger, options.all)
 }
 
 fn show(path: Path, typed_name: Str, options: ShowOptions) -> Text {

@@ -82,6 +82,7 @@ test "show never calls a meal with a missing sheet allergen free" with scenarios
 
 test "each kind of failure has its exit code" with scenarios {
   with_kitchen(() => {
+    expect run_command("status k") == refused("no notice has been issued in that folder")
     expect run_command("show k stew") == refused("stew has no recipe and no stock")
     expect run_command("show k risotto --on soon").exit_code == 2
     expect run_command("show x stew") == refused("x/recipes.csv: no such file or folder", 3)
