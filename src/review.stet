@@ -34,7 +34,7 @@ pub fn Review.summary(self, ledger: Ledger) -> Text {
   var text = ""
   for (reference, meal) in @issued { text.add("{reference}  {meal}\n") }
   text.add("{@issued.size.with_noun("new notice", "new notices")}, ")
-  text.add("{ledger.outstanding_count()} outstanding.\n")
+  text.add("{ledger.outstanding_count().with_commas()} outstanding.\n")
   text + "{@flights.size.with_noun("meal on a flight needs", "meals on flights need")} attention.\n"
 }
 
