@@ -36,15 +36,6 @@ spec fn is_closed(cookbook: Cookbook, parts: [Text]) -> Bool {
   }
 }
 
-proof fn chain_stays_inside(cookbook: Cookbook, meal: Text, parts: [Text], chain: [Text]) {
-  require parts.has(meal), is_closed(cookbook, parts)
-  claim if is_chain(cookbook, meal, chain) { parts.has(chain[chain.size - 1]) }
-
-  if chain.size > 1 {
-    chain_stays_inside(cookbook, meal, parts, chain[..chain.size - 1])
-  }
-}
-
 // A component that has neither a recipe nor stock stays in the meal, as an unknown ingredient.
 pub fn Cookbook.meal(self, name: Text) -> Meal {
   // Every bought ingredient is found, at any depth, and comes with all of its stocks.
@@ -61,8 +52,6 @@ pub fn Cookbook.meal(self, name: Text) -> Meal {
   parts = @parts_of(name)
   prove every chain: List<Text> {
     if is_chain(self, name, chain) { parts.has(chain[chain.size - 1]) }
-  } by {
-    chain_stays_inside(self, name, parts, chain)
   }
 
   users = @users_among(parts)
