@@ -50,6 +50,11 @@ pub fn Account.is_outstanding(self, number: Int) -> Bool {
 }
 
 pub fn Account.latest(self, meal: Str) -> read Notice? {
+  claim if result is some(found) { @notices.has(found) and found.meal.name == meal }
+  claim every notice in @notices {
+    if notice.meal.name == meal { result is some(found) and notice.number <= found.number }
+  }
+
   @notices[try @notices.find_last_where(notice => notice.meal.name == meal)]
 }
 
