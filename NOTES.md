@@ -5,6 +5,7 @@
 - **Which allergens?** The spec names none, so they're the fourteen of UK and EU law, as groups. A swap of almonds for cashews, or wheat for barley, changes no declaration.
 - **Are labels reprinted once a notice is acknowledged?** The program can't see labels. It takes a flight's labels to say what the airline has accepted for that day.
 - **Do the dates of a changeover count cooking days or flying days?** They're taken as flying days, so old stock's last day has to allow for sauces and meals that were made ahead.
+- **Should a recipe or stock that no menu uses stop a run?** It only gets a warning, since kitchens keep seasonal recipes. But it may be a misspelled row, whose allergens are then missing from the meal that it was meant for.
 
 ## Rules that must always hold
 1. A meal declares every allergen of everything in it, however deeply its recipes nest, and makes only the dietary claims that everything in it supports.
@@ -14,3 +15,22 @@
 5. A change stays outstanding for each airline until it acknowledges that exact notice.
 6. A notice's number is never used again, and what it says never changes.
 7. A flight is left off the attention list only if its meal is fully known, and is just what its airline accepted for that day.
+
+## Other rules
+- A notice covers one meal for one airline, on every day from its date onward. So an accepted changeover needs no more notices as it happens, but moving its dates does.
+- A meal that's new to an airline gets a first notice, with its full declaration.
+- A substitution that changes no allergen and no claim gets no notice. Earlier notices go on naming the products of their time.
+- A change that's taken back gets a notice of its own, even if the first was never acknowledged.
+- If an airline accepts an out-of-date notice that its latest wasn't compared with, the next run issues a fresh comparison.
+- A meal that leaves a menu gets no more notices, but those it has stay outstanding.
+- "May contain" rules out gluten free and dairy free, but not vegetarian or vegan. A claim that a sheet's own allergens rule out is dropped, with a warning.
+- An edit to a sheet applies to every day. For a product that's reformulated on a date, list the new version under another name.
+- A component with no recipe, and no stock on some day, counts as a missing sheet on that day.
+- Names match whatever their case and spacing. Recipes and ingredients are printed in lower case.
+- A notice gives one shortest route to each recipe that uses the ingredient, not every route.
+- Any of these stops a run before it writes: a recipe that contains itself, a name that's both a recipe and stock, two sheets for a product, an unknown allergen or claim, a menu's unknown meal, or a coming flight whose meal isn't on its airline's menu.
+- Flights before today are ignored.
+- `--today` can't be in the future, or before the last notice.
+- `ack` records nothing if one of its numbers is wrong. Acknowledging twice keeps the first date and name.
+- A notice's file is written again if it's missing, and is never overwritten.
+- A ledger that's damaged, or lacks a notice that's in notices/, is refused. So is `status` before the first notice.
