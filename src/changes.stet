@@ -32,11 +32,20 @@ pub fn between(before: Declaration, after: Declaration) -> List<Change> {
   changed = Allergen.all.filter(allergen => before.presence(allergen) != after.presence(allergen))
   lost = before.suitable_for.filter(diet => not after.suitable_for.has(diet))
   gained = after.suitable_for.filter(diet => not before.suitable_for.has(diet))
-  changed.map(
+  moves = changed.map(
     allergen => Change.allergen(allergen, before.presence(allergen), after.presence(allergen))
   )
-    + lost.map(diet => Change.claim_lost(diet))
-    + gained.map(diet => Change.claim_gained(diet))
+
+  // Without this step, the first claim takes half a minute to prove.
+  prove every allergen: Allergen {
+    before.presence(allergen) == after.presence(allergen)
+      or moves.has(:allergen(allergen, before.presence(allergen), after.presence(allergen)))
+  } by {
+    prove Allergen.all.has(allergen)
+    prove before.presence(allergen) == after.presence(allergen) or changed.has(allergen)
+  }
+
+  moves + lost.map(diet => Change.claim_lost(diet)) + gained.map(diet => Change.claim_gained(diet))
 }
 
 // Whether a passenger who trusts the earlier declaration could be harmed or misled.

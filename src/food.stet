@@ -26,6 +26,11 @@ pub table Presence | risk: Int | words: Str {
   contains         | 3         | "contains"
 }
 
+claim Presence.absent.risk
+  < Presence.may_contain.risk
+  < Presence.unknown.risk
+  < Presence.contains.risk
+
 // What a supplier states about one product.
 pub data Sheet {
   contains: List<Allergen> = [],
@@ -42,12 +47,25 @@ pub data Declaration {
 }
 
 pub fn Declaration.presence(self, allergen: Allergen) -> Presence {
+  claim (result is :contains) == @contains.has(allergen)
+  claim (result is :absent)
+    == (@is_complete and not @contains.has(allergen) and not @may_contain.has(allergen))
+  claim (result is :unknown) == (not @is_complete and not @contains.has(allergen))
+
   if @contains.has(allergen) { return :contains }
   if not @is_complete { return :unknown }
   if @may_contain.has(allergen) { :may_contain } else { :absent }
 }
 
 pub fn presence_in(sheet: Sheet?, allergen: Allergen) -> Presence {
+  // Only a sheet can rule an allergen out, and only by naming it in neither list.
+  claim (result is :unknown) == (sheet is none)
+  claim if sheet is some(given) {
+    (result is :contains) == given.contains.has(allergen)
+      and (result is :absent)
+        == (not given.contains.has(allergen) and not given.may_contain.has(allergen))
+  }
+
   stated = sheet else return :unknown
   if stated.contains.has(allergen) { return :contains }
   if stated.may_contain.has(allergen) { :may_contain } else { :absent }
@@ -68,7 +86,22 @@ pub fn Sheet.contradicts(self, diet: Diet) -> Bool {
 }
 
 pub fn supports(sheet: Sheet?, diet: Diet) -> Bool {
+  claim result == (sheet is some(given) and given.suitable_for.has(diet) and allows(given, diet))
+
   sheet is some(stated) and stated.suitable_for.has(diet) and not stated.contradicts(diet)
+}
+
+// Whether the sheet's own allergens leave room for the claim.
+spec fn allows(sheet: Sheet, diet: Diet) -> Bool {
+  has_seafood =
+    sheet.contains.has(:fish) or sheet.contains.has(:crustaceans) or sheet.contains.has(:molluscs)
+  match diet {
+    :vegetarian => not has_seafood
+    :vegan => not has_seafood and not sheet.contains.has(:milk) and not sheet.contains.has(:eggs)
+    :gluten_free => not sheet.contains.has(:gluten) and not sheet.may_contain.has(:gluten)
+    :dairy_free => not sheet.contains.has(:milk) and not sheet.may_contain.has(:milk)
+    :halal | :kosher => true
+  }
 }
 
 // Declares a food that's made of these products. A none is a product that has no sheet.
@@ -88,6 +121,9 @@ pub fn declare(sheets: [Sheet?]) -> Declaration {
   claim every diet: Diet {
     result.suitable_for.has(diet) == every sheet in sheets { supports(sheet, diet) }
   }
+
+  // A label prints this list as it is, so it has no allergen that's declared some other way.
+  claim every allergen in result.may_contain { result.presence(allergen) is :may_contain }
 
   is_complete = sheets.all(sheet => sheet is not none)
   contains = Allergen.all.filter(allergen => is_in_any(sheets, allergen, :contains))
