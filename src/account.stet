@@ -25,6 +25,8 @@ pub type Account {
   pub readonly acknowledgements: Map<Int, Acknowledgement> = Map(),
 }
   claim every index, notice in @notices { notice.number == index + 1 }
+  claim every notice in @notices { notice.schedule.starts_on(notice.issued) }
+  claim every i in 1..@notices.size { @notices[i - 1].issued <= @notices[i].issued }
   claim every number, _ in @acknowledgements { 1 <= number <= @notices.size }
   claim every method { keeps_history(old self, self) }
 
@@ -103,6 +105,8 @@ fn Account.needs_notice(self, meal: Str, current: Schedule, today: Date) -> Bool
 
 // Issues a notice if the airline needs one.
 pub fn Account.notify(edit self, meal: Meal, current: Schedule, today: Date) {
+  require current.starts_on(today)
+  require (@notices.last()?.issued else today) <= today
   claim is_informed(self, meal.name, current, today)
   claim @notices.size
     == old @notices.size + if is_informed(old self, meal.name, current, today) { 0 } else { 1 }

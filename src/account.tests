@@ -1,3 +1,4 @@
+import json
 import ./food { Allergen }
 import ./samples { accept, march, notify, product, soup, soup_with }
 
@@ -57,4 +58,12 @@ test "a notice can't be acknowledged before it's issued, or twice" {
   expect airline.acknowledge(each(0, 2, Int.min_value()), late) is :no_such_notice
   expect airline.acknowledge(1, late) is :already_recorded
   expect airline == told_of([])
+}
+
+test "saved notices that aren't in date order are refused" {
+  var airline = told_of([])
+  expect notify(edit airline, soup_with(:milk), 2)
+  saved = json.encode(airline)
+  expect json.decode<Account>(saved) == airline
+  expect json.decode<Account>(saved.replace("2025-03-01", "2025-03-03")) fails json.Error { .. }
 }

@@ -135,6 +135,23 @@ test "a ledger that's damaged or out of date is refused, and left as it is" with
   })
 }
 
+test "a ledger whose dates don't fit together is refused before a notice is built on it"
+    with scenarios {
+  with_kitchen(() => {
+    substitute_stock()
+    _ = output(run_on_3rd)
+    (sound, damaged) = each(
+      (`"start":"2025-03-03"`, `"start":"2025-03-08"`),  // A notice doesn't cover its first days.
+      (`"start":"2025-03-10"`, `"start":"2025-03-20"`),  // Its periods are out of order.
+    )
+    edit_file("ledger.json", sound, damaged)
+    before = contents("ledger.json")
+    ran = run_command(run_on_3rd)
+    expect ran.exit_code == 1 and ran.stderr.contains("ledger.json: it's damaged")
+    expect contents("ledger.json") == before
+  })
+}
+
 fn ack_on_3rd(notices: Str) -> Text { "ack k {notices} --today 2025-03-03" }
 
 // Both airlines accept their first declarations, and then the stock is substituted.
