@@ -32,7 +32,7 @@ pub type Account {
 
 pub Account is Json
 
-spec fn keeps_history(before: Account, after: Account) -> Bool {
+pub spec fn keeps_history(before: Account, after: Account) -> Bool {
   before.notices.size <= after.notices.size
     and every index, notice in before.notices { identical(after.notices[index], notice) }
     and every number, recorded in before.acknowledgements {
@@ -43,11 +43,18 @@ spec fn keeps_history(before: Account, after: Account) -> Bool {
 pub fn Account.new() -> Account { Account {} }
 
 pub fn Account.notice(self, number: Int) -> read Notice? {
+  claim if result is some(found) { @notices.has(found) and found.number == number }
+  claim every notice in @notices {
+    if notice.number == number { result == notice }
+  }
+
   if not 1 <= number <= @notices.size { return none }
   @notices[number - 1]
 }
 
 pub fn Account.is_outstanding(self, number: Int) -> Bool {
+  claim result == (@notice(number) is not none and @acknowledgements.get(number) is none)
+
   1 <= number <= @notices.size and not @acknowledgements.has(number)
 }
 
@@ -81,7 +88,7 @@ pub fn Account.accepted(self, meal: Str) -> read Notice? {
 
 // The airline's latest notice is still true. And either what it accepted is true too, or that
 // latest notice is outstanding, and was compared with what it accepted.
-spec fn is_informed(account: Account, meal: Str, current: Schedule, today: Date) -> Bool {
+pub spec fn is_informed(account: Account, meal: Str, current: Schedule, today: Date) -> Bool {
   latest = account.latest(meal) else return false
   if not agree(latest.schedule, current, today) { return false }
   accepted = account.accepted(meal) else return account.is_outstanding(latest.number)
@@ -103,6 +110,23 @@ fn Account.needs_notice(self, meal: Str, current: Schedule, today: Date) -> Bool
     and not accepted.schedule.agrees_with(current, today)
 }
 
+// Whether the notice records this meal, and refers to the notices that the airline had before it.
+pub spec fn is_drawn_up(
+  notice: Notice,
+  before: Account,
+  meal: Meal,
+  current: Schedule,
+  today: Date,
+) -> Bool {
+  previous = before.latest(meal.name)?.number
+  notice.meal == meal
+    and notice.schedule == current
+    and notice.issued == today
+    and notice.baseline == before.accepted(meal.name)?.number
+    and notice.replaces
+      == if previous is some(number) and before.is_outstanding(number) { previous } else { none }
+}
+
 // Issues a notice if the airline needs one.
 pub fn Account.notify(edit self, meal: Meal, current: Schedule, today: Date) {
   require current.starts_on(today)
@@ -110,6 +134,17 @@ pub fn Account.notify(edit self, meal: Meal, current: Schedule, today: Date) {
   claim is_informed(self, meal.name, current, today)
   claim @notices.size
     == old @notices.size + if is_informed(old self, meal.name, current, today) { 0 } else { 1 }
+
+  claim every notice in @notices[old @notices.size..] {
+    is_drawn_up(notice, old self, meal, current, today)
+  }
+
+  // The airline's other meals stand as they did.
+  claim every other: Text {
+    other == meal.name
+      or (@latest(other) == (old self).latest(other)
+        and @accepted(other) == (old self).accepted(other))
+  }
 
   // A new notice settles nothing, even if it takes back a change.
   claim every number: Int {
@@ -140,6 +175,9 @@ pub fn Account.acknowledge(edit self, number: Int, acknowledgement: Acknowledgem
   }
 
   claim (result is :recorded) == (old self).is_outstanding(number)
+  claim (result is :no_such_notice) == ((old self).notice(number) is none)
+  claim if result is :recorded { @acknowledgements.get(number) == acknowledgement }
+  claim identical(@notices, old @notices)
 
   if @notice(number) is none { return :no_such_notice }
   if @acknowledgements.has(number) { return :already_recorded }

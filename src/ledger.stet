@@ -1,14 +1,22 @@
 // Every airline's account. This is all that the program remembers between runs.
 import json { Json }
 import time { Date }
-import ./account { Account, Acknowledgement, Outcome }
+import ./account { Account, Acknowledgement, Outcome, is_drawn_up, is_informed, keeps_history }
 import ./airline { Airline, Reference }
 import ./meal { Meal }
 import ./schedule { Schedule }
 
 pub type Ledger { pub readonly accounts: Map<Airline, Account> }
+  claim every method { keeps_records(old self, self) }
 
 pub Ledger is Json { is_saved = true }
+
+// No notice or acknowledgement is changed or lost, whether or not it's still outstanding.
+pub spec fn keeps_records(before: Ledger, after: Ledger) -> Bool {
+  every airline, was in before.accounts {
+    after.accounts.get(airline) is some(now) and keeps_history(was, now)
+  }
+}
 
 pub fn Ledger.new() -> Ledger { Ledger { accounts: Map() } }
 
@@ -24,6 +32,11 @@ spec fn Ledger.is_outstanding(self, reference: Reference) -> Bool {
   @accounts.get(reference.airline) is some(account) and account.is_outstanding(reference.number)
 }
 
+// An airline that has had no notice yet has an empty account.
+pub spec fn Ledger.account_of(self, airline: Airline) -> Account {
+  @accounts.get(airline) else Account()
+}
+
 // Issues a notice if the airline needs one, and returns its reference.
 pub fn Ledger.notify(
   edit self,
@@ -32,6 +45,34 @@ pub fn Ledger.notify(
   current: Schedule,
   today: Date,
 ) -> Reference? {
+  spec before = (old self).account_of(airline)
+  claim is_informed(@account_of(airline), meal.name, current, today)
+  claim (result is none) == is_informed(before, meal.name, current, today)
+
+  // The notice that's returned is the only one added, and it records this meal.
+  claim @account_of(airline).notices.size
+    == before.notices.size + if result is none { 0 } else { 1 }
+  claim if result is some(issued) {
+    issued.airline == airline
+      and @account_of(airline).notice(issued.number) is some(notice)
+      and is_drawn_up(notice, before, meal, current, today)
+  }
+
+  // The airline stays informed of its other meals, and no other airline is touched.
+  claim every other: Text {
+    every schedule: Schedule {
+      if other != meal.name and is_informed(before, other, schedule, today) {
+        is_informed(@account_of(airline), other, schedule, today)
+      }
+    }
+  }
+
+  claim every other: Airline {
+    other == airline or identical(@accounts.get(other), (old @accounts).get(other))
+  }
+
+  // It settles nothing.
+  claim identical(@account_of(airline).acknowledgements, before.acknowledgements)
   claim every other: Reference {
     if (old self).is_outstanding(other) { @is_outstanding(other) }
   }
@@ -53,6 +94,10 @@ pub fn Ledger.acknowledge(
   claim every other: Reference {
     @is_outstanding(other) == ((old self).is_outstanding(other) and other != reference)
   }
+
+  claim (result is :recorded) == (old self).is_outstanding(reference)
+  claim (result is :no_such_notice) == not (old self).has(reference)
+  claim every other: Reference { @has(other) == (old self).has(other) }
 
   edit account = @accounts.get(reference.airline) else return :no_such_notice
   account.acknowledge(reference.number, acknowledgement)
