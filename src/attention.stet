@@ -38,14 +38,10 @@ fn assess(actual: Declaration, accepted: Declaration?, pending: [Declaration?]) 
 
   // The two mild concerns are only for labels that can't harm or mislead a passenger.
   claim if result == :label_outdated or result == :approval_pending {
-    accepted is some(label)
-      and every allergen: Allergen {
-        actual.presence(allergen).risk <= label.presence(allergen).risk
-      }
-      and every diet: Diet {
-        if label.suitable_for.has(diet) { actual.suitable_for.has(diet) }
-      }
+    accepted is some(label) and is_safe(label, actual)
   }
+
+  claim if result is some(concern) { applies(concern, actual, accepted) }
 
   if not actual.is_complete { return :unknown }
   label = accepted else return :never_approved
@@ -59,10 +55,10 @@ fn assess(actual: Declaration, accepted: Declaration?, pending: [Declaration?]) 
 
 // Reviews one airline's flights that serve one meal, none of them before `current` starts.
 pub fn review(flights: [Flight], account: Account, meal: Meal, current: Schedule) -> List<Entry> {
-  claim every flight in flights {
-    any entry in result { entry.flight == flight }
-      or is_cleared(flight.date, current, account, meal.name)
-  }
+  // Every flight that isn't cleared is listed, once, and no other.
+  claim result.map(entry => entry.flight)
+    == flights.filter(flight => not is_cleared(flight.date, current, account, meal.name))
+  claim every entry in result { is_accurate(entry, current, account, meal.name) }
 
   accepted = account.accepted(meal.name)
   pending = account.notices.filter(
@@ -70,10 +66,9 @@ pub fn review(flights: [Flight], account: Account, meal: Meal, current: Schedule
   )
   var entries = List<Entry>()
   for index, flight in flights {
-    invariant every done in flights[..index] {
-      any entry in entries { entry.flight == done }
-        or is_cleared(done.date, current, account, meal.name)
-    }
+    invariant entries.map(entry => entry.flight)
+      == flights[..index].filter(done => not is_cleared(done.date, current, account, meal.name))
+    invariant every entry in entries { is_accurate(entry, current, account, meal.name) }
 
     day = flight.date
     actual = current.on(day) else panic("flights that have left aren't reviewed")
@@ -96,10 +91,48 @@ pub fn review(flights: [Flight], account: Account, meal: Meal, current: Schedule
   entries
 }
 
-spec fn is_cleared(day: Date, current: Schedule, account: Account, meal: Str) -> Bool {
+// The meal is fully known that day and is what the airline accepted, and no later notice has told
+// the airline otherwise.
+pub spec fn is_cleared(day: Date, current: Schedule, account: Account, meal: Str) -> Bool {
   actual = current.on(day) else return false
   accepted = account.accepted(meal) else return false
-  actual.is_complete and accepted.schedule.on(day) == actual
+  actual.is_complete and accepted.schedule.on(day) == actual and every notice in account.notices {
+    if notice.meal.name == meal and notice.number > accepted.number {
+      notice.schedule.on(day) == actual
+    }
+  }
+}
+
+// Whether a listed flight has the correct label, the right concern and the notice that's awaited.
+pub spec fn is_accurate(entry: Entry, current: Schedule, account: Account, meal: Str) -> Bool {
+  day = entry.flight.date
+  latest = account.latest(meal)?.number
+  current.on(day) == entry.actual
+    and applies(entry.concern, entry.actual, account.accepted(meal)?.schedule.on(day))
+    and entry.awaited
+      == if latest is some(number) and account.is_outstanding(number) { latest } else { none }
+}
+
+// This is the README's table of concerns. Just one applies to any flight.
+spec fn applies(concern: Concern, actual: Declaration, accepted: Declaration?) -> Bool {
+  if not actual.is_complete { return concern is :unknown }
+  label = accepted else return concern is :never_approved
+  match concern {
+    :unknown | :never_approved => false
+    :label_unsafe => not is_safe(label, actual)
+    :label_outdated => is_safe(label, actual) and label != actual
+    :approval_pending => label == actual
+  }
+}
+
+// Whether the label can't harm or mislead a passenger who is served this meal.
+spec fn is_safe(label: Declaration, actual: Declaration) -> Bool {
+  every allergen: Allergen {
+    actual.presence(allergen).risk <= label.presence(allergen).risk
+  }
+    and every diet: Diet {
+      if label.suitable_for.has(diet) { actual.suitable_for.has(diet) }
+    }
 }
 
 // Returns the list for a spreadsheet, soonest flight first.
