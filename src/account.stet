@@ -89,6 +89,7 @@ pub fn Account.accepted(self, meal: Str) -> read Notice? {
 // The airline's latest notice is still true. And either what it accepted is true too, or that
 // latest notice is outstanding, and was compared with what it accepted.
 pub spec fn is_informed(account: Account, meal: Str, current: Schedule, today: Date) -> Bool {
+  opaque
   latest = account.latest(meal) else return false
   if not agree(latest.schedule, current, today) { return false }
   accepted = account.accepted(meal) else return account.is_outstanding(latest.number)
@@ -125,6 +126,37 @@ pub spec fn is_drawn_up(
     and notice.baseline == before.accepted(meal.name)?.number
     and notice.replaces
       == if previous is some(number) and before.is_outstanding(number) { previous } else { none }
+}
+
+// Whether nothing has changed, except that notices of this meal may have been issued.
+pub spec fn only_adds(
+  before: Account,
+  after: Account,
+  meal: Meal,
+  current: Schedule,
+  today: Date,
+) -> Bool {
+  keeps_history(before, after)
+    and identical(after.acknowledgements, before.acknowledgements)
+    and every notice in after.notices[before.notices.size..] {
+      notice.meal == meal and notice.schedule == current and notice.issued == today
+    }
+}
+
+pub proof fn other_meals_stand(
+  before: Account,
+  after: Account,
+  meal: Meal,
+  current: Schedule,
+  today: Date,
+  other: Text,
+) {
+  require only_adds(before, after, meal, current, today), other != meal.name
+  claim after.latest(other) == before.latest(other)
+  claim after.accepted(other) == before.accepted(other)
+  claim every schedule: Schedule {
+    is_informed(after, other, schedule, today) == is_informed(before, other, schedule, today)
+  }
 }
 
 // Issues a notice if the airline needs one.

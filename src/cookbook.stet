@@ -36,18 +36,22 @@ spec fn is_closed(cookbook: Cookbook, parts: [Text]) -> Bool {
   }
 }
 
-// A component that has neither a recipe nor stock stays in the meal, as an unknown ingredient.
-pub fn Cookbook.meal(self, name: Text) -> Meal {
-  // Every bought ingredient is found, at any depth, and comes with all of its stocks.
-  claim every chain: List<Text> {
-    if is_chain(self, name, chain) and not @recipes.has(chain[chain.size - 1]) {
-      any ingredient in result.ingredients { ingredient.name == chain[chain.size - 1] }
+// Every bought ingredient is there, at any depth, and comes with all of its stocks.
+pub spec fn is_traced(meal: Meal, cookbook: Cookbook) -> Bool {
+  opaque
+  every chain: List<Text> {
+    if is_chain(cookbook, meal.name, chain) and not cookbook.recipes.has(chain[chain.size - 1]) {
+      any ingredient in meal.ingredients { ingredient.name == chain[chain.size - 1] }
     }
   }
+    and every ingredient in meal.ingredients {
+      ingredient.stocks == (cookbook.stocks.get(ingredient.name) else [])
+    }
+}
 
-  claim every ingredient in result.ingredients {
-    ingredient.stocks == (@stocks.get(ingredient.name) else [])
-  }
+// A component that has neither a recipe nor stock stays in the meal, as an unknown ingredient.
+pub fn Cookbook.meal(self, name: Text) -> Meal {
+  claim result.name == name and is_traced(result, self)
 
   parts = @parts_of(name)
   prove every chain: List<Text> {

@@ -1,7 +1,9 @@
 // Every airline's account. This is all that the program remembers between runs.
 import json { Json }
 import time { Date }
-import ./account { Account, Acknowledgement, Outcome, is_drawn_up, is_informed, keeps_history }
+import ./account {
+  Account, Acknowledgement, Outcome, is_drawn_up, is_informed, keeps_history, only_adds,
+}
 import ./airline { Airline, Reference }
 import ./meal { Meal }
 import ./schedule { Schedule }
@@ -72,7 +74,7 @@ pub fn Ledger.notify(
   }
 
   // It settles nothing.
-  claim identical(@account_of(airline).acknowledgements, before.acknowledgements)
+  claim only_adds(before, @account_of(airline), meal, current, today)
   claim every other: Reference {
     if (old self).is_outstanding(other) { @is_outstanding(other) }
   }

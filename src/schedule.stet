@@ -35,12 +35,16 @@ spec fn is_right_on(schedule: Schedule, meal: Meal, day: Date) -> Bool {
   schedule.on(day) is some(declared) and describes(declared, meal, day)
 }
 
+pub spec fn is_right_from(schedule: Schedule, meal: Meal, today: Date) -> Bool {
+  opaque
+  every day: Date {
+    if today <= day { is_right_on(schedule, meal, day) }
+  }
+}
+
 pub fn Schedule.of(meal: Meal, today: Date) -> Schedule {
   // No changeover is missed, however short or far off it is.
-  claim every day: Date {
-    if today <= day { is_right_on(result, meal, day) }
-  }
-
+  claim is_right_from(result, meal, today)
   claim result.starts_on(today)
 
   var schedule = Schedule { periods: [] }, next: Date? = today
