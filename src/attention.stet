@@ -2,7 +2,7 @@
 // what its airline accepted for that day.
 import csv
 import time { Date }
-import ./account { Account }
+import ./account { Account, only_adds }
 import ./airline { Reference }
 import ./changes { Change }
 import ./food { Allergen, Declaration, Diet }
@@ -94,6 +94,7 @@ pub fn review(flights: [Flight], account: Account, meal: Meal, current: Schedule
 // The meal is fully known that day and is what the airline accepted, and no later notice has told
 // the airline otherwise.
 pub spec fn is_cleared(day: Date, current: Schedule, account: Account, meal: Str) -> Bool {
+  opaque
   actual = current.on(day) else return false
   accepted = account.accepted(meal) else return false
   actual.is_complete and accepted.schedule.on(day) == actual and every notice in account.notices {
@@ -105,6 +106,7 @@ pub spec fn is_cleared(day: Date, current: Schedule, account: Account, meal: Str
 
 // Whether a listed flight has the correct label, the right concern and the notice that's awaited.
 pub spec fn is_accurate(entry: Entry, current: Schedule, account: Account, meal: Str) -> Bool {
+  opaque
   day = entry.flight.date
   latest = account.latest(meal)?.number
   current.on(day) == entry.actual
@@ -133,6 +135,28 @@ spec fn is_safe(label: Declaration, actual: Declaration) -> Bool {
     and every diet: Diet {
       if label.suitable_for.has(diet) { actual.suitable_for.has(diet) }
     }
+}
+
+// A notice of one meal changes nothing for the flights that serve another.
+pub proof fn other_meals_stand(
+  before: Account,
+  after: Account,
+  meal: Meal,
+  current: Schedule,
+  today: Date,
+  other: Text,
+  schedule: Schedule,
+) {
+  require only_adds(before, after, meal, current, today), other != meal.name
+  claim every day: Date {
+    is_cleared(day, schedule, before, other) == is_cleared(day, schedule, after, other)
+  }
+
+  claim every entry: Entry {
+    is_accurate(entry, schedule, before, other) == is_accurate(entry, schedule, after, other)
+  }
+
+  account.other_meals_stand(before, after, meal, current, today, other)
 }
 
 // Returns the list for a spreadsheet, soonest flight first.

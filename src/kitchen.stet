@@ -13,6 +13,8 @@ pub data Flight { date: Date, number: Text, airline: Airline, meal: Text }
 
 pub Flight is Ordered
 
+pub fn Flight.item(self) -> MenuItem { MenuItem { airline: @airline, meal: @meal } }
+
 pub data Kitchen { cookbook: Cookbook, menus: Set<MenuItem>, flights: List<Flight> }
 
 const list_separators = ascii_set(";,")

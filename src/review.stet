@@ -1,8 +1,10 @@
 // One run's work, apart from its files: every meal, for every airline that's served it.
+part proofs/review
+
 import time { Date }
-import ./account { Account, is_informed, only_adds }
+import ./account { is_informed, only_adds }
 import ./airline { Airline, Reference }
-import ./attention { Entry }
+import ./attention { Entry, is_accurate, is_cleared }
 import ./cookbook { is_traced }
 import ./kitchen { Flight, Kitchen, MenuItem }
 import ./ledger { Ledger, keeps_records }
@@ -13,85 +15,111 @@ import ./schedule { Schedule, is_right_from }
 pub data Review { issued: List<(Reference, Text)> = [], flights: List<Entry> = [] }
 
 pub fn Review.of(kitchen: Kitchen, edit ledger: Ledger, today: Date) -> Review {
-  // Each airline is informed of each meal on its menu, as today's recipes and sheets have it.
-  claim every item in kitchen.menus {
-    if schedule_of(kitchen, item.meal, today) returns current {
-      is_informed(ledger.account_of(item.airline), item.meal, current, today)
-    }
-  }
+  claim keeps_records(old ledger, ledger) and adds_true_notices(old ledger, ledger, kitchen, today)
+  claim every item in kitchen.menus { is_reviewed(item, result.flights, kitchen, ledger, today) }
+  claim every entry in result.flights { belongs_on_list(entry, kitchen, ledger, today) }
 
-  // A run keeps every record and settles nothing, and each new notice is true of its meal.
-  claim keeps_records(old ledger, ledger)
-  claim every airline: Airline {
-    adds_true_notices((old ledger).account_of(airline), ledger.account_of(airline), kitchen, today)
-  }
-
-  flights_by_item =
-    kitchen.flights.group_by(flight => MenuItem { airline: flight.airline, meal: flight.meal })
-  var review = Review {}
+  flights_by_item = group_by_item(kitchen.flights)
   items_by_meal = kitchen.menus.keys().group_by(item => item.meal)
+  var review = Review {}
   for name, items in items_by_meal {
     invariant keeps_records(old ledger, ledger)
-    invariant every airline: Airline {
-      adds_true_notices(
-        (old ledger).account_of(airline),
-        ledger.account_of(airline),
-        kitchen,
-        today,
-      )
+    invariant adds_true_notices(old ledger, ledger, kitchen, today)
+    invariant every item in kitchen.menus {
+      _rest.has(item.meal) or is_reviewed(item, review.flights, kitchen, ledger, today)
     }
 
-    invariant every item in kitchen.menus {
-      if not _rest.has(item.meal) and schedule_of(kitchen, item.meal, today) returns current {
-        is_informed(ledger.account_of(item.airline), item.meal, current, today)
-      }
+    invariant every entry in review.flights {
+      not _rest.has(entry.flight.meal) and belongs_on_list(entry, kitchen, ledger, today)
     }
 
     meal = kitchen.cookbook.meal(name)
     current = Schedule.of(meal, today)
     spec before = ledger
     review.issued.append(notify_each(items, edit ledger, meal, current, today))
+    proof other_meals_stand(before, ledger, meal, current, today, review.flights)
     prove every item in kitchen.menus {
       if item.meal == name { items.has(item) }
     }
 
-    prove every item: MenuItem {
-      every schedule: Schedule {
-        if item.meal != name
-            and is_informed(before.account_of(item.airline), item.meal, schedule, today) {
-          is_informed(ledger.account_of(item.airline), item.meal, schedule, today)
-        }
+    entries = review_flights(items, flights_by_item, ledger, meal, current)
+    prove every flight in kitchen.flights {
+      if flight.meal == name and kitchen.menus.has(flight.item()) {
+        is_seen_to(flight, entries, ledger, current)
       }
-    } by {
-      account.other_meals_stand(
-        before.account_of(item.airline),
-        ledger.account_of(item.airline),
-        meal,
-        current,
-        today,
-        item.meal,
-      )
     }
 
-    review.flights.append(review_flights(items, flights_by_item, ledger, meal, current))
+    review.flights.append(entries)
   }
 
   review.issued.sort_by(((reference, _)) => (reference.airline[..], reference.number))
   review
 }
 
+// Nothing is settled, and each new notice is true of its meal, as today's recipes and sheets have
+// it.
+spec fn adds_true_notices(before: Ledger, after: Ledger, kitchen: Kitchen, today: Date) -> Bool {
+  every airline: Airline {
+    (was, now) = (before.account_of(airline), after.account_of(airline))
+    was.notices.size <= now.notices.size
+      and identical(now.acknowledgements, was.acknowledgements)
+      and every notice in now.notices[was.notices.size..] {
+        notice.issued == today
+          and is_traced(notice.meal, kitchen.cookbook)
+          and is_right_from(notice.schedule, notice.meal, today)
+      }
+  }
+}
+
+// The airline is informed of the meal, and each flight that serves it is cleared or listed.
+spec fn is_reviewed(
+  item: MenuItem,
+  entries: [Entry],
+  kitchen: Kitchen,
+  ledger: Ledger,
+  today: Date,
+) -> Bool {
+  if schedule_of(kitchen, item.meal, today) returns current {
+    is_informed(ledger.account_of(item.airline), item.meal, current, today)
+      and every flight in kitchen.flights {
+        if flight.airline == item.airline and flight.meal == item.meal {
+          is_seen_to(flight, entries, ledger, current)
+        }
+      }
+  }
+}
+
+spec fn belongs_on_list(entry: Entry, kitchen: Kitchen, ledger: Ledger, today: Date) -> Bool {
+  if schedule_of(kitchen, entry.flight.meal, today) returns current {
+    kitchen.flights.has(entry.flight) and is_rightly_listed(entry, ledger, current)
+  }
+}
+
 fn schedule_of(kitchen: Kitchen, meal: Text, today: Date) -> Schedule {
   Schedule.of(kitchen.cookbook.meal(meal), today)
 }
 
-spec fn adds_true_notices(before: Account, after: Account, kitchen: Kitchen, today: Date) -> Bool {
-  before.notices.size <= after.notices.size
-    and identical(after.acknowledgements, before.acknowledgements)
-    and every notice in after.notices[before.notices.size..] {
-      notice.issued == today
-        and is_traced(notice.meal, kitchen.cookbook)
-        and is_right_from(notice.schedule, notice.meal, today)
-    }
+spec fn is_seen_to(flight: Flight, entries: [Entry], ledger: Ledger, current: Schedule) -> Bool {
+  is_cleared(flight.date, current, ledger.account_of(flight.airline), flight.meal)
+    or any entry in entries { entry.flight == flight }
+}
+
+spec fn is_rightly_listed(entry: Entry, ledger: Ledger, current: Schedule) -> Bool {
+  flight = entry.flight
+  not is_cleared(flight.date, current, ledger.account_of(flight.airline), flight.meal)
+    and is_accurate(entry, current, ledger.account_of(flight.airline), flight.meal)
+}
+
+fn group_by_item(flights: [Flight]) -> Map<MenuItem, List<Flight>> {
+  claim every flight in flights {
+    result.get(flight.item()) is some(group) and group.has(flight)
+  }
+
+  claim every item, group in result {
+    every flight in group { flights.has(flight) and flight.item() == item }
+  }
+
+  flights.group_by(flight => flight.item())
 }
 
 // Notifies the airlines that take one meal, and returns the notices that were issued.
@@ -137,8 +165,37 @@ fn review_flights(
   meal: Meal,
   current: Schedule,
 ) -> List<Entry> {
+  proved require every item in items { item.meal == meal.name }
+  proved require every item, flights in flights_by_item {
+    every flight in flights { flight.item() == item }
+  }
+
+  claim every item in items {
+    every flight in flights_by_item.get(item) else [] {
+      is_seen_to(flight, result, ledger, current)
+    }
+  }
+
+  claim every entry in result {
+    entry.flight.meal == meal.name
+      and (flights_by_item.get(entry.flight.item()) else []).has(entry.flight)
+      and is_rightly_listed(entry, ledger, current)
+  }
+
   var entries = List<Entry>()
-  for item in items {
+  for index, item in items {
+    invariant every done in items[..index] {
+      every flight in flights_by_item.get(done) else [] {
+        is_seen_to(flight, entries, ledger, current)
+      }
+    }
+
+    invariant every entry in entries {
+      entry.flight.meal == meal.name
+        and (flights_by_item.get(entry.flight.item()) else []).has(entry.flight)
+        and is_rightly_listed(entry, ledger, current)
+    }
+
     flights = flights_by_item.get(item) else continue
     entries.append(attention.review(flights, ledger.accounts[item.airline], meal, current))
   }
