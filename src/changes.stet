@@ -1,33 +1,29 @@
 // How two declarations differ, and which products are responsible.
+part proofs/changes
+
 import time { Date }
 import ./account { Notice }
 import ./food { Allergen, Declaration, Diet, Presence, Sheet }
-import ./meal { Source }
+import ./meal { Meal, Source, describes, has_sheet, is_source }
+import ./schedule { is_right_on }
 
 pub type Change =
   | allergen(allergen: Allergen, was: Presence, now: Presence)
   | claim_lost(Diet)
   | claim_gained(Diet)
 
+spec fn is_difference(change: Change, before: Declaration, after: Declaration) -> Bool {
+  match change {
+    :allergen(allergen, was, now) =>
+      was != now and was == before.presence(allergen) and now == after.presence(allergen)
+    :claim_lost(diet) => before.suitable_for.has(diet) and not after.suitable_for.has(diet)
+    :claim_gained(diet) => after.suitable_for.has(diet) and not before.suitable_for.has(diet)
+  }
+}
+
 pub fn between(before: Declaration, after: Declaration) -> List<Change> {
   // Every difference is listed, and nothing else.
-  claim every allergen: Allergen {
-    before.presence(allergen) == after.presence(allergen)
-      or result.has(:allergen(allergen, before.presence(allergen), after.presence(allergen)))
-  }
-
-  claim every change in result {
-    if change is :allergen(allergen, was, now) {
-      was != now and was == before.presence(allergen) and now == after.presence(allergen)
-    }
-  }
-
-  claim every diet: Diet {
-    result.has(:claim_lost(diet))
-        == (before.suitable_for.has(diet) and not after.suitable_for.has(diet))
-      and result.has(:claim_gained(diet))
-        == (after.suitable_for.has(diet) and not before.suitable_for.has(diet))
-  }
+  claim every change: Change { result.has(change) == is_difference(change, before, after) }
 
   changed = Allergen.all.filter(allergen => before.presence(allergen) != after.presence(allergen))
   lost = before.suitable_for.filter(diet => not after.suitable_for.has(diet))
@@ -50,6 +46,8 @@ pub fn between(before: Declaration, after: Declaration) -> List<Change> {
 
 // Whether a passenger who trusts the earlier declaration could be harmed or misled.
 pub fn Change.adds_risk(self) -> Bool {
+  claim result == is_for_the_worse(self)
+
   match self {
     :allergen(_, was, now) => was.risk < now.risk
     :claim_lost(_) => true
@@ -57,11 +55,37 @@ pub fn Change.adds_risk(self) -> Bool {
   }
 }
 
+spec fn is_for_the_worse(change: Change) -> Bool {
+  change is :claim_lost(_)
+    | :allergen(_, :absent, :may_contain | :unknown | :contains)
+    | :allergen(_, :may_contain, :unknown | :contains)
+    | :allergen(_, :unknown, :contains)
+}
+
 // Whether this sheet is worse than the safer side of the change.
 fn Change.is_due_to(self, sheet: Sheet?) -> Bool {
+  claim result == is_to_blame(sheet, self)
+
   match self {
     :allergen(allergen, was, now) =>
       food.presence_in(sheet, allergen).risk > min(was.risk, now.risk)
+    :claim_lost(diet) | :claim_gained(diet) => not food.supports(sheet, diet)
+  }
+}
+
+// A product is to blame if it has the allergen, or may have it, or doesn't suit the diet. But
+// traces can't explain a change from or to traces, nor a missing sheet one from or to unknown.
+spec fn is_to_blame(sheet: Sheet?, change: Change) -> Bool {
+  match change {
+    :allergen(allergen, was, now) => {
+      safer = if is_for_the_worse(change) { was } else { now }
+      match food.presence_in(sheet, allergen) {
+        :contains => safer is not :contains
+        :unknown => safer is :absent | :may_contain
+        :may_contain => safer is :absent
+        :absent => false
+      }
+    }
     :claim_lost(diet) | :claim_gained(diet) => not food.supports(sheet, diet)
   }
 }
@@ -93,14 +117,77 @@ pub fn compare(earlier: Notice, later: Notice) -> List<Span> {
   spans.filter(span => not span.findings.is_empty())
 }
 
+// Whether the findings have every difference between the notices that day, and nothing else.
+spec fn explains(findings: [Finding], day: Date, earlier: Notice, later: Notice) -> Bool {
+  opaque
+  before = earlier.schedule.on(day) else return false
+  after = later.schedule.on(day) else return false
+  every change: Change {
+    is_difference(change, before, after) == any finding in findings { finding.changes.has(change) }
+  }
+    and every finding in findings {
+      every change in finding.changes {
+        names_causes(finding.causes, finding.adds_risk, change, day, earlier.meal, later.meal)
+      }
+    }
+}
+
+// Whether the causes are all of the products in use that day that are to blame, and no others.
+spec fn names_causes(
+  causes: [Source],
+  adds_risk: Bool,
+  change: Change,
+  day: Date,
+  before: Meal,
+  after: Meal,
+) -> Bool {
+  opaque
+  adds_risk == is_for_the_worse(change) and not causes.is_empty() and every source: Source {
+    causes.has(source)
+      == (is_source(source, if adds_risk { after } else { before }, day)
+        and is_to_blame(source.sheet, change))
+  }
+}
+
 fn findings_on(day: Date, earlier: Notice, later: Notice) -> List<Finding> {
+  spec are_true = is_right_on(earlier.schedule, earlier.meal, day)
+    and is_right_on(later.schedule, later.meal, day)
+  claim if are_true { explains(result, day, earlier, later) }
+
   before = earlier.schedule.on(day) else panic("notices are issued in date order")
   after = later.schedule.on(day) else panic("a notice's schedule starts when it's issued")
   var findings = List<Finding>()
-  for change in between(before, after) {
+  changes = between(before, after)
+  for index, change in changes {
+    invariant every done in changes[..index] {
+      any finding in findings { finding.changes.has(done) }
+    }
+
+    invariant every finding in findings {
+      every done in finding.changes {
+        changes.has(done)
+          and (not are_true
+            or names_causes(finding.causes, finding.adds_risk, done, day, earlier.meal, later.meal))
+      }
+    }
+
     adds_risk = change.adds_risk()
     sources = if adds_risk { later.meal.sources_on(day) } else { earlier.meal.sources_on(day) }
     causes = sources.filter(source => change.is_due_to(source.sheet))
+    prove if are_true {
+      any source in sources { is_to_blame(source.sheet, change) }
+    } by {
+      if adds_risk {
+        has_a_cause(change, before, after, later.meal, day)
+      } else {
+        has_a_cause(change, before, after, earlier.meal, day)
+      }
+    }
+
+    prove if are_true {
+      names_causes(causes, adds_risk, change, day, earlier.meal, later.meal)
+    }
+
     if edit findings.first_where(found => found.adds_risk == adds_risk and found.causes == causes)
         is some(finding) {
       finding.changes.push(change)

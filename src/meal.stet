@@ -67,7 +67,7 @@ spec fn brings(ingredient: Ingredient, day: Date, sheet: Sheet?) -> Bool {
     or (sheet is none and not is_documented(ingredient, day))
 }
 
-spec fn has_sheet(meal: Meal, day: Date, sheet: Sheet?) -> Bool {
+pub spec fn has_sheet(meal: Meal, day: Date, sheet: Sheet?) -> Bool {
   any ingredient in meal.ingredients { brings(ingredient, day, sheet) }
 }
 
@@ -139,11 +139,42 @@ pub fn Meal.declaration_on(self, day: Date) -> Declaration {
 // One product's part in a meal on some day. It has no product if the ingredient has no stock then.
 pub data Source { ingredient: Text, routes: List<Text>, product: Text?, sheet: Sheet? }
 
+// Whether the source is a product that the meal uses that day, or an ingredient that has none.
+pub spec fn is_source(source: Source, meal: Meal, day: Date) -> Bool {
+  opaque
+  any ingredient in meal.ingredients { supplies(source, ingredient, day) }
+}
+
+spec fn supplies(source: Source, ingredient: Ingredient, day: Date) -> Bool {
+  if source.ingredient != ingredient.name or source.routes != ingredient.routes { return false }
+  if source.product is some(product) {
+    any stock in ingredient.stocks {
+      covers(stock, day) and stock.product == product and stock.sheet == source.sheet
+    }
+  } else {
+    source.sheet is none and every stock in ingredient.stocks { not covers(stock, day) }
+  }
+}
+
 pub fn Meal.sources_on(self, day: Date) -> List<Source> {
+  claim every source: Source { result.has(source) == is_source(source, self, day) }
+  claim every sheet: Sheet? {
+    if has_sheet(self, day, sheet) {
+      any source in result { source.sheet == sheet }
+    }
+  }
+
   @ingredients.flat_map(ingredient => ingredient.sources_on(day))
 }
 
 fn Ingredient.sources_on(self, day: Date) -> List<Source> {
+  claim every source: Source { result.has(source) == supplies(source, self, day) }
+  claim every sheet: Sheet? {
+    if brings(self, day, sheet) {
+      any source in result { source.sheet == sheet }
+    }
+  }
+
   unstocked = Source { ingredient: @name, routes: @routes, product: none, sheet: none }
   in_use = @stocks.filter(stock => stock.is_used_on(day))
   if in_use.is_empty() { return [unstocked] }

@@ -31,7 +31,7 @@ pub proof fn day_gets_its_period(schedule: Schedule, day: Date) {
   }
 }
 
-spec fn is_right_on(schedule: Schedule, meal: Meal, day: Date) -> Bool {
+pub spec fn is_right_on(schedule: Schedule, meal: Meal, day: Date) -> Bool {
   schedule.on(day) is some(declared) and describes(declared, meal, day)
 }
 
