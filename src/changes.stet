@@ -4,8 +4,8 @@ part proofs/changes
 import time { Date }
 import ./account { Notice }
 import ./food { Allergen, Declaration, Diet, Presence, Sheet }
-import ./meal { Meal, Source, describes, has_sheet, is_source }
-import ./schedule { is_right_on }
+import ./meal { Meal, Source, describes, has_same_stocks, has_sheet, is_before, is_source }
+import ./schedule { is_right_from, is_right_on }
 
 pub type Change =
   | allergen(allergen: Allergen, was: Presence, now: Presence)
@@ -97,16 +97,65 @@ pub data Finding { adds_risk: Bool, causes: List<Source>, changes: List<Change> 
 // A run of days with the same findings.
 pub data Span { first_day: Date, last_day: Date?, findings: List<Finding> }
 
+spec fn includes(span: Span, day: Date) -> Bool {
+  span.first_day <= day and if span.last_day is some(last) { day <= last } else { true }
+}
+
+// Whether the notice's schedule is right for the meal that it keeps. A run's notices always are.
+spec fn is_true(notice: Notice) -> Bool {
+  is_right_from(notice.schedule, notice.meal, notice.issued)
+}
+
 // Returns the days on which the later notice differs from the earlier, from its own date onward.
 pub fn compare(earlier: Notice, later: Notice) -> List<Span> {
+  // On every day ahead, a span explains all that differs. A day with no span has no difference.
+  spec are_true = is_true(earlier) and is_true(later) and earlier.issued <= later.issued
+  claim every day: Date {
+    if are_true and later.issued <= day {
+      every span in result {
+        if includes(span, day) { explains(span.findings, day, earlier, later) }
+      } and (any span in result { includes(span, day) } or explains([], day, earlier, later))
+    }
+  }
+
   var spans = List<Span>(), next: Date? = later.issued
   while next is some(day) {
+    invariant if next is some(start) { later.issued <= start }
+    invariant every span in spans {
+      span.last_day is some(last) and is_before(last, next) or next is none
+    }
+
+    invariant if spans.last() is some(span) {
+      is_before(span.first_day, next) and ends_at(span.last_day, next)
+    }
+
+    invariant every other: Date {
+      if later.issued <= other and is_before(other, next) {
+        any span in spans { includes(span, other) }
+      }
+    }
+
+    invariant every span in spans {
+      every other: Date {
+        if are_true and includes(span, other) { explains(span.findings, other, earlier, later) }
+      }
+    }
+
     // The cause can change on a day when neither declaration does, so this visits every changeover.
     next = [earlier.meal.next_changeover(day), later.meal.next_changeover(day)]
       .filter_map(found => found)
       .min()
     last_day = next?.plus_days(-1)
     findings = findings_on(day, earlier, later)
+    prove ends_at(last_day, next) by { day_before(day, next) }
+    prove every other: Date {
+      if are_true and day <= other and is_before(other, next) {
+        explains(findings, other, earlier, later)
+      }
+    } by {
+      same_stocks_explain_alike(findings, day, other, earlier, later)
+    }
+
     if spans.last()?.findings == findings {
       spans[spans.size - 1].last_day = last_day
     } else {
