@@ -1,4 +1,6 @@
 // Traces a meal through its nested recipes, down to the ingredients that are bought.
+part proofs/cookbook
+
 import graph
 import ./meal { Ingredient, Meal, Stock }
 
@@ -24,8 +26,11 @@ spec fn is_chain(cookbook: Cookbook, meal: Text, chain: [Text]) -> Bool {
 pub fn Cookbook.parts_of(self, meal: Text) -> List<Text> {
   claim result.has(meal)
   claim is_closed(self, result)
+  claim every part in result { is_in(part, self, meal) }
 
-  graph.reachable([meal], name => @components_of(name)).keys()
+  parts = graph.reachable([meal], name => @components_of(name)).keys()
+  proof search_stays_in_meal(self, meal, parts, parts.size)
+  parts
 }
 
 spec fn is_closed(cookbook: Cookbook, parts: [Text]) -> Bool {
@@ -36,7 +41,16 @@ spec fn is_closed(cookbook: Cookbook, parts: [Text]) -> Bool {
   }
 }
 
-// Every bought ingredient is there, at any depth, and comes with all of its stocks.
+// Whether there's no way to list the meal and all that's in it without this part.
+spec fn is_in(part: Text, cookbook: Cookbook, meal: Text) -> Bool {
+  opaque
+  every parts: List<Text> {
+    if parts.has(meal) and is_closed(cookbook, parts) { parts.has(part) }
+  }
+}
+
+// Every bought ingredient is there, at any depth, and comes with all of its stocks. Nothing else
+// is.
 pub spec fn is_traced(meal: Meal, cookbook: Cookbook) -> Bool {
   opaque
   every chain: List<Text> {
@@ -46,6 +60,8 @@ pub spec fn is_traced(meal: Meal, cookbook: Cookbook) -> Bool {
   }
     and every ingredient in meal.ingredients {
       ingredient.stocks == (cookbook.stocks.get(ingredient.name) else [])
+        and is_in(ingredient.name, cookbook, meal.name)
+        and not cookbook.recipes.has(ingredient.name)
     }
 }
 

@@ -40,3 +40,39 @@ test "a cycle is found, and doesn't hang the tracing" {
   expect cookbook.meal("pie").ingredients[0].routes == ["pie > gravy"]
   expect cookbook_of([("pie", "pie")]).cycle() == ["pie"]
 }
+
+type Recipe = Int where 0 <= it <= 4
+
+// Returns every route from the last of these steps down to a recipe.
+fn all_routes(cookbook: Cookbook, steps: List<Text>, recipe: Text) -> List<List<Text>> {
+  last = steps[steps.size - 1]
+  if last == recipe { return [steps] }
+  components = cookbook.recipes.get(last) else return []
+  components.flat_map(component => all_routes(cookbook, steps + [component], recipe))
+}
+
+test "each recipe that uses an ingredient is named once, by a shortest route" (
+  links: List<(Recipe, Recipe)>,
+  users: List<Recipe>,
+) {
+  var rows = List<(Text, Text)>()
+  for (one, other) in links {
+    if one != other {
+      rows.push_unique(("r{min(one, other)}", "r{max(one, other)}"))
+    }
+  }
+
+  for user in users { rows.push_unique(("r{user}", "broth")) }
+  cookbook = cookbook_of(rows)
+  broth = cookbook.meal("r0").ingredients.filter(ingredient => ingredient.name == "broth")
+  named = broth.flat_map(ingredient => ingredient.routes)
+  var count = 0
+  for user in Set.of(users) {
+    routes = all_routes(cookbook, ["r0"], "r{user}")
+    shortest = routes.map(route => route.size).min() else continue
+    expect routes.count(route => route.size == shortest and named.has(route.join(" > "))) == 1
+    count += 1
+  }
+
+  expect named.size == count
+}
