@@ -30,7 +30,7 @@ pub fn Ledger.last_issued(self) -> Date? {
   @accounts.filter_map((_, account) => account.notices.last()?.issued).max()
 }
 
-spec fn Ledger.is_outstanding(self, reference: Reference) -> Bool {
+pub spec fn Ledger.is_outstanding(self, reference: Reference) -> Bool {
   @accounts.get(reference.airline) is some(account) and account.is_outstanding(reference.number)
 }
 

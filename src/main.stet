@@ -7,8 +7,8 @@ import zone
 import ./account { Acknowledgement }
 import ./airline { Reference }
 import ./folder
-import ./ledger { Ledger }
-import ./review { Review }
+import ./ledger { Ledger, keeps_records }
+import ./review { Review, is_full_review }
 import ./rows { InputError }
 import ./status
 import ./warnings
@@ -54,6 +54,20 @@ ShowOptions is cli.Cli { on as "--on DATE" }
 // A request that can't be met, although the kitchen's files are in order.
 data Refusal { message: Text }
 
+// No command, present or future, saves a ledger that has lost or changed a record.
+claim before folder.save_ledger(_, saved) {
+  last folder.load_ledger returned loaded and keeps_records(loaded, saved)
+}
+
+// And nothing else writes to the kitchen's folder.
+claim never uses files except [
+  files.read,
+  io.lock,
+  folder.save_ledger,
+  folder.write_notices,
+  folder.write_attention,
+]
+
 fn local_date() -> Date {
   local = zone.local(system.time_zone()) catch e { fail Refusal { message: "{e}" } }
   local.to_local(Clock.now()).date
@@ -78,6 +92,17 @@ fn run(path: Path, options: RunOptions) -> Text {
     folder.save_ledger never called and folder.write_attention never called
   }
 
+  // The ledger that's saved and the flights that are listed are a full review of what was read.
+  claim if succeeds and not options.dry_run {
+    folder.write_notices returned _ and folder.write_attention returned _
+  }
+
+  claim before folder.write_attention(_, entries) {
+    any folder.read_kitchen(_, today) returned kitchen {
+      any folder.save_ledger(_, saved) returned _ { is_full_review(entries, kitchen, saved, today) }
+    }
+  }
+
   _lock = io.lock("{path}/")
   var ledger = folder.load_ledger(path)
   today = working_date(options.today, ledger)
@@ -97,10 +122,20 @@ fn run(path: Path, options: RunOptions) -> Text {
 
 // Records all of the acknowledgements, or none if one is wrong.
 fn acknowledge(path: Path, notices: [Text], options: AckOptions) -> Text {
+  // It settles each notice that's named, and no other.
+  claim before folder.save_ledger(_, saved) {
+    last folder.load_ledger returned loaded and settles(notices, loaded, saved)
+  }
+
+  claim if succeeds { folder.save_ledger returned _ }
+
   _lock = io.lock("{path}/")
   var ledger = folder.load_ledger(path), report = ""
+  spec loaded = ledger
   reply = Acknowledgement { recorded: working_date(options.today, ledger), signer: options.signer }
-  for typed in notices {
+  for index, typed in notices {
+    invariant keeps_records(loaded, ledger) and settles(notices[..index], loaded, ledger)
+
     reference = Reference.parse(typed)
       else fail Refusal { message: "{typed} isn't a notice number, such as NW-0001" }
     match ledger.acknowledge(reference, reply) {
@@ -114,6 +149,14 @@ fn acknowledge(path: Path, notices: [Text], options: AckOptions) -> Text {
 
   folder.save_ledger(path, ledger)
   report
+}
+
+spec fn settles(named: [Text], before: Ledger, after: Ledger) -> Bool {
+  every reference: Reference {
+    after.is_outstanding(reference)
+      == (before.is_outstanding(reference)
+        and every typed in named { Reference.parse(typed) != reference })
+  }
 }
 
 fn list_notices(path: Path, options: StatusOptions) -> Text {

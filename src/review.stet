@@ -16,8 +16,7 @@ pub data Review { issued: List<(Reference, Text)> = [], flights: List<Entry> = [
 
 pub fn Review.of(kitchen: Kitchen, edit ledger: Ledger, today: Date) -> Review {
   claim keeps_records(old ledger, ledger) and adds_true_notices(old ledger, ledger, kitchen, today)
-  claim every item in kitchen.menus { is_reviewed(item, result.flights, kitchen, ledger, today) }
-  claim every entry in result.flights { belongs_on_list(entry, kitchen, ledger, today) }
+  claim is_full_review(result.flights, kitchen, ledger, today)
 
   flights_by_item = group_by_item(kitchen.flights)
   items_by_meal = kitchen.menus.keys().group_by(item => item.meal)
@@ -69,6 +68,16 @@ spec fn adds_true_notices(before: Ledger, after: Ledger, kitchen: Kitchen, today
           and is_right_from(notice.schedule, notice.meal, today)
       }
   }
+}
+
+pub spec fn is_full_review(
+  entries: [Entry],
+  kitchen: Kitchen,
+  ledger: Ledger,
+  today: Date,
+) -> Bool {
+  every item in kitchen.menus { is_reviewed(item, entries, kitchen, ledger, today) }
+    and every entry in entries { belongs_on_list(entry, kitchen, ledger, today) }
 }
 
 // The airline is informed of the meal, and each flight that serves it is cleared or listed.
