@@ -1,0 +1,217 @@
+// A slow, plain version of the program, which works out every day separately and shares no logic
+// with it. In this kitchen a soup is broth, and a pie is crust and soup.
+import ./food { Allergen }
+import ./samples { march }
+
+// Nothing changes after day 5, so that stands for all later days.
+pub const horizon = 5
+
+pub type Day = Int where 1 <= it <= 4
+pub type Carrier = aa | bb
+pub type Dish = soup | pie
+pub type Item = broth | crust
+pub type Brand = oat | lard | traces | butter | mystery
+pub type Level = free | traces | present
+
+pub data Facts { milk: Level = :free, soya: Level = :free, is_vegan: Bool = true }
+pub data Delivery { item: Item, brand: Brand, first: Day, last: Day? }
+
+// A product in a dish on some day, as a notice names it.
+pub data Used { name: Text, routes: Text, facts: Facts? }
+
+pub data Sent {
+  carrier: Carrier,
+  number: Int,
+  dish: Dish,
+  used: List<List<Used>>,  // By day.
+  baseline: Int?,
+  replaces: Int?,
+  is_accepted: Bool = false,
+}
+
+pub data Model {
+  deliveries: List<Delivery>,
+  sheets: Map<Brand, Facts>,
+  sent: List<Sent> = [],
+  today: Int = 1,
+}
+
+pub fn Model.new() -> Model {
+  Model {
+    deliveries: Item.all.map(item => Delivery { item, brand: :oat, first: 1, last: none }),
+    sheets: Map.of_pairs([
+      (Brand.oat, Facts {}),
+      (Brand.lard, Facts { is_vegan: false }),
+      (Brand.traces, Facts { milk: :traces }),
+      (Brand.butter, Facts { milk: :present, is_vegan: false }),
+    ]),
+  }
+}
+
+fn routes(dish: Dish, item: Item) -> List<Text> {
+  match (dish, item) {
+    (:soup, :broth) => ["soup"]
+    (:soup, :crust) => []
+    (:pie, :broth) => ["pie > soup"]
+    (:pie, :crust) => ["pie"]
+  }
+}
+
+pub fn Model.used(self, dish: Dish, day: Int) -> List<Used> {
+  var used = List<Used>()
+  for item in Item.all {
+    via = routes(dish, item).join("; ")
+    if via.is_empty() { continue }
+    in_use = @deliveries.filter(d => d.item == item and d.first <= day <= (d.last else day))
+    if in_use.is_empty() {
+      used.push(Used { name: "{item.name} (no stock listed)", routes: via, facts: none })
+    }
+
+    for delivery in in_use {
+      facts = @sheets.get(delivery.brand)
+      note = if facts is none { ", no sheet" } else { "" }
+      used.push(Used { name: "{item.name} ({delivery.brand.name}{note})", routes: via, facts })
+    }
+  }
+
+  used
+}
+
+// A dish is as bad as its worst product, for each allergen and for the one claim that's modeled.
+const allergens: List<Text> = Allergen.all.map(allergen => allergen.name.replace("_", " "))
+const subjects: List<Text> = allergens + ["vegan"]
+const risk_words: List<Text> = ["absent", "may contain", "unknown", "contains"]
+
+fn Used.risk(self, subject: Str) -> Int {
+  facts = @facts else return if subject == "vegan" { 1 } else { 2 }
+  match subject {
+    "vegan" => if facts.is_vegan and facts.milk is not :present { 0 } else { 1 }
+    "milk" => [0, 1, 3][Int(facts.milk)]
+    "soya" => [0, 1, 3][Int(facts.soya)]
+    else => 0
+  }
+}
+
+fn risk(used: [Used], subject: Str) -> Int {
+  used.map(product => product.risk(subject)).max() else 0
+}
+
+pub fn label(used: [Used]) -> Text {
+  contains = allergens.filter(allergen => risk(used, allergen) == 3)
+  traces = allergens.filter(allergen => risk(used, allergen) == 1)
+  var text = ""
+  if not missing(used).is_empty() { text.add("ALLERGENS UNKNOWN: none can be ruled out. ") }
+  if not contains.is_empty() { text.add("Contains {contains.join(", ")}. ") }
+  if not traces.is_empty() { text.add("May contain {traces.join(", ")}. ") }
+  if text.is_empty() { text.add("No declarable allergens. ") }
+  text + if risk(used, "vegan") == 0 { "Claims: vegan." } else { "Claims: none." }
+}
+
+fn missing(used: [Used]) -> List<Used> { used.filter(product => product.facts is none) }
+
+fn phrase(subject: Str, was: Int, now: Int) -> Text? {
+  if was == now { return none }
+  if subject != "vegan" { return "{subject}: {risk_words[was]} -> {risk_words[now]}" }
+  if now == 0 { "vegan: now claimed" } else { "vegan: no longer claimed" }
+}
+
+// Returns a line for each change and each product that's responsible.
+pub fn blame(before: [Used], after: [Used]) -> List<Text> {
+  var lines = List<Text>()
+  for subject in subjects {
+    (was, now) = (risk(before, subject), risk(after, subject))
+    change = phrase(subject, was, now) else continue
+    lead = if was < now { "due to" } else { "previously due to" }
+    for product in if was < now { after } else { before } {
+      if product.risk(subject) > min(was, now) {
+        lines.push("{change}, {lead} {product.name} in {product.routes}")
+      }
+    }
+  }
+
+  lines.sorted()
+}
+
+pub fn Model.gaps(self, dish: Dish) -> List<Text> {
+  var first_days = Map<Text, Int>()
+  for day in reverse @today..=horizon {
+    for product in missing(@used(dish, day)) {
+      first_days["{product.name} in {product.routes}"] = day
+    }
+  }
+
+  first_days.map((name, day) => "{name}, first needed on {march(day)}").sorted()
+}
+
+pub fn Model.history(self, carrier: Carrier, dish: Dish) -> List<Sent> {
+  @sent.filter(sent => sent.carrier == carrier and sent.dish == dish)
+}
+
+fn Model.is_true(self, sent: Sent) -> Bool {
+  every day in @today..=horizon { label(sent.used[day]) == label(@used(sent.dish, day)) }
+}
+
+pub fn Model.notify(edit self, carrier: Carrier, dish: Dish) {
+  history = @history(carrier, dish)
+  accepted = history.last_where(sent => sent.is_accepted)
+  if history.last() is some(latest) and @is_true(latest) {
+    baseline = accepted else return
+    if @is_true(baseline) or [latest.baseline, latest.replaces].has(baseline.number) { return }
+  }
+
+  @sent.push(Sent {
+    carrier,
+    number: @sent.count(sent => sent.carrier == carrier) + 1,
+    dish,
+    used: List.filled_by(horizon + 1, day => @used(dish, day)),
+    baseline: accepted?.number,
+    replaces: awaited(history),
+  })
+}
+
+fn awaited(history: [Sent]) -> Int? {
+  latest = try history.last()
+  if latest.is_accepted { none } else { latest.number }
+}
+
+pub fn reference(carrier: Carrier, number: Int) -> Text {
+  "{carrier.name.upper_ascii()}-{number.zero_pad(4)}"
+}
+
+fn concern(history: [Sent], used: [Used], day: Int) -> Text? {
+  if not missing(used).is_empty() { return "allergens unknown" }
+  accepted = history.find_last_where(sent => sent.is_accepted) else return "never approved"
+  printed = history[accepted].used[day]
+  if subjects.any(subject => risk(printed, subject) < risk(used, subject)) { return "label unsafe" }
+  if label(printed) != label(used) { return "label outdated" }
+  if history[accepted..].any(sent => label(sent.used[day]) != label(used)) {
+    "approval pending"
+  } else {
+    none
+  }
+}
+
+// Returns the flight's row of attention.csv, if it has one, with its details singly and in order.
+pub fn Model.attention_row(self, carrier: Carrier, dish: Dish, day: Int) -> List<Text>? {
+  (history, used) = (@history(carrier, dish), @used(dish, day))
+  words = try concern(history, used, day)
+  var details = missing(used).map(product => product.name)
+  if history.last_where(sent => sent.is_accepted) is some(accepted) {
+    details.append(
+      subjects.filter_map(
+        subject => phrase(subject, risk(accepted.used[day], subject), risk(used, subject))
+      )
+    )
+  }
+
+  [
+    "{march(day)}",
+    "F1",
+    carrier.name.upper_ascii(),
+    dish.name,
+    words,
+    awaited(history).map(number => reference(carrier, number)) else "",
+    details.sorted().join("; "),
+    label(used),
+  ]
+}
