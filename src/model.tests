@@ -1,5 +1,5 @@
 // A slow, plain version of the program, which works out every day separately and shares no logic
-// with it. In this kitchen a soup is broth, and a pie is crust and soup.
+// with it. In this kitchen a pie has crust, and a soup and a sauce have broth. Links add more.
 import ./food { Allergen }
 import ./samples { march }
 
@@ -11,6 +11,14 @@ pub type Carrier = aa | bb
 pub type Dish = soup | pie
 pub type Item = broth | crust
 pub type Brand = oat | lard | traces | butter | mystery
+
+pub table Link   | recipe: Str | component: Str {
+  soup_in_pie    | "pie"       | "soup"
+  sauce_in_pie   | "pie"       | "sauce"
+  sauce_in_soup  | "soup"      | "sauce"
+  crust_in_sauce | "sauce"     | "crust"
+}
+
 pub type Level = free | traces | present
 
 pub data Facts { milk: Level = :free, soya: Level = :free, is_vegan: Bool = true }
@@ -32,6 +40,8 @@ pub data Sent {
 pub data Model {
   deliveries: List<Delivery>,
   sheets: Map<Brand, Facts>,
+  links: Set<Link>,
+  off_menu: Set<(Carrier, Dish)> = Set(),
   sent: List<Sent> = [],
   today: Int = 1,
 }
@@ -45,22 +55,41 @@ pub fn Model.new() -> Model {
       (Brand.traces, Facts { milk: :traces }),
       (Brand.butter, Facts { milk: :present, is_vegan: false }),
     ]),
+    links: Set.of([Link.soup_in_pie]),
   }
 }
 
-fn routes(dish: Dish, item: Item) -> List<Text> {
-  match (dish, item) {
-    (:soup, :broth) => ["soup"]
-    (:soup, :crust) => []
-    (:pie, :broth) => ["pie > soup"]
-    (:pie, :crust) => ["pie"]
+// A meal's rows are kept together, which is the order in which a run numbers its notices.
+pub fn Model.menu(self) -> List<(Carrier, Dish)> {
+  Dish.all
+    .flat_map(dish => Carrier.all.map(carrier => (carrier, dish)))
+    .filter(item => not @off_menu.has(item))
+}
+
+// Returns the shortest route from the dish to the recipe, if the dish has it.
+fn Model.route(self, dish: Dish, recipe: Str) -> Text? {
+  if recipe == dish.name { return recipe }
+  if @links.any(link => link.recipe == dish.name and link.component == recipe) {
+    return "{dish.name} > {recipe}"
   }
+
+  is_nested = dish is :pie and @links.has(:soup_in_pie) and @links.has(:sauce_in_soup)
+  if recipe == "sauce" and is_nested { "pie > soup > sauce" } else { none }
+}
+
+fn Model.routes(self, dish: Dish, item: Item) -> List<Text> {
+  users: List<Text> = match item {
+    :broth => ["soup", "sauce"]
+    :crust => if @links.has(:crust_in_sauce) { ["pie", "sauce"] } else { ["pie"] }
+  }
+
+  users.filter_map(recipe => @route(dish, recipe))
 }
 
 pub fn Model.used(self, dish: Dish, day: Int) -> List<Used> {
   var used = List<Used>()
   for item in Item.all {
-    via = routes(dish, item).join("; ")
+    via = @routes(dish, item).join("; ")
     if via.is_empty() { continue }
     in_use = @deliveries.filter(d => d.item == item and d.first <= day <= (d.last else day))
     if in_use.is_empty() {
@@ -143,6 +172,10 @@ pub fn Model.gaps(self, dish: Dish) -> List<Text> {
   first_days.map((name, day) => "{name}, first needed on {march(day)}").sorted()
 }
 
+pub fn Model.count_sent(self, carrier: Carrier) -> Int {
+  @sent.count(sent => sent.carrier == carrier)
+}
+
 pub fn Model.history(self, carrier: Carrier, dish: Dish) -> List<Sent> {
   @sent.filter(sent => sent.carrier == carrier and sent.dish == dish)
 }
@@ -161,7 +194,7 @@ pub fn Model.notify(edit self, carrier: Carrier, dish: Dish) {
 
   @sent.push(Sent {
     carrier,
-    number: @sent.count(sent => sent.carrier == carrier) + 1,
+    number: @count_sent(carrier) + 1,
     dish,
     used: List.filled_by(horizon + 1, day => @used(dish, day)),
     baseline: accepted?.number,

@@ -2,14 +2,20 @@
 import csv
 import json
 import ./account { Acknowledgement }
-import ./model { Carrier, Delivery, Dish, Facts, Level, Model, Sent, horizon }
+import ./model { Brand, Carrier, Delivery, Dish, Facts, Level, Link, Model, Sent, horizon }
 import ./reading
 import ./samples { march }
 
-type Step = deliver(Delivery) | cancel_last_delivery | next_day | reply(Carrier, u8)
-
-const recipes = "recipe,component\npie,crust\npie,soup\nsoup,broth"
-const menus = "airline,meal\naa,soup\nbb,soup\naa,pie\nbb,pie"
+type Step =
+  | deliver(Delivery)
+  | cancel_last_delivery
+  | revise_sheet(Brand, Facts)
+  | lose_sheet(Brand)
+  | toggle_link(Link)
+  | toggle_menu(Carrier, Dish)
+  | next_day
+  | reply(Carrier, u8)
+  | reply_to_all(Carrier)
 
 fn Facts.cell(self, level: Level) -> Text {
   if @milk == level and @soya == level { return "milk; soya" }
@@ -17,20 +23,27 @@ fn Facts.cell(self, level: Level) -> Text {
 }
 
 fn Model.kitchen(self) -> Kitchen {
+  var recipes = "recipe,component\npie,crust\nsoup,broth\nsauce,broth\n"
+  for link in Link.all {
+    if @links.has(link) { recipes.add("{link.recipe},{link.component}\n") }
+  }
+
   var sheets = "product,contains,may_contain,suitable_for\n"
   for brand, facts in @sheets {
     claims = if facts.is_vegan { "vegan" } else { "" }
     sheets.add("{brand.name},{facts.cell(:present)},{facts.cell(:traces)},{claims}\n")
   }
 
-  var stock = "ingredient,product,first_day,last_day\n", flights = "date,flight,airline,meal\n"
+  var stock = "ingredient,product,first_day,last_day\n"
   for delivery in @deliveries {
     last = delivery.last.map(day => "{march(day)}") else ""
     stock.add("{delivery.item.name},{delivery.brand.name},{march(delivery.first)},{last}\n")
   }
 
-  for day in 1..=horizon {
-    for line in menus.lines()[1..] { flights.add("{march(day)},F1,{line}\n") }
+  var menus = "airline,meal\n", flights = "date,flight,airline,meal\n"
+  for (carrier, dish) in @menu() {
+    menus.add("{carrier.name},{dish.name}\n")
+    for day in 1..=horizon { flights.add("{march(day)},F1,{carrier.name},{dish.name}\n") }
   }
 
   cookbook = kitchen.read_cookbook(recipes, sheets, stock)
@@ -60,12 +73,10 @@ fn Trial.run(edit self) {
 
   earlier = @plain.sent.size
   var rows = List<List<Text>>()
-  for dish in Dish.all {
-    for carrier in Carrier.all {
-      @plain.notify(carrier, dish)
-      for day in @plain.today..=horizon {
-        if @plain.attention_row(carrier, dish, day) is some(row) { rows.push(row) }
-      }
+  for (carrier, dish) in @plain.menu() {
+    @plain.notify(carrier, dish)
+    for day in @plain.today..=horizon {
+      if @plain.attention_row(carrier, dish, day) is some(row) { rows.push(row) }
     }
   }
 
@@ -125,22 +136,32 @@ fn Trial.take_step(edit self, step: Step) {
       last: delivery.last.map(day => max(day, delivery.first)),
     })
     :cancel_last_delivery => _ = @plain.deliveries.pop()
+    :revise_sheet(brand, facts) => @plain.sheets[brand] = facts
+    :lose_sheet(brand) => _ = @plain.sheets.swap_remove(brand)
+    :toggle_link(link) => toggle(edit @plain.links, link)
+    :toggle_menu(carrier, dish) => toggle(edit @plain.off_menu, (carrier, dish))
     :next_day => @plain.today = min(@plain.today + 1, horizon)
-    :reply(carrier, choice) => {
-      number = Int(choice) % @plain.sent.count(sent => sent.carrier == carrier) + 1
-      edit chosen = @plain.sent.first_where(
-        sent => sent.carrier == carrier and sent.number == number
-      ) else panic("numbers have no gaps")
-      chosen.is_accepted = true
-      _ = @ledger.acknowledge(chosen.reference(), Acknowledgement {
-        recorded: march(1),
-        signer: none,
-      })
+    :reply(carrier, choice) => @reply(carrier, Int(choice) % @plain.count_sent(carrier) + 1)
+    :reply_to_all(carrier) => for number in 1..=@plain.count_sent(carrier) {
+      @reply(carrier, number)
     }
   }
 }
 
-test "any history of substitutions and replies matches the model" (rounds: List<(Step, Step?)>) {
+fn toggle<T: Key + Copy>(edit set: Set<T>, take item: T) {
+  if set.has(item) { _ = set.swap_remove(item) } else { _ = set.add(item) }
+}
+
+fn Trial.reply(edit self, carrier: Carrier, number: Int) {
+  edit chosen = @plain.sent.first_where(sent => sent.carrier == carrier and sent.number == number)
+    else panic("numbers have no gaps")
+  outcome =
+    @ledger.acknowledge(chosen.reference(), Acknowledgement { recorded: march(1), signer: none })
+  expect outcome == if chosen.is_accepted { :already_recorded } else { :recorded }
+  chosen.is_accepted = true
+}
+
+test "any history of changes and replies matches the model" (rounds: List<(Step, Step?)>) {
   var trial = Trial {}
   trial.run()
   for (step, extra) in rounds {
