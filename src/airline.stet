@@ -22,3 +22,8 @@ test "a reference is an airline's code and a number" {
   expect Reference.parse(each("NW-0012", "nw-12")) == Reference { airline: "NW", number: 12 }
   expect Reference.parse(each("12", "-12", "NW-", "NW--1", "NW-1x", "../x-1")) is none
 }
+
+test "a notice's printed number names just that notice" (number: u32) {
+  reference = Reference { airline: each("NW", "7"), number }
+  expect Reference.parse("{reference}") == reference
+}

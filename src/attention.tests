@@ -46,3 +46,13 @@ test "a change that was taken back keeps its flights listed until the airline kn
   accept(edit account, 3)
   expect concerns(edit account, soup_with(:soya)).is_empty()
 }
+
+test "a spreadsheet shows each flight just as the kitchen wrote it" {
+  meal = Meal { ..soup_with(:soya), name: "crème" }
+  flight = Flight { date: march(1), number: "0012", airline: "NW", meal: meal.name }
+  entries = review([flight], Account(), meal, Schedule.of(meal, march(1)))
+  expect to_csv(entries)
+    == "\u{feff}date,flight,airline,meal,concern,awaiting,details,correct_label\r\n"
+      + `"2025-03-01","'0012","NW","crème","never approved","","","Contains soya. Claims: none."`
+      + "\r\n"
+}

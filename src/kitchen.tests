@@ -1,4 +1,5 @@
 import ./samples { march }
+import ./wording
 
 fn cookbook_of(
   recipes: Str = "soup,broth",
@@ -10,6 +11,10 @@ fn cookbook_of(
     "product,contains,may_contain,suitable_for\n{sheets}",
     "ingredient,product,first_day,last_day\n{stock}",
   )
+}
+
+fn label_of(sheets: Str) -> Text {
+  wording.label(cookbook_of(sheets: sheets).meal("soup").declaration_on(march(1)))
 }
 
 fn refusal<T>(read: fn() -> T fails InputError) -> Text {
@@ -28,6 +33,24 @@ test "a spreadsheet's export is read, whatever its case, spacing and extra colum
     contains: [:celery, :soya, :tree_nuts],
     may_contain: [:peanuts],
     suitable_for: [:gluten_free],
+  }
+}
+
+test "a recipe stays whole, however its accents and capitals are typed" {
+  cookbook = cookbook_of(recipes: "crème,broth\n{each("CRÈME", "cre\u{300}me")},egg")
+  expect cookbook.recipes.values() == [["broth", "egg"]]
+}
+
+test "each allergen and claim in the README is read as itself" {
+  allergens = "celery, crustaceans, eggs, fish, gluten, lupin, milk, molluscs, mustard, peanuts, "
+    + "sesame, soya, sulphites, tree nuts"
+  for allergen in allergens.split_text(", ") {
+    expect label_of("B1,{allergen},none,") == "Contains {allergen}. Claims: none."
+    expect label_of("B1,none,{allergen},") == "May contain {allergen}. Claims: none."
+  }
+
+  for diet in "vegetarian, vegan, halal, kosher, gluten free, dairy free".split_text(", ") {
+    expect label_of("B1,none,none,{diet}") == "No declarable allergens. Claims: {diet}."
   }
 }
 
@@ -87,4 +110,18 @@ test "a flight's meal has to be on its airline's menu, unless the flight has lef
   expect read_flights(flights, menus, march(2)).map(flight => flight.number) == ["NW1"]
   expect refusal(() => read_flights(flights, menus, march(1)))
     == "flights.csv line 2: menus.csv has no soup for SK"
+}
+
+test "flights that differ in any way are kept apart, and repeats aren't" {
+  menus = read_menus("airline,meal\nNW,soup\nNW,broth\nSK,soup", cookbook_of())
+  flights = """
+    date,flight,airline,meal
+    2025-03-01,NW1001,NW,soup
+    2025-03-01,NW1001,nw,Soup
+    2025-03-02,NW1001,NW,soup
+    2025-03-01,NW1002,NW,soup
+    2025-03-01,NW1001,SK,soup
+    2025-03-01,NW1001,NW,broth
+    """
+  expect read_flights(flights, menus, march(1)).size == 5
 }

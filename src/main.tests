@@ -1,7 +1,8 @@
 // These tests run the real main on a simulated machine, whose folder k holds the example kitchen.
 import csv
 import server/scenarios {
-  CommandResult, check_all_or_nothing, check_concurrent, read_file, run_command, write_file,
+  CommandResult, check_all_or_nothing, check_concurrent, main_host, read_file, run_command,
+  write_file,
 }
 
 const recipes: [u8] = embed "../example/recipes.csv"
@@ -117,6 +118,48 @@ test "a run can't be dated in the future, or before the last notice" with scenar
   })
 }
 
+// The simulated clock starts on 1 March 2027.
+test "no command can be dated tomorrow, or before any airline's last notice" with scenarios {
+  with_kitchen(() => {
+    _ = output(run_on_3rd)
+    edit_file("sheets.csv", "Melon,none", "Melon,lupin")
+    expect output("run k --today 2025-03-05").starts_with("SK-0003  fruit plate\n1 new notice")
+    command = each("run k", "ack k NW-1")
+    expect run_command("{command} --today 2027-03-02") == refused("2027-03-02 is in the future")
+    expect run_command("{command} --today 2025-03-04")
+      == refused("2025-03-04 is before the last notice, which was issued on 2025-03-05")
+    _ = output("{command} --today {each("2025-03-05", "2027-03-01")}")
+  })
+}
+
+test "with no date given, each command uses today's" with scenarios {
+  with_kitchen(() => {
+    _ = output("run k")
+    _ = output("ack k NW-1")
+    expect output("status k --all")
+      .contains("NW-0001  chicken pie  2027-03-01  acknowledged 2027-03-01\n")
+    expect output("show k risotto").starts_with("risotto on 2027-03-01:")
+  })
+}
+
+test "a notice's file is never overwritten" with scenarios {
+  with_kitchen(() => {
+    _ = output(run_on_3rd)
+    write_file("k/notices/NW-0001.txt", "as it was sent")
+    substitute_stock()
+    _ = output(run_on_3rd)
+    expect contents("notices/NW-0001.txt") == "as it was sent"
+  })
+}
+
+test "a ledger or a folder of notices that can't be read isn't taken to be empty" with scenarios {
+  with_kitchen(() => {
+    name = each("k/ledger.json", "k/notices")
+    main_host().edit_disk(disk => disk.denied = [name])
+    expect run_command("{run_on_3rd} --dry-run") == refused("{name}: access is denied", 3)
+  })
+}
+
 test "a ledger that's damaged or out of date is refused, and left as it is" with scenarios {
   with_kitchen(() => {
     _ = output(run_on_3rd)
@@ -127,7 +170,12 @@ test "a ledger that's damaged or out of date is refused, and left as it is" with
     expect run_command(run_on_3rd)
       == refused("ledger.json: it has no record of notices/NW-0003.txt, so restore its latest copy")
 
-    for damaged in ["", backup.first_bytes(99), backup.replace(`"number":2`, `"number":1`)] {
+    for damaged in [
+      "",
+      backup.first_bytes(99),
+      backup.replace(`"number":2`, `"number":1`),
+      backup.replace(`"acknowledgements"`, `"acknowledgments"`),
+    ] {
       write_file("k/ledger.json", damaged)
       expect run_command(run_on_3rd).stderr.contains("ledger.json: it's damaged")
       expect contents("ledger.json") == damaged
@@ -281,6 +329,15 @@ test "a run warns of misspelled rows, contradictory sheets and what's missing" w
       "2025-03-11|SK22|SK|fruit plate|allergens unknown|SK-0002|melon (Market Melon, no sheet)"
         + "|ALLERGENS UNKNOWN: none can be ruled out. Claims: none."
     )
+  })
+}
+
+test "a missing sheet doesn't hide the warning about the next product's" with scenarios {
+  with_kitchen(() => {
+    edit_file("sheets.csv", "Arborio,none", "Arborio,eggs")
+    edit_file("stock.csv", "rice,", "rice,Market Rice,,2025-01-01\nrice,")
+    expect run_command(run_on_3rd).stderr
+      == "meal-notices: warning: sheets.csv: the allergens of Po Arborio rule out vegan\n"
   })
 }
 
