@@ -27,12 +27,9 @@ proof fn day_before(start: Date, end: Date?) {
   claim ends_at(end?.plus_days(-1), end)
 
   if end is some(next) {
-    time.epoch_day_is_monotonic(start, next)
-    time.date_round_trip_from_day(time.epoch_day(next) - 1)
     if next.plus_days(-1) is some(last) {
       prove every day: Date { (day <= last) == (day < next) } by {
         time.epoch_day_is_monotonic(day, next)
-        time.epoch_day_is_monotonic(last, day)
       }
     }
   }
@@ -74,16 +71,10 @@ proof fn same_stocks_mean_alike(notice: Notice, one: Date, other: Date) {
 
   if notice.schedule.on(one) is some(first) and notice.schedule.on(other) is some(second) {
     meal.same_stocks_declare_alike(first, notice.meal, one, other)
-    descriptions_mean_alike(first, second, notice.meal, other)
   }
 }
 
 spec fn mean_alike(one: Declaration, other: Declaration) -> Bool {
   every allergen: Allergen { one.presence(allergen) == other.presence(allergen) }
     and every diet: Diet { one.suitable_for.has(diet) == other.suitable_for.has(diet) }
-}
-
-proof fn descriptions_mean_alike(one: Declaration, other: Declaration, described: Meal, day: Date) {
-  require describes(one, described, day), describes(other, described, day)
-  claim mean_alike(one, other)
 }
