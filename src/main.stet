@@ -8,7 +8,7 @@ import ./account { Acknowledgement }
 import ./airline { Reference }
 import ./folder
 import ./ledger { Ledger, keeps_records }
-import ./review { Review, is_full_review }
+import ./review { Review, adds_true_notices, is_full_review }
 import ./rows { InputError }
 import ./status
 import ./warnings
@@ -90,6 +90,13 @@ fn run(path: Path, options: RunOptions) -> Text {
   claim before folder.write_notices(_, written) { folder.save_ledger(ledger: written) returned _ }
   claim if options.dry_run {
     folder.save_ledger never called and folder.write_attention never called
+  }
+
+  // It only adds notices, each of them true of the kitchen that was read.
+  claim before folder.save_ledger(_, saved) {
+    last folder.load_ledger returned loaded and any folder.read_kitchen(_, today) returned kitchen {
+      adds_true_notices(loaded, saved, kitchen, today)
+    }
   }
 
   // The ledger that's saved and the flights that are listed are a full review of what was read.

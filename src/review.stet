@@ -57,7 +57,12 @@ pub fn Review.of(kitchen: Kitchen, edit ledger: Ledger, today: Date) -> Review {
 
 // Nothing is settled, and each new notice is true of its meal, as today's recipes and sheets have
 // it.
-spec fn adds_true_notices(before: Ledger, after: Ledger, kitchen: Kitchen, today: Date) -> Bool {
+pub spec fn adds_true_notices(
+  before: Ledger,
+  after: Ledger,
+  kitchen: Kitchen,
+  today: Date,
+) -> Bool {
   every airline: Airline {
     (was, now) = (before.account_of(airline), after.account_of(airline))
     was.notices.size <= now.notices.size
