@@ -332,6 +332,14 @@ test "a run warns of misspelled rows, contradictory sheets and what's missing" w
   })
 }
 
+test "a row that was pasted in with a no-break space is part of its recipe" with scenarios {
+  with_kitchen(() => {
+    edit_file("recipes.csv", "plate,melon", "plate,melon\nfruit\u{a0}plate,cream")
+    expect output("show k 'fruit plate' --on 2025-03-01")
+      .starts_with("fruit plate on 2025-03-01: Contains milk.")
+  })
+}
+
 test "a missing sheet doesn't hide the warning about the next product's" with scenarios {
   with_kitchen(() => {
     edit_file("sheets.csv", "Arborio,none", "Arborio,eggs")
