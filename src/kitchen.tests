@@ -1,3 +1,4 @@
+import unicode
 import ./samples { march }
 import ./wording
 
@@ -39,6 +40,36 @@ test "a spreadsheet's export is read, whatever its case, spacing and extra colum
 test "a recipe stays whole, however its accents and capitals are typed" {
   cookbook = cookbook_of(recipes: "crème,broth\n{each("CRÈME", "cre\u{300}me")},egg")
   expect cookbook.recipes.values() == [["broth", "egg"]]
+}
+
+// Returns each character with this Unicode property, apart from those that no cell may hold.
+fn chars_with(property: Str) -> List<Char> {
+  bounds = unicode.property_ranges(property) else panic("Unicode has no such property")
+  var found = List<Char>()
+  for range in bounds.chunks(2) {
+    for code in range[0]..=range[1] {
+      if Char.of(u32(code)) is some(c) and not c.is_unsafe_to_print() { found.push(c) }
+    }
+  }
+
+  found
+}
+
+fn is_one_recipe(name: Str, other: Str) -> Bool {
+  cookbook_of(recipes: "{name},broth\n{other},egg").recipes.values() == [["broth", "egg"]]
+}
+
+test "no kind of space or invisible character splits a recipe in two" {
+  for c in chars_with("White_Space") { expect is_one_recipe("crème pie", "{c}crème{c}{c}pie{c}") }
+
+  for c in chars_with("Default_Ignorable_Code_Point") {
+    expect is_one_recipe("crème pie", "{c} cre{c}\u{300}me {c} pie{c}")
+  }
+}
+
+test "a name that has nothing to see is empty" {
+  expect refusal(() => cookbook_of(recipes: "{each("\u{200b}", "\u{feff} \u{ad}")},egg"))
+    == "recipes.csv line 2: recipe is empty"
 }
 
 test "each allergen and claim in the README is read as itself" {
