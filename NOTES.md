@@ -26,7 +26,7 @@
 - "May contain" rules out gluten free and dairy free, but not vegetarian or vegan. A claim that a sheet's own allergens rule out is dropped, with a warning.
 - An edit to a sheet applies to every day. For a product that's reformulated on a date, list the new version under another name.
 - A component with no recipe, and no stock on some day, counts as a missing sheet on that day.
-- Names match whatever their case and spacing. Recipes and ingredients are printed in lower case.
+- Names match whatever their case, their spacing, and any invisible characters, such as a soft hyphen. Recipes and ingredients are printed in lower case.
 - A notice gives one shortest route to each recipe that uses the ingredient, not every route.
 - Any of these stops a run before it writes: a recipe that contains itself, a name that's both a recipe and stock, two sheets for a product, an unknown allergen or claim, a menu's unknown meal, or a coming flight whose meal isn't on its airline's menu.
 - Flights before today are ignored.

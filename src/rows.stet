@@ -32,7 +32,10 @@ pub fn for_each(file: Str, text: Str, columns: [Str], handle: fn(Row) fails Inpu
 }
 
 // Two spellings of a name mustn't split one recipe in two, which would hide half of it.
-pub fn normal_name(typed: Str) -> Text { unicode.name_key(typed).words().list().join(" ") }
+pub fn normal_name(typed: Str) -> Text {
+  visible = unicode.split_where(typed, unicode.is_default_ignorable).join("")
+  unicode.words(unicode.name_key(visible)).join(" ")
+}
 
 pub fn Row.error(self, message: Str) -> InputError {
   InputError { file: @file, line: @line, message }
@@ -49,7 +52,11 @@ pub fn Row.text(self, column: Str) -> Text {
   cell
 }
 
-pub fn Row.name(self, column: Str) -> Text { normal_name(@text(column)) }
+pub fn Row.name(self, column: Str) -> Text {
+  name = normal_name(@text(column))
+  if name.is_empty() { fail @error("{column} is empty") }
+  name
+}
 
 pub fn Row.date(self, column: Str) -> Date {
   Date.parse(@cell(column)) else fail @error("{column} must be a date such as 2025-03-31")
