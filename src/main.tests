@@ -371,6 +371,22 @@ test "whatever fails, no notice or acknowledgement is lost or doubled" with scen
   })
 }
 
+test "the notices of a run that couldn't write attention.csv are named by the next" with scenarios {
+  with_substitution(() => {
+    main_host().edit_disk(disk => disk.denied = ["k/attention.csv"])
+    expect run_command(run_on_3rd) == refused("k/attention.csv: access is denied", 3)
+    main_host().edit_disk(disk => disk.denied = [])
+    expect output("run k --today 2025-03-04") == """
+      NW-0003  chicken pie  (issued earlier, written now)
+      NW-0004  risotto  (issued earlier, written now)
+      SK-0003  risotto  (issued earlier, written now)
+      0 new notices, 3 outstanding.
+      3 meals on flights need attention.
+
+      """
+  })
+}
+
 table Concurrent | arguments: Str {
   run            | run_on_3rd
   ack            | "ack k NW-1 --today 2025-03-03"
