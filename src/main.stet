@@ -92,6 +92,9 @@ fn run(path: Path, options: RunOptions) -> Text {
     folder.save_ledger never called and folder.write_attention never called
   }
 
+  // The notices are written last, so if any other file fails, the next run writes and names them.
+  claim before folder.write_notices(_, _) { folder.write_attention returned _ }
+
   // It only adds notices, each of them true of the kitchen that was read.
   claim before folder.save_ledger(_, saved) {
     last folder.load_ledger returned loaded and any folder.read_kitchen(_, today) returned kitchen {

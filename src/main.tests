@@ -1,8 +1,8 @@
 // These tests run the real main on a simulated machine, whose folder k holds the example kitchen.
 import csv
 import server/scenarios {
-  CommandResult, check_all_or_nothing, check_concurrent, main_host, read_file, run_command,
-  write_file,
+  CommandResult, check_all_or_nothing, check_concurrent, main_host, read_file, remove_file,
+  run_command, write_file,
 }
 
 const recipes: [u8] = embed "../example/recipes.csv"
@@ -384,6 +384,26 @@ test "the notices of a run that couldn't write attention.csv are named by the ne
       3 meals on flights need attention.
 
       """
+  })
+}
+
+fn has_file(notice: Str) -> Bool { read_file("k/notices/{notice}.txt") is not none }
+
+// Returns the notices that a run lists above its two lines of totals.
+fn named_by(printed: Str) -> List<Text> {
+  lines = printed.lines()
+  lines[..lines.size - 2].map(line => "{line.cut(' ').0}")
+}
+
+test "whatever failed before, a run names just the outstanding notices that it writes"
+    with scenarios {
+  with_substitution(() => {
+    _ = simulate(() => run_command(run_on_3rd))
+    remove_file("k/notices/NW-0001.txt")  // It's acknowledged, so it needn't be sent again.
+    due: List<Text> = ["NW-0003", "NW-0004", "SK-0003"]
+    unwritten = due.filter(notice => not has_file(notice))
+    expect named_by(output(run_on_3rd)) == unwritten
+    expect due.all(notice => has_file(notice)) and has_file("NW-0001")
   })
 }
 
