@@ -57,19 +57,25 @@ fn notice_files(folder: Path) -> List<Text> {
 }
 
 // Writes every notice that has no file, including any that an interrupted run left unwritten.
-pub fn write_notices(folder: Path, ledger: Ledger) {
-  written = Set.of(notice_files(folder))
+// Returns those that it wrote.
+pub fn write_notices(folder: Path, ledger: Ledger) -> List<Reference> {
+  present = Set.of(notice_files(folder))
+  var written = List<Reference>()
   notices = io.Folder.open_or_create("{folder}/notices")
   file_changes.save_many((edit batch) => {
     for airline, account in ledger.accounts {
       for notice in account.notices {
-        name = "{Reference { airline, number: notice.number }}.txt"
-        if written.has(name) { continue }
+        reference = Reference { airline, number: notice.number }
+        name = "{reference}.txt"
+        if present.has(name) { continue }
         text = letter.compose(airline, account, notice)
         batch.stage(notices, name, file_changes.SaveOptions { mode: 0o666 }, add => add(text))
+        written.push(reference)
       }
     }
   })
+
+  written
 }
 
 pub fn write_attention(folder: Path, entries: [attention.Entry]) {

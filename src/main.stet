@@ -125,9 +125,9 @@ fn run(path: Path, options: RunOptions) -> Text {
   if options.dry_run { return review.drafts(ledger) }
 
   folder.save_ledger(path, ledger)
-  folder.write_notices(path, ledger)
   folder.write_attention(path, review.flights)
-  review.summary(ledger)
+  written = folder.write_notices(path, ledger)
+  review.summary(ledger, written)
 }
 
 // Records all of the acknowledgements, or none if one is wrong.

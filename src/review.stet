@@ -217,8 +217,17 @@ fn review_flights(
   entries
 }
 
-pub fn Review.summary(self, ledger: Ledger) -> Text {
+// Lists the notices to send. Beside the new ones, `written` has any that a failed run left behind.
+pub fn Review.summary(self, ledger: Ledger, written: [Reference]) -> Text {
+  new = Set.of(@issued.map(((reference, _)) => reference))
   var text = ""
+  for reference in written {
+    account = ledger.accounts[reference.airline]
+    if new.has(reference) or not account.is_outstanding(reference.number) { continue }
+    notice = account.notice(reference.number) else panic("it was written from this ledger")
+    text.add("{reference}  {notice.meal.name}  (issued earlier, written now)\n")
+  }
+
   for (reference, meal) in @issued { text.add("{reference}  {meal}\n") }
   text.add("{@issued.size.with_noun("new notice", "new notices")}, ")
   text.add("{ledger.outstanding_count().with_commas()} outstanding.\n")
