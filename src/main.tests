@@ -202,6 +202,8 @@ test "a ledger whose dates don't fit together is refused before a notice is buil
 
 fn ack_on_3rd(notices: Str) -> Text { "ack k {notices} --today 2025-03-03" }
 
+const first_notices: List<Text> = ["NW-0001", "NW-0002", "SK-0001", "SK-0002"]
+
 // Both airlines accept their first declarations, and then the stock is substituted.
 fn with_substitution(scene: fn()) {
   with_kitchen(() => {
@@ -295,6 +297,16 @@ test "flights are listed until their own airline acknowledges" with scenarios {
     expect attention_rows() == [expected[1]]
     _ = output("run k --today 2025-03-12")
     expect attention_rows().is_empty()
+  })
+}
+
+test "a kitchen that has kept only its CSV files doesn't start again from 0001" with scenarios {
+  with_substitution(() => {
+    remove_file("k/ledger.json")
+    for notice in first_notices { remove_file("k/notices/{notice}.txt") }
+    expect run_command(run_on_3rd) == refused(
+      "ledger.json: it's missing, but a run has written attention.csv, so restore its latest copy"
+    )
   })
 }
 
