@@ -310,6 +310,25 @@ test "a kitchen that has kept only its CSV files doesn't start again from 0001" 
   })
 }
 
+test "while any file that a run wrote is left, no number goes to another notice" with scenarios {
+  with_substitution(() => {
+    notices = first_notices.map(notice => "notices/{notice}.txt")
+    sent = notices.map(name => contents(name))
+    written = notices + ["ledger.json", "attention.csv"]
+    kept = written[each(0..6)]
+    for name in written {
+      if name != kept { remove_file("k/{name}") }
+    }
+
+    has_ledger = kept == "ledger.json"
+    expect run_command(run_on_3rd).exit_code == if has_ledger { 0 } else { 1 }
+    expect (read_file("k/ledger.json") is not none) == has_ledger
+    for index, name in notices {
+      expect read_file("k/{name}") == if has_ledger or name == kept { sent[index] } else { none }
+    }
+  })
+}
+
 test "a dry run prints drafts with no numbers, and changes nothing" with scenarios {
   with_substitution(() => {
     before = (contents("ledger.json"), contents("attention.csv"))
