@@ -33,4 +33,4 @@
 - `--today` can't be in the future, or before the last notice.
 - `ack` records nothing if one of its numbers is wrong. Acknowledging twice keeps the first date and name.
 - A notice's file is written again if it's missing, and is never overwritten.
-- A ledger that's damaged, has numbers or dates that don't fit together, or lacks a notice that's in notices/, is refused. So is `status` before the first notice.
+- A ledger that's damaged, has numbers or dates that don't fit together, or lacks a notice that's in notices/, is refused. So is a folder that has attention.csv but no ledger, and `status` before the first notice.

@@ -29,7 +29,7 @@ pub fn read_kitchen(folder: Path, today: Date) -> Kitchen {
 pub fn load_ledger(folder: Path) -> Ledger {
   loaded = json.decode_saved<Ledger>(io.read("{folder}/ledger.json")) catch failure {
     match failure {
-      io.Error(e) => if e.reason is :missing { Ledger() } else { fail e }
+      io.Error(e) => if e.reason is :missing { first_ledger(folder) } else { fail e }
       json.Error(e) => fail InputError { file: "ledger.json", message: "it's damaged: {e}" }
     }
   }
@@ -46,6 +46,18 @@ pub fn load_ledger(folder: Path) -> Ledger {
   }
 
   loaded
+}
+
+// Numbers start from 1 only in a folder that has had no run.
+fn first_ledger(folder: Path) -> Ledger {
+  if io.exists("{folder}/attention.csv") {
+    fail InputError {
+      file: "ledger.json",
+      message: "it's missing, but a run has written attention.csv, so restore its latest copy",
+    }
+  }
+
+  Ledger()
 }
 
 pub fn save_ledger(folder: Path, ledger: Ledger) {
