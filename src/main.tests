@@ -329,6 +329,15 @@ test "while any file that a run wrote is left, no number goes to another notice"
   })
 }
 
+test "stock that has gone isn't copied into new notices" with scenarios {
+  with_kitchen(() => {
+    substitute_stock()
+    (day, is_kept) = each((12, true), (13, false))
+    _ = output("run k --today 2025-03-{day}")
+    expect contents("ledger.json").contains("Goldpot") == is_kept
+  })
+}
+
 test "a dry run prints drafts with no numbers, and changes nothing" with scenarios {
   with_substitution(() => {
     before = (contents("ledger.json"), contents("attention.csv"))
