@@ -2,7 +2,8 @@
 part proofs/cookbook
 
 import graph
-import ./meal { Ingredient, Meal, Stock }
+import time { Date }
+import ./meal { Ingredient, Meal, Stock, covers, is_before }
 
 pub data Cookbook {
   recipes: Map<Text, List<Text>>,  // Each recipe's components, which may be recipes themselves.
@@ -14,6 +15,22 @@ pub fn Cookbook.has(self, name: Str) -> Bool { @recipes.has(name) or @stocks.has
 fn Cookbook.components_of(self, name: Str) -> List<Text> { @recipes.get(name) else [] }
 
 fn Cookbook.stocks_of(self, name: Str) -> List<Stock> { @stocks.get(name) else [] }
+
+// Whether `left` has the same recipes, every stock that's in use on some day from today onward, and
+// no stock that has gone.
+pub spec fn is_left_on(today: Date, left: Cookbook, whole: Cookbook) -> Bool {
+  identical(left.recipes, whole.recipes) and every name: Text {
+    left.has(name) == whole.has(name)
+      and every stock in whole.stocks_of(name) {
+        every day: Date {
+          if today <= day and covers(stock, day) { left.stocks_of(name).has(stock) }
+        }
+      }
+      and every stock in left.stocks_of(name) {
+        whole.stocks_of(name).has(stock) and is_before(today, stock.gone_on)
+      }
+  }
+}
 
 // Whether the chain starts at the meal, and each later name is a component of the one before it.
 spec fn is_chain(cookbook: Cookbook, meal: Text, chain: [Text]) -> Bool {

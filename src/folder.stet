@@ -5,7 +5,7 @@ import json
 import time { Date }
 import ./airline { Reference }
 import ./attention
-import ./cookbook { Cookbook }
+import ./cookbook { Cookbook, is_left_on }
 import ./kitchen { Kitchen }
 import ./ledger { Ledger }
 import ./letter
@@ -20,6 +20,10 @@ pub fn read_cookbook(folder: Path) -> Cookbook {
 }
 
 pub fn read_kitchen(folder: Path, today: Date) -> Kitchen {
+  claim if succeeds {
+    last read_cookbook returned whole and is_left_on(today, result.cookbook, whole)
+  }
+
   cookbook = read_cookbook(folder)
   menus = kitchen.read_menus(io.read_text("{folder}/menus.csv"), cookbook)
   flights = kitchen.read_flights(io.read_text("{folder}/flights.csv"), menus, today)

@@ -50,7 +50,7 @@ fn Meal.sheets_on(self, day: Date) -> List<Sheet?> {
   @ingredients.flat_map(ingredient => ingredient.sheets_on(day))
 }
 
-spec fn covers(stock: Stock, day: Date) -> Bool {
+pub spec fn covers(stock: Stock, day: Date) -> Bool {
   (stock.first_day is none or (stock.first_day is some(first) and first <= day))
     and (stock.gone_on is none or (stock.gone_on is some(gone) and day < gone))
 }
