@@ -32,6 +32,18 @@ pub spec fn is_left_on(today: Date, left: Cookbook, whole: Cookbook) -> Bool {
   }
 }
 
+// Each notice keeps its meal's stocks for good, so a run leaves out those that no longer matter.
+pub fn Cookbook.left_on(take self, today: Date) -> Cookbook {
+  claim is_left_on(today, result, old self)
+
+  var stocks = @stocks
+  for _, edit listed in stocks {
+    listed.retain(stock => not (stock.gone_on is some(gone) and gone <= today))
+  }
+
+  Cookbook { recipes: @recipes, stocks }
+}
+
 // Whether the chain starts at the meal, and each later name is a component of the one before it.
 spec fn is_chain(cookbook: Cookbook, meal: Text, chain: [Text]) -> Bool {
   chain.size > 0 and chain[0] == meal and every i in 1..chain.size {

@@ -24,7 +24,7 @@ pub fn read_kitchen(folder: Path, today: Date) -> Kitchen {
     last read_cookbook returned whole and is_left_on(today, result.cookbook, whole)
   }
 
-  cookbook = read_cookbook(folder)
+  cookbook = read_cookbook(folder).left_on(today)
   menus = kitchen.read_menus(io.read_text("{folder}/menus.csv"), cookbook)
   flights = kitchen.read_flights(io.read_text("{folder}/flights.csv"), menus, today)
   Kitchen { cookbook, menus, flights }

@@ -386,6 +386,13 @@ test "a missing sheet doesn't hide the warning about the next product's" with sc
     edit_file("stock.csv", "rice,", "rice,Market Rice,,2025-01-01\nrice,")
     expect run_command(run_on_3rd).stderr
       == "meal-notices: warning: sheets.csv: the allergens of Po Arborio rule out vegan\n"
+
+    edit_file("stock.csv", "2025-01-01", "2025-03-03")
+    expect run_command(run_on_3rd).stderr.replace("meal-notices: warning: ", "") == """
+      sheets.csv: the allergens of Po Arborio rule out vegan
+      rice (Market Rice, no sheet) is needed on 2025-03-03
+
+      """
   })
 }
 

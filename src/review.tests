@@ -46,7 +46,7 @@ fn Model.kitchen(self) -> Kitchen {
     for day in 1..=horizon { flights.add("{march(day)},F1,{carrier.name},{dish.name}\n") }
   }
 
-  cookbook = kitchen.read_cookbook(recipes, sheets, stock)
+  cookbook = kitchen.read_cookbook(recipes, sheets, stock).left_on(march(@today))
   items = kitchen.read_menus(menus, cookbook)
   Kitchen { cookbook, menus: items, flights: kitchen.read_flights(flights, items, march(@today)) }
 }
