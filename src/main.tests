@@ -338,6 +338,15 @@ test "stock that has gone isn't copied into new notices" with scenarios {
   })
 }
 
+test "a second delivery of the same product adds nothing to a notice" with scenarios {
+  with_substitution(() => {
+    drafts = output("{run_on_3rd} --dry-run")
+    delivery = "vegetable stock,{each("Marlow", "MARLOW")} Bouillon,2025-03-11,2025-03-14\n"
+    write_file("k/stock.csv", contents("stock.csv") + delivery)
+    expect output("{run_on_3rd} --dry-run") == drafts
+  })
+}
+
 test "a dry run prints drafts with no numbers, and changes nothing" with scenarios {
   with_substitution(() => {
     before = (contents("ledger.json"), contents("attention.csv"))
