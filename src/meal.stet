@@ -168,6 +168,7 @@ pub fn Meal.sources_on(self, day: Date) -> List<Source> {
 }
 
 fn Ingredient.sources_on(self, day: Date) -> List<Source> {
+  claim result.all_distinct(source => source)
   claim every source: Source { result.has(source) == supplies(source, self, day) }
   claim every sheet: Sheet? {
     if brings(self, day, sheet) {

@@ -99,7 +99,11 @@ pub fn Model.used(self, dish: Dish, day: Int) -> List<Used> {
     for delivery in in_use {
       facts = @sheets.get(delivery.brand)
       note = if facts is none { ", no sheet" } else { "" }
-      used.push(Used { name: "{item.name} ({delivery.brand.name}{note})", routes: via, facts })
+      used.push_unique(Used {
+        name: "{item.name} ({delivery.brand.name}{note})",
+        routes: via,
+        facts,
+      })
     }
   }
 

@@ -2,7 +2,7 @@
 import csv
 import json
 import ./account { Acknowledgement }
-import ./model { Brand, Carrier, Delivery, Dish, Facts, Level, Link, Model, Sent, horizon }
+import ./model { Brand, Carrier, Delivery, Dish, Facts, Item, Level, Link, Model, Sent, horizon }
 import ./reading
 import ./samples { march }
 
@@ -35,9 +35,13 @@ fn Model.kitchen(self) -> Kitchen {
   }
 
   var stock = "ingredient,product,first_day,last_day\n"
+  var listed = Set<(Item, Brand)>()
   for delivery in @deliveries {
+    // A product's later rows spell it another way.
+    is_first = listed.add((delivery.item, delivery.brand))
+    brand: Text = if is_first { delivery.brand.name } else { delivery.brand.name.upper_ascii() }
     last = delivery.last.map(day => "{march(day)}") else ""
-    stock.add("{delivery.item.name},{delivery.brand.name},{march(delivery.first)},{last}\n")
+    stock.add("{delivery.item.name},{brand},{march(delivery.first)},{last}\n")
   }
 
   var menus = "airline,meal\n", flights = "date,flight,airline,meal\n"
