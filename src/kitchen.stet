@@ -93,7 +93,7 @@ fn read_stocks(
   recipes: Map<Text, List<Text>>,
   sheets: Map<Text, Sheet>,
 ) -> Map<Text, List<Stock>> {
-  var stocks = Map<Text, List<Stock>>()
+  var stocks = Map<Text, List<Stock>>(), first_spellings = Map<Text, Text>()
   rows.for_each("stock.csv", text, ["ingredient", "product", "first_day", "last_day"], row => {
     ingredient = row.name("ingredient")
     if recipes.has(ingredient) {
@@ -106,9 +106,10 @@ fn read_stocks(
       fail row.error("last_day is before first_day")
     }
 
+    product = row.name("product")
     stocks.get_or_insert(ingredient, []).push(Stock {
-      product: row.text("product"),
-      sheet: sheets.get(row.name("product")),
+      product: first_spellings.get_or_insert(product, row.text("product")),
+      sheet: sheets.get(product),
       first_day,
       gone_on: last_day?.plus_days(1),
     })

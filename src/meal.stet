@@ -179,7 +179,27 @@ fn Ingredient.sources_on(self, day: Date) -> List<Source> {
   unstocked = Source { ingredient: @name, routes: @routes, product: none, sheet: none }
   in_use = @stocks.filter(stock => stock.is_used_on(day))
   if in_use.is_empty() { return [unstocked] }
-  in_use.map(stock => Source { ..unstocked, product: stock.product, sheet: stock.sheet })
+  without_repeats(in_use.map(stock => Source {
+    ..unstocked,
+    product: stock.product,
+    sheet: stock.sheet,
+  }))
+}
+
+// Two deliveries of one product may overlap. There are too few at once for a Set to pay.
+fn without_repeats(take sources: List<Source>) -> List<Source> {
+  claim result.all_distinct(source => source)
+  claim every source: Source { result.has(source) == (old sources).has(source) }
+
+  var kept = List<Source>()
+  for index, source in take sources {
+    invariant kept.all_distinct(found => found)
+    invariant every found: Source { kept.has(found) == (old sources)[..index].has(found) }
+
+    kept.push_unique(source)
+  }
+
+  kept
 }
 
 // Returns the first day after this one on which some stock comes in or is gone.
