@@ -65,6 +65,9 @@ fn first_ledger(folder: Path) -> Ledger {
 }
 
 pub fn save_ledger(folder: Path, ledger: Ledger) {
+  claim if succeeds { io.save returned _ }
+  claim never uses files except [io.save]
+
   io.save("{folder}/ledger.json", json.encode(ledger))
 }
 
@@ -95,5 +98,8 @@ pub fn write_notices(folder: Path, ledger: Ledger) -> List<Reference> {
 }
 
 pub fn write_attention(folder: Path, entries: [attention.Entry]) {
+  claim if succeeds { io.save returned _ }
+  claim never uses files except [io.save]
+
   io.save("{folder}/attention.csv", attention.to_csv(entries))
 }
