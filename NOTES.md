@@ -5,13 +5,17 @@
 - **Which allergens?** The spec names none, so they're the fourteen of UK and EU law, as groups. A swap of almonds for cashews, or wheat for barley, changes no declaration.
 - **Are labels reprinted once a notice is acknowledged?** The program can't see labels. It takes a flight's labels to say what the airline has accepted for that day.
 - **Do the dates of a changeover count cooking days or flying days?** They're taken as flying days, so old stock's last day has to allow for sauces and meals that were made ahead.
-- **Should a recipe or stock that no menu uses stop a run?** It only gets a warning, since kitchens keep seasonal recipes. But it may be a misspelled row, whose allergens are then missing from the meal that it was meant for.
+- **Should a recipe or stock that no menu uses stop a run?** It only gets a warning, since kitchens keep seasonal recipes. But it may be a misspelled row, whose allergens are then missing from the meal that it was meant for, with no notice and no flight listed. A curly apostrophe for a straight one is enough. Stopping would be safer, but seasonal recipes would have to be marked or kept elsewhere.
+- **Should a cell under a blank heading stop a run?** It's ignored, like any other extra column, since it may be a remark. But a second component that's typed beside the first is then left out of the recipe.
+- **Should an airline be told when only the cause of an allergen changes?** It isn't, since the declaration is the same. So a notice that's still outstanding can blame the rice for lupin that now comes from the stock. A fresh notice would need its own acknowledgement.
+- **Should the ledger have a checksum?** It has none, so if an edit adds peanuts to an accepted notice, real peanuts then get no notice and no flight listed. A checksum would catch that, but earlier versions couldn't read the ledger, and nobody could mend it by hand.
+- **Should the program record which notices were sent?** It doesn't. If a run stops while it's writing or listing notices, no later run lists those that were already written, and `status` shows them only as outstanding. Recording it would take another command after each sending.
 
 ## Rules that must always hold
 1. A meal declares every allergen of everything in it, however deeply its recipes nest, and makes only the dietary claims that everything in it supports.
 2. While old and new stock overlap, a meal carries the allergens of both.
 3. A missing ingredient sheet never means allergen free.
-4. Whenever a meal differs from what an airline last accepted, today or on any later day, the airline has a notice that says how, and which ingredient is responsible.
+4. Whenever a meal differs from what an airline last accepted, today or on any later day, the airline has a notice that says how, and which ingredient was responsible when it was issued.
 5. A change stays outstanding for each airline until it acknowledges that exact notice.
 6. A notice's number is never used again, and what it says never changes.
 7. A flight is left off the attention list only if its meal is fully known, and is just what its airline accepted for that day.
@@ -24,13 +28,16 @@
 - If an airline accepts an out-of-date notice that its latest wasn't compared with, the next run issues a fresh comparison.
 - A meal that leaves a menu gets no more notices, but those it has stay outstanding.
 - "May contain" rules out gluten free and dairy free, but not vegetarian or vegan. A claim that a sheet's own allergens rule out is dropped, with a warning.
+- While a sheet is missing, every allergen that the meal isn't known to contain is unknown, even one that another sheet has as "may contain". So a change in traces gets no notice for those days.
+- A run ignores stock whose last day has passed, and doesn't warn of its sheet.
 - An edit to a sheet applies to every day. For a product that's reformulated on a date, list the new version under another name.
 - A component with no recipe, and no stock on some day, counts as a missing sheet on that day.
-- Names match whatever their case, their spacing, and any invisible characters, such as a soft hyphen. Recipes and ingredients are printed in lower case.
+- Names match whatever their case, their spacing, and any invisible characters, such as a soft hyphen. Recipes and ingredients are printed in lower case, and a product as its first row in stock.csv spells it.
 - A notice gives one shortest route to each recipe that uses the ingredient, not every route.
 - Any of these stops a run before it writes: a recipe that contains itself, a name that's both a recipe and stock, two sheets for a product, an unknown allergen or claim, a menu's unknown meal, or a coming flight whose meal isn't on its airline's menu.
 - Flights before today are ignored.
 - `--today` can't be in the future, or before the last notice.
 - `ack` records nothing if one of its numbers is wrong. Acknowledging twice keeps the first date and name.
-- A notice's file is written again if it's missing, and is never overwritten.
+- A notice's file is written again if it's missing, and is never overwritten. The run lists it if it's outstanding.
+- Any file in notices/ that's named like a notice, even sent-2025.txt, is taken for one.
 - A ledger that's damaged, has numbers or dates that don't fit together, or lacks a notice that's in notices/, is refused. So is a folder that has attention.csv but no ledger, and `status` before the first notice.
