@@ -192,12 +192,7 @@ fn without_repeats(take sources: List<Source>) -> List<Source> {
   claim every source: Source { result.has(source) == (old sources).has(source) }
 
   var kept = List<Source>()
-  for index, source in take sources {
-    invariant kept.all_distinct(found => found)
-    invariant every found: Source { kept.has(found) == (old sources)[..index].has(found) }
-
-    kept.push_unique(source)
-  }
+  for source in take sources { kept.push_unique(source) }
 
   kept
 }
