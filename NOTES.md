@@ -1,15 +1,8 @@
 # Notes
 
 ## Open questions
-- **Does acknowledging a newer notice settle an older one for the same meal?** The spec says "that exact notice", so it doesn't: each stays outstanding until it's acknowledged by its own number. Flights are judged by the newest notice that the airline has acknowledged.
-- **Which allergens?** The spec names none, so they're the fourteen of UK and EU law, as groups. A swap of almonds for cashews, or wheat for barley, changes no declaration.
-- **Are labels reprinted once a notice is acknowledged?** The program can't see labels. It takes a flight's labels to say what the airline has accepted for that day.
-- **Do the dates of a changeover count cooking days or flying days?** They're taken as flying days, so old stock's last day has to allow for sauces and meals that were made ahead.
 - **Should a recipe or stock that no menu uses stop a run?** It only gets a warning, since kitchens keep seasonal recipes. But it may be a misspelled row, whose allergens are then missing from the meal that it was meant for, with no notice and no flight listed. A curly apostrophe for a straight one is enough. Stopping would be safer, but seasonal recipes would have to be marked or kept elsewhere.
 - **Should a cell under a blank heading stop a run?** It's ignored, like any other extra column, since it may be a remark. But a second component that's typed beside the first is then left out of the recipe.
-- **Should an airline be told when only the cause of an allergen changes?** It isn't, since the declaration is the same. So a notice that's still outstanding can blame the rice for lupin that now comes from the stock. A fresh notice would need its own acknowledgement.
-- **Should the ledger have a checksum?** It has none, so if an edit adds peanuts to an accepted notice, real peanuts then get no notice and no flight listed. A checksum would catch that, but earlier versions couldn't read the ledger, and nobody could mend it by hand.
-- **Should the program record which notices were sent?** It doesn't. If a run stops while it's writing or listing notices, no later run lists those that were already written, and `status` shows them only as outstanding. Recording it would take another command after each sending.
 
 ## Rules that must always hold
 1. A meal declares every allergen of everything in it, however deeply its recipes nest, and makes only the dietary claims that everything in it supports.
@@ -21,10 +14,15 @@
 7. A flight is left off the attention list only if its meal is fully known, and is just what its airline accepted for that day.
 
 ## Other rules
+- The allergens are the fourteen groups of UK and EU law. So a swap of almonds for cashews, or wheat for barley, changes no declaration.
+- A flight's labels are taken to say what its airline has accepted for that day.
+- Stock dates are flying days, so old stock's last day has to allow for sauces and meals that were made ahead.
 - A notice covers one meal for one airline, on every day from its date onward. So an accepted changeover needs no more notices as it happens, but moving its dates does.
 - A meal that's new to an airline gets a first notice, with its full declaration.
 - A substitution that changes no allergen and no claim gets no notice. Earlier notices go on naming the products of their time.
+- A change of cause alone gets no notice. So one that's still outstanding can blame the rice for lupin that now comes from the stock.
 - A change that's taken back gets a notice of its own, even if the first was never acknowledged.
+- Acknowledging a newer notice doesn't settle an older one. Flights are judged by the newest notice that the airline has acknowledged.
 - If an airline accepts an out-of-date notice that its latest wasn't compared with, the next run issues a fresh comparison.
 - A meal that leaves a menu gets no more notices, but those it has stay outstanding.
 - "May contain" rules out gluten free and dairy free, but not vegetarian or vegan. A claim that a sheet's own allergens rule out is dropped, with a warning.
@@ -39,5 +37,7 @@
 - `--today` can't be in the future, or before the last notice.
 - `ack` records nothing if one of its numbers is wrong. Acknowledging twice keeps the first date and name.
 - A notice's file is written again if it's missing, and is never overwritten. The run lists it if it's outstanding.
+- Sending isn't recorded. If a run stops while it's writing or listing notices, no later run lists those that it had written.
 - Any file in notices/ that's named like a notice, even sent-2025.txt, is taken for one.
 - A ledger that's damaged, has numbers or dates that don't fit together, or lacks a notice that's in notices/, is refused. So is a folder that has attention.csv but no ledger, and `status` before the first notice.
+- The ledger has no checksum, so an edit that leaves its numbers and dates in order is believed.
