@@ -12,6 +12,7 @@
 5. A change stays outstanding for each airline until it acknowledges that exact notice.
 6. A notice's number is never used again, and what it says never changes.
 7. A flight is left off the attention list only if its meal is fully known, and is just what its airline accepted for that day.
+8. Nothing in unused.csv changes a declaration, a notice or a flight's row.
 
 ## Other rules
 - The allergens are the fourteen groups of UK and EU law. So a swap of almonds for cashews, or wheat for barley, changes no declaration.
@@ -28,6 +29,7 @@
 - "May contain" rules out gluten free and dairy free, but not vegetarian or vegan. A claim that a sheet's own allergens rule out is dropped, with a warning.
 - While a sheet is missing, every allergen that the meal isn't known to contain is unknown, even one that another sheet has as "may contain". So a change in traces gets no notice for those days.
 - A run ignores stock whose last day has passed, and doesn't warn of its sheet.
+- A name in unused.csv is excused, and so is everything in a listed recipe, at any depth. Excused names get no warning that they're unused, but their sheets are checked as usual. A listed name that has no recipe and no stock is ignored.
 - An edit to a sheet applies to every day. For a product that's reformulated on a date, list the new version under another name.
 - A component with no recipe, and no stock on some day, counts as a missing sheet on that day.
 - Names match whatever their case, their spacing, and any invisible characters, such as a soft hyphen. Recipes and ingredients are printed in lower case, and a product as its first row in stock.csv spells it.

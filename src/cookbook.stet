@@ -57,8 +57,18 @@ pub fn Cookbook.parts_of(self, meal: Text) -> List<Text> {
   claim is_closed(self, result)
   claim every part in result { is_in(part, self, meal) }
 
-  parts = graph.reachable([meal], name => @components_of(name)).keys()
-  proof search_stays_in_meal(self, meal, parts, parts.size)
+  @parts_of_any([meal]).keys()
+}
+
+// Returns the meals and all that's in them, nearest first.
+pub fn Cookbook.parts_of_any(self, meals: [Text]) -> Set<Text> {
+  claim is_closed(self, result.keys())
+  claim every part: Text {
+    result.has(part) == any meal in meals { is_in(part, self, meal) }
+  }
+
+  parts = graph.reachable(meals, name => @components_of(name))
+  proof search_stays_in_meals(self, meals, parts.keys(), parts.size)
   parts
 }
 
@@ -71,7 +81,7 @@ spec fn is_closed(cookbook: Cookbook, parts: [Text]) -> Bool {
 }
 
 // Whether there's no way to list the meal and all that's in it without this part.
-spec fn is_in(part: Text, cookbook: Cookbook, meal: Text) -> Bool {
+pub spec fn is_in(part: Text, cookbook: Cookbook, meal: Text) -> Bool {
   opaque
   every parts: List<Text> {
     if parts.has(meal) and is_closed(cookbook, parts) { parts.has(part) }

@@ -30,6 +30,12 @@ pub fn read_kitchen(folder: Path, today: Date) -> Kitchen {
   Kitchen { cookbook, menus, flights }
 }
 
+// These names are kept out of the Kitchen, so that no declaration can depend on them.
+pub fn read_unused(folder: Path) -> List<Text> {
+  text = io.read_text("{folder}/unused.csv") catch io.Error { reason: :missing, .. } { return [] }
+  kitchen.read_unused(text)
+}
+
 pub fn load_ledger(folder: Path) -> Ledger {
   loaded = json.decode_saved<Ledger>(io.read("{folder}/ledger.json")) catch failure {
     match failure {

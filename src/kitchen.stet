@@ -151,6 +151,12 @@ pub fn read_flights(text: Str, menus: Set<MenuItem>, today: Date) -> List<Flight
   flights.keys()
 }
 
+pub fn read_unused(text: Str) -> List<Text> {
+  var names = List<Text>()
+  rows.for_each("unused.csv", text, ["name"], row => names.push(row.name("name")))
+  names
+}
+
 fn read_menu_item(row: Row) -> MenuItem {
   code = airline.parse(row.cell("airline"))
     else fail row.error("airline must be a code of 1 to 32 letters and digits")

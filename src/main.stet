@@ -11,6 +11,7 @@ import ./ledger { Ledger, keeps_records }
 import ./review { Review, adds_true_notices, is_full_review }
 import ./rows { InputError }
 import ./status
+import ./unused
 import ./warnings
 import ./wording
 
@@ -117,7 +118,9 @@ fn run(path: Path, options: RunOptions) -> Text {
   var ledger = folder.load_ledger(path)
   today = working_date(options.today, ledger)
   kitchen = folder.read_kitchen(path, today)
-  for warning in warnings.find(kitchen.cookbook, kitchen.menus.map(item => item.meal), today) {
+  unused_names = unused.find(kitchen, folder.read_unused(path))
+  meals = kitchen.menus.map(item => item.meal)
+  for warning in warnings.find(kitchen.cookbook, meals, unused_names, today) {
     io.print_error("meal-notices: warning: {warning}")
   }
 

@@ -381,6 +381,63 @@ test "a run warns of misspelled rows, contradictory sheets and what's missing" w
   })
 }
 
+fn add_rows(name: Str, added: Str) { write_file("k/{name}", "{contents(name)}{added}\n") }
+
+// No menu has the pudding, which shares its cream with the pie.
+fn add_winter_pudding() {
+  add_rows("recipes.csv", "winter pudding,brandy sauce\nbrandy sauce,cream\nbrandy sauce,brandy")
+  add_rows("stock.csv", "brandy,Old Oak,,")
+  add_rows("sheets.csv", "Old Oak,sulphites,none,vegetarian")
+}
+
+test "a listed recipe is excused with all that's in it, and is traced once it's on a menu"
+    with scenarios {
+  with_substitution(() => {
+    _ = output(run_on_3rd)
+    add_winter_pudding()
+    write_file("k/unused.csv", "name,why\nWinter  Pudding,seasonal\nsummer tart,dropped\n")
+    expect output(run_on_3rd).starts_with("0 new notices")
+    add_rows("menus.csv", "NW,winter pudding")
+    expect output(run_on_3rd).starts_with("NW-0005  winter pudding\n1 new notice")
+    expect contents("notices/NW-0005.txt").contains("Contains milk, sulphites.")
+  })
+}
+
+test "listing a name changes no notice and no flight's row" with scenarios {
+  with_substitution(() => {
+    drafts = output("{run_on_3rd} --dry-run")
+    listed = each("risotto", "white sauce", "vegetable stock", "Marlow Bouillon", "summer tart")
+    write_file("k/unused.csv", "name\n{listed}\n")
+    expect output("{run_on_3rd} --dry-run") == drafts
+    _ = output(run_on_3rd)
+    with_list = (contents("ledger.json"), contents("attention.csv"))
+    remove_file("k/unused.csv")
+    _ = output(run_on_3rd)
+    expect (contents("ledger.json"), contents("attention.csv")) == with_list
+  })
+}
+
+test "an excused product is still warned of if its sheet contradicts itself" with scenarios {
+  with_kitchen(() => {
+    add_rows("stock.csv", "brandy,Old Oak,,")
+    add_rows("sheets.csv", "Old Oak,eggs,none,vegan")
+    write_file("k/unused.csv", "name\nbrandy\n")
+    expect run_command(run_on_3rd).stderr
+      == "meal-notices: warning: sheets.csv: the allergens of Old Oak rule out vegan\n"
+  })
+}
+
+test "an unused.csv that's damaged or can't be read stops a run" with scenarios {
+  with_kitchen(() => {
+    write_file("k/unused.csv", "winter pudding\n")
+    expect run_command(run_on_3rd) == refused("unused.csv: the header has no name column")
+    write_file("k/unused.csv", "name,why\n,seasonal\n")
+    expect run_command(run_on_3rd) == refused("unused.csv line 2: name is empty")
+    main_host().edit_disk(disk => disk.denied = ["k/unused.csv"])
+    expect run_command(run_on_3rd) == refused("k/unused.csv: access is denied", 3)
+  })
+}
+
 test "a row that was pasted in with a no-break space is part of its recipe" with scenarios {
   with_kitchen(() => {
     edit_file("recipes.csv", "plate,melon", "plate,melon\nfruit\u{a0}plate,cream")

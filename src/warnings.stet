@@ -1,24 +1,13 @@
 // Things in the kitchen's files that don't stop a run, but that someone should look at.
 import time { Date }
 import ./cookbook { Cookbook }
+import ./unused
 import ./wording
 
-pub fn find(cookbook: Cookbook, meals: [Text], today: Date) -> List<Text> {
+pub fn find(cookbook: Cookbook, meals: [Text], unused_names: [Text], today: Date) -> List<Text> {
   served = Set.of(meals.flat_map(meal => cookbook.parts_of(meal)))
-  var found = Set<Text>()
-
-  // A row under a misspelled name is in no meal, so its allergens would go unnoticed.
-  for recipe, _ in cookbook.recipes {
-    if not served.has(recipe) {
-      _ = found.add("recipes.csv: no meal on a menu uses {recipe}")
-    }
-  }
-
-  for ingredient, stocks in cookbook.stocks {
-    if not served.has(ingredient) {
-      _ = found.add("stock.csv: no meal on a menu uses {ingredient}")
-    }
-
+  var found = Set.of(unused_names.map(name => unused.describe(name, cookbook)))
+  for _, stocks in cookbook.stocks {
     for stock in stocks {
       sheet = stock.sheet else continue
       dropped = sheet.suitable_for.filter(diet => sheet.contradicts(diet))
