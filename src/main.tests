@@ -438,6 +438,29 @@ test "an unused.csv that's damaged or can't be read stops a run" with scenarios 
   })
 }
 
+fn refused_as_unused(names: [(Str, Str)]) -> CommandResult {
+  lines = names.map(((file, name)) => "{file}: no meal on a menu uses {name}\nmeal-notices: ")
+  refused("{lines.join("")}correct the spelling of each unused name, or list it in unused.csv")
+}
+
+fn kitchen_files() -> Map<Text, List<u8>> { main_host().edit_disk(disk => copy disk.files) }
+
+test "a misspelled row stops a run, which changes no file and uses up no number" with scenarios {
+  with_substitution(() => {
+    (file, row, name) = each(
+      ("stock.csv", "vegtable stock,Marlow Bouillon,2025-03-10,", "vegtable stock"),
+      ("recipes.csv", "risoto,cream", "risoto"),
+    )
+    sound = contents(file)
+    add_rows(file, row)
+    before = kitchen_files()
+    expect run_command(run_on_3rd + each("", " --dry-run")) == refused_as_unused([(file, name)])
+    expect kitchen_files() == before
+    write_file("k/{file}", sound)
+    expect output(run_on_3rd).starts_with("NW-0003  chicken pie\n")
+  })
+}
+
 test "a row that was pasted in with a no-break space is part of its recipe" with scenarios {
   with_kitchen(() => {
     edit_file("recipes.csv", "plate,melon", "plate,melon\nfruit\u{a0}plate,cream")
