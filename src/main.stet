@@ -11,7 +11,7 @@ import ./ledger { Ledger, keeps_records }
 import ./review { Review, adds_true_notices, is_full_review }
 import ./rows { InputError }
 import ./status
-import ./unused
+import ./unused { leaves_nothing_out }
 import ./warnings
 import ./wording
 
@@ -112,6 +112,20 @@ fn run(path: Path, options: RunOptions) -> Text {
     any folder.read_kitchen(_, today) returned kitchen {
       any folder.save_ledger(_, saved) returned _ { is_full_review(entries, kitchen, saved, today) }
     }
+  }
+
+  // Even a dry run succeeds only if every row reaches a meal on a menu, or is excused.
+  claim if succeeds {
+    last folder.read_kitchen returned kitchen
+      and last folder.read_unused returned listed
+      and leaves_nothing_out(kitchen, listed)
+  }
+
+  // A run that's refused writes nothing, and so uses up no number.
+  claim if fails Refusal(_) or fails InputError(_) {
+    folder.save_ledger never called
+      and folder.write_attention never called
+      and folder.write_notices never called
   }
 
   _lock = io.lock("{path}/")

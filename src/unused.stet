@@ -9,6 +9,14 @@ spec fn is_accounted_for(name: Text, kitchen: Kitchen, listed: [Text]) -> Bool {
     or any excused in listed { is_in(name, kitchen.cookbook, excused) }
 }
 
+// A run's kitchen has only the stock that hasn't gone, so an ingredient may have none.
+pub spec fn leaves_nothing_out(kitchen: Kitchen, listed: [Text]) -> Bool {
+  every recipe, _ in kitchen.cookbook.recipes { is_accounted_for(recipe, kitchen, listed) }
+    and every ingredient, stocks in kitchen.cookbook.stocks {
+      stocks.is_empty() or is_accounted_for(ingredient, kitchen, listed)
+    }
+}
+
 // Returns the unused recipes and then the unused ingredients, apart from those that are excused.
 pub fn find(kitchen: Kitchen, listed: [Text]) -> List<Text> {
   claim every name: Text {
