@@ -1,7 +1,6 @@
 # Notes
 
 ## Open questions
-- **Should a recipe or stock that no menu uses stop a run?** It only gets a warning, since kitchens keep seasonal recipes. But it may be a misspelled row, whose allergens are then missing from the meal that it was meant for, with no notice and no flight listed. A curly apostrophe for a straight one is enough. Stopping would be safer, but seasonal recipes would have to be marked or kept elsewhere.
 - **Should a cell under a blank heading stop a run?** It's ignored, like any other extra column, since it may be a remark. But a second component that's typed beside the first is then left out of the recipe.
 
 ## Rules that must always hold
@@ -13,6 +12,8 @@
 6. A notice's number is never used again, and what it says never changes.
 7. A flight is left off the attention list only if its meal is fully known, and is just what its airline accepted for that day.
 8. Nothing in unused.csv changes a declaration, a notice or a flight's row.
+9. A run succeeds only if every recipe, and all stock that hasn't gone, is in a meal on a menu or is excused by unused.csv.
+10. A run that's refused changes no file and uses up no notice number.
 
 ## Other rules
 - The allergens are the fourteen groups of UK and EU law. So a swap of almonds for cashews, or wheat for barley, changes no declaration.
@@ -25,10 +26,10 @@
 - A change that's taken back gets a notice of its own, even if the first was never acknowledged.
 - Acknowledging a newer notice doesn't settle an older one. Flights are judged by the newest notice that the airline has acknowledged.
 - If an airline accepts an out-of-date notice that its latest wasn't compared with, the next run issues a fresh comparison.
-- A meal that leaves a menu gets no more notices, but those it has stay outstanding.
+- A meal that leaves a menu gets no more notices, but those it has stay outstanding. If it's then on no menu, it has to be listed in unused.csv, or its rows removed.
 - "May contain" rules out gluten free and dairy free, but not vegetarian or vegan. A claim that a sheet's own allergens rule out is dropped, with a warning.
 - While a sheet is missing, every allergen that the meal isn't known to contain is unknown, even one that another sheet has as "may contain". So a change in traces gets no notice for those days.
-- A run ignores stock whose last day has passed, and doesn't warn of its sheet.
+- A run ignores stock whose last day has passed, and doesn't warn of its sheet. An unused ingredient whose stock has all gone only gets a warning.
 - A name in unused.csv is excused, and so is everything in a listed recipe, at any depth. Excused names get no warning that they're unused, but their sheets are checked as usual. A listed name that has no recipe and no stock is ignored.
 - An edit to a sheet applies to every day. For a product that's reformulated on a date, list the new version under another name.
 - A component with no recipe, and no stock on some day, counts as a missing sheet on that day.

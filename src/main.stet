@@ -134,8 +134,16 @@ fn run(path: Path, options: RunOptions) -> Text {
   kitchen = folder.read_kitchen(path, today)
   unused_names = unused.find(kitchen, folder.read_unused(path))
   meals = kitchen.menus.map(item => item.meal)
-  for warning in warnings.find(kitchen.cookbook, meals, unused_names, today) {
+  for warning in warnings.find(kitchen.cookbook, meals, unused_names.gone, today) {
     io.print_error("meal-notices: warning: {warning}")
+  }
+
+  if not unused_names.current.is_empty() {
+    for name in unused_names.current {
+      io.print_error("meal-notices: {unused.describe(name, kitchen.cookbook)}")
+    }
+
+    fail Refusal { message: "correct the spelling of each unused name, or list it in unused.csv" }
   }
 
   review = Review.of(kitchen, edit ledger, today)

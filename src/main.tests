@@ -359,16 +359,13 @@ test "a dry run prints drafts with no numbers, and changes nothing" with scenari
   })
 }
 
-test "a run warns of misspelled rows, contradictory sheets and what's missing" with scenarios {
+test "a run warns of contradictory sheets and what's missing" with scenarios {
   with_kitchen(() => {
-    edit_file("recipes.csv", "white sauce,cream", "white sause,cream")
     edit_file("sheets.csv", "Arborio,none", "Arborio,eggs")
     edit_file("stock.csv", "Sunfield Melon,,", "Market Melon,,2025-03-20")
     ran = run_command(run_on_3rd)
     expect ran.exit_code == 0
     expect ran.stderr.replace("meal-notices: warning: ", "") == """
-      recipes.csv: no meal on a menu uses white sause
-      stock.csv: no meal on a menu uses cream
       sheets.csv: the allergens of Po Arborio rule out vegan
       melon (Market Melon, no sheet) is needed on 2025-03-03
       melon (no stock listed) is needed on 2025-03-21
@@ -458,6 +455,51 @@ test "a misspelled row stops a run, which changes no file and uses up no number"
     expect kitchen_files() == before
     write_file("k/{file}", sound)
     expect output(run_on_3rd).starts_with("NW-0003  chicken pie\n")
+  })
+}
+
+test "a refusal names everything that's unused and isn't excused" with scenarios {
+  with_kitchen(() => {
+    edit_file("recipes.csv", "white sauce,cream", "white sause,cream")
+    expect run_command(run_on_3rd)
+      == refused_as_unused([("recipes.csv", "white sause"), ("stock.csv", "cream")])
+
+    add_winter_pudding()
+    write_file("k/unused.csv", "name\nbrandy sauce\n")
+    expect run_command(run_on_3rd)
+      == refused_as_unused([("recipes.csv", "white sause"), ("recipes.csv", "winter pudding")])
+  })
+}
+
+test "unused stock stops a run until its last day, and then only gets a warning" with scenarios {
+  with_kitchen(() => {
+    add_rows("stock.csv", "saffron,Red Gold,,2025-03-01\nsaffron,Red Gold,2025-03-02,2025-03-02")
+    expect run_command("run k --today 2025-03-02") == refused_as_unused([("stock.csv", "saffron")])
+    ran = run_command(run_on_3rd)
+    expect ran.exit_code == 0
+      and ran.stderr == "meal-notices: warning: stock.csv: no meal on a menu uses saffron\n"
+    write_file("k/unused.csv", "name\nsaffron\n")
+    _ = output(run_on_3rd)
+  })
+}
+
+test "a refusal keeps the warning that shows where a component is misspelled" with scenarios {
+  with_kitchen(() => {
+    edit_file("recipes.csv", "risotto,rice", "risotto,rcie")
+    ran = run_command(run_on_3rd)
+    expect ran.exit_code == 1
+      and ran.stderr
+        == "meal-notices: warning: rcie (no stock listed) is needed on 2025-03-03\n"
+          + refused_as_unused([("stock.csv", "rice")]).stderr
+  })
+}
+
+test "only a run looks for unused names, or reads unused.csv" with scenarios {
+  with_kitchen(() => {
+    _ = output(run_on_3rd)
+    add_winter_pudding()
+    write_file("k/unused.csv", each("name\n", "damaged"))
+    _ = output(each(ack_on_3rd("NW-1"), "status k", "show k 'winter pudding'"))
   })
 }
 

@@ -10,22 +10,34 @@ spec fn is_accounted_for(name: Text, kitchen: Kitchen, listed: [Text]) -> Bool {
 }
 
 // A run's kitchen has only the stock that hasn't gone, so an ingredient may have none.
-pub spec fn leaves_nothing_out(kitchen: Kitchen, listed: [Text]) -> Bool {
-  every recipe, _ in kitchen.cookbook.recipes { is_accounted_for(recipe, kitchen, listed) }
-    and every ingredient, stocks in kitchen.cookbook.stocks {
-      stocks.is_empty() or is_accounted_for(ingredient, kitchen, listed)
-    }
+spec fn is_left_out(name: Text, kitchen: Kitchen, listed: [Text]) -> Bool {
+  has_stock = kitchen.cookbook.stocks.get(name) is some(stocks) and not stocks.is_empty()
+  (kitchen.cookbook.recipes.has(name) or has_stock) and not is_accounted_for(name, kitchen, listed)
 }
 
-// Returns the unused recipes and then the unused ingredients, apart from those that are excused.
-pub fn find(kitchen: Kitchen, listed: [Text]) -> List<Text> {
+pub spec fn leaves_nothing_out(kitchen: Kitchen, listed: [Text]) -> Bool {
+  every name: Text { not is_left_out(name, kitchen, listed) }
+}
+
+// The names that are in no meal on a menu, and aren't excused.
+pub data Unused {
+  current: List<Text>,  // Recipes, and then ingredients that have stock left. These stop a run.
+  gone: List<Text>,     // Ingredients whose stock has all gone.
+}
+
+pub fn find(kitchen: Kitchen, listed: [Text]) -> Unused {
   claim every name: Text {
-    result.has(name) == (kitchen.cookbook.has(name) and not is_accounted_for(name, kitchen, listed))
+    result.current.has(name) == is_left_out(name, kitchen, listed)
   }
 
   cookbook = kitchen.cookbook
   reached = cookbook.parts_of_any(kitchen.menus.keys().map(item => item.meal) + listed)
-  (cookbook.recipes.keys() + cookbook.stocks.keys()).filter(name => not reached.has(name))
+  recipes = cookbook.recipes.keys().filter(name => not reached.has(name))
+  ingredients = cookbook.stocks.keys().filter(name => not reached.has(name))
+  Unused {
+    current: recipes + ingredients.filter(name => not cookbook.stocks[name].is_empty()),
+    gone: ingredients.filter(name => cookbook.stocks[name].is_empty()),
+  }
 }
 
 pub fn describe(name: Str, cookbook: Cookbook) -> Text {

@@ -4,9 +4,9 @@ import ./cookbook { Cookbook }
 import ./unused
 import ./wording
 
-pub fn find(cookbook: Cookbook, meals: [Text], unused_names: [Text], today: Date) -> List<Text> {
+pub fn find(cookbook: Cookbook, meals: [Text], gone_unused: [Text], today: Date) -> List<Text> {
   served = Set.of(meals.flat_map(meal => cookbook.parts_of(meal)))
-  var found = Set.of(unused_names.map(name => unused.describe(name, cookbook)))
+  var found = Set.of(gone_unused.map(name => unused.describe(name, cookbook)))
   for _, stocks in cookbook.stocks {
     for stock in stocks {
       sheet = stock.sheet else continue
