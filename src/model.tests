@@ -12,6 +12,9 @@ pub type Dish = soup | pie
 pub type Item = broth | crust
 pub type Brand = oat | lard | traces | butter | mystery
 
+// What unused.csv can list. The kitchen has no tart.
+pub type Name = soup | pie | sauce | broth | crust | tart
+
 pub table Link   | recipe: Str | component: Str {
   soup_in_pie    | "pie"       | "soup"
   sauce_in_pie   | "pie"       | "sauce"
@@ -42,6 +45,7 @@ pub data Model {
   sheets: Map<Brand, Facts>,
   links: Set<Link>,
   off_menu: Set<(Carrier, Dish)> = Set(),
+  listed: Set<Name> = Set(),
   sent: List<Sent> = [],
   today: Int = 1,
 }
@@ -84,6 +88,26 @@ fn Model.routes(self, dish: Dish, item: Item) -> List<Text> {
   }
 
   users.filter_map(recipe => @route(dish, recipe))
+}
+
+fn Model.holds(self, whole: Str, part: Str) -> Bool {
+  fixed: List<(Str, Str)> = [("pie", "crust"), ("soup", "broth"), ("sauce", "broth")]
+  rows = fixed + @links.map(link => (link.recipe, link.component))
+  whole == part or rows.any(((recipe, component)) => recipe == whole and @holds(component, part))
+}
+
+// Returns the recipes and the stock for which a run is refused, each after the name of its file.
+pub fn Model.left_out(self) -> List<Text> {
+  var rows: List<(Str, Str)> = ["pie", "soup", "sauce"].map(recipe => ("recipes.csv", recipe))
+  for delivery in @deliveries {
+    if @today <= (delivery.last else @today) { rows.push_unique(("stock.csv", delivery.item.name)) }
+  }
+
+  rows
+    .filter(((_, name)) => not @menu().any(((_, dish)) => @holds(dish.name, name)))
+    .filter(((_, name)) => not @listed.any(excused => @holds(excused.name, name)))
+    .map(((file, name)) => "{file}: no meal on a menu uses {name}")
+    .sorted()
 }
 
 pub fn Model.used(self, dish: Dish, day: Int) -> List<Used> {

@@ -2,9 +2,12 @@
 import csv
 import json
 import ./account { Acknowledgement }
-import ./model { Brand, Carrier, Delivery, Dish, Facts, Item, Level, Link, Model, Sent, horizon }
+import ./model {
+  Brand, Carrier, Day, Delivery, Dish, Facts, Item, Level, Link, Model, Name, Sent, horizon,
+}
 import ./reading
 import ./samples { march }
+import ./unused
 
 type Step =
   | deliver(Delivery)
@@ -13,6 +16,7 @@ type Step =
   | lose_sheet(Brand)
   | toggle_link(Link)
   | toggle_menu(Carrier, Dish)
+  | toggle_listed(Name)
   | next_day
   | reply(Carrier, u8)
   | reply_to_all(Carrier)
@@ -71,7 +75,19 @@ data Trial {
   texts: List<Text> = [],  // What each notice said when it was issued.
 }
 
+fn check_refusal(plain: Model) {
+  read = plain.kitchen()
+  listed =
+    kitchen.read_unused("name\n{plain.listed.map(name => name.name.upper_ascii()).join("\n")}")
+  expect unused.find(read, listed).current
+      .map(name => unused.describe(name, read.cookbook))
+      .sorted()
+    == plain.left_out()
+}
+
+// After a refusal, this goes on as if the names had been listed for that run.
 fn Trial.run(edit self) {
+  check_refusal(@plain)
   review = Review.of(@plain.kitchen(), edit @ledger, march(@plain.today))
   @ledger = json.decode<Ledger>(json.encode(@ledger))
 
@@ -144,6 +160,7 @@ fn Trial.take_step(edit self, step: Step) {
     :lose_sheet(brand) => _ = @plain.sheets.swap_remove(brand)
     :toggle_link(link) => toggle(edit @plain.links, link)
     :toggle_menu(carrier, dish) => toggle(edit @plain.off_menu, (carrier, dish))
+    :toggle_listed(name) => toggle(edit @plain.listed, name)
     :next_day => @plain.today = min(@plain.today + 1, horizon)
     :reply(carrier, choice) => @reply(carrier, Int(choice) % @plain.count_sent(carrier) + 1)
     :reply_to_all(carrier) => for number in 1..=@plain.count_sent(carrier) {
@@ -176,4 +193,20 @@ test "any history of changes and replies matches the model" (rounds: List<(Step,
 
   // What a notice says never changes.
   expect trial.plain.sent.map(sent => sent.text(trial.ledger)) == trial.texts
+}
+
+test "with any recipes, menus and list, just what the model leaves out is refused" (
+  links: List<Link>,
+  on_menu: List<Dish>,
+  listed: List<Name>,
+  crust_lasts: Day?,
+) {
+  var plain = Model { ..Model(), links: Set.of(links), listed: Set.of(listed), today: 3 }
+  plain.deliveries[1] = Delivery { item: :crust, brand: :oat, first: 1, last: crust_lasts }
+  for dish in Dish.all {
+    _ = plain.off_menu.add((:aa, dish))
+    if not on_menu.has(dish) { _ = plain.off_menu.add((:bb, dish)) }
+  }
+
+  check_refusal(plain)
 }

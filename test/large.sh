@@ -50,3 +50,17 @@ grep -q 'due to item 0 (nutty) in level 0 > level 1 > ' k/notices/DEEP-0002.txt
 
 "$PROGRAM" show k 'level 0' > out
 grep -q '^level 0 on .*: Contains peanuts' out
+
+# With the deep recipe off its menu, a refusal names each of its 40,001 parts.
+grep -v DEEP k/menus.csv > menus && mv menus k/menus.csv
+code=0
+"$PROGRAM" run k --today 2025-03-02 > out 2> err || code=$?
+test "$code" = 1
+test ! -s out
+test "$(grep -c 'recipes.csv: no meal on a menu uses' err)" = 40001
+
+# Listing them all mustn't trace the same parts again for each.
+{ echo name; sed -n 's/.*no meal on a menu uses //p' err; } > k/unused.csv
+"$PROGRAM" run k --today 2025-03-02 > out 2> err
+grep -qx '0 new notices, 2,001 outstanding.' out
+test ! -s err
