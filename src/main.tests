@@ -503,6 +503,21 @@ test "only a run looks for unused names, or reads unused.csv" with scenarios {
   })
 }
 
+test "cream or peanuts under a blank heading stop a run, and stop show" with scenarios {
+  with_substitution(() => {
+    (file, row, cell, line, column) = each(
+      ("recipes.csv", "fruit plate,melon,", "cream", 12, 3),
+      ("sheets.csv", "kosher; gluten free; dairy free,", "peanuts", 7, 5),
+    )
+    edit_file(file, "\n", ",\n")
+    edit_file(file, row, "{row}{cell}")
+    before = kitchen_files()
+    expect run_command(each(run_on_3rd, "show k risotto"))
+      == refused("{file} line {line}: column {column} has no heading, so its cell would be ignored")
+    expect kitchen_files() == before
+  })
+}
+
 test "a row that was pasted in with a no-break space is part of its recipe" with scenarios {
   with_kitchen(() => {
     edit_file("recipes.csv", "plate,melon", "plate,melon\nfruit\u{a0}plate,cream")
