@@ -518,6 +518,23 @@ test "cream or peanuts under a blank heading stop a run, and stop show" with sce
   })
 }
 
+test "each file may have empty columns, but nothing may be typed in one" with scenarios {
+  with_kitchen(() => {
+    write_file("k/unused.csv", "name\nsummer tart\n")
+    run_on_10th = "run k --today 2025-03-10 --dry-run"  // The first flight has left.
+    drafts = output(run_on_10th)
+    file = "{each("recipes", "sheets", "stock", "menus", "flights", "unused")}.csv"
+    var lines = contents(file).lines().map(line => "{line},,")
+    write_file("k/{file}", lines.join("\n"))
+    expect output(run_on_10th) == drafts
+    lines[1].add("peanuts")
+    write_file("k/{file}", lines.join("\n"))
+    ran = run_command(run_on_10th)
+    expect ran.exit_code == 1 and ran.stdout == ""
+    expect ran.stderr.starts_with("meal-notices: {file} line 2: ")
+  })
+}
+
 test "a row that was pasted in with a no-break space is part of its recipe" with scenarios {
   with_kitchen(() => {
     edit_file("recipes.csv", "plate,melon", "plate,melon\nfruit\u{a0}plate,cream")

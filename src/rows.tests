@@ -1,0 +1,62 @@
+// What a heading or a cell holds. Only a word can be seen.
+table Typed | text: Str {
+  nothing   | ""
+  space     | " "
+  no_break  | "\u{a0}"
+  invisible | "\u{200b}\u{ad}"
+  word      | "cream"
+}
+
+data Column { heading: Typed, cells: (Typed, Typed) }
+
+fn line_of(cells: [Text], name: Str, position: Int) -> Text {
+  (cells[..position] + [name] + cells[position..]).join(",") + "\n"
+}
+
+// Returns the names that were read, or where the file was refused.
+fn outcome(text: Str) -> Text {
+  var names = List<Text>()
+  for_each("x.csv", text, ["name"], row => names.push(row.name("name"))) catch e {
+    return e.describe().cut(':').0
+  }
+
+  names.join(" ")
+}
+
+test "a file is read just when all that can be seen in it is under a heading" (
+  extra: List<Column>,
+  place: u8,
+) {
+  position = Int(place) % (extra.size + 1)
+  var headings = List<Text>()
+  for index, column in extra {
+    headings.push(if column.heading is :word { "note {index}" } else { column.heading.text })
+  }
+
+  text = line_of(headings, "name", position)
+    + line_of(extra.map(column => "{column.cells.0.text}"), "pie", position)
+    + line_of(extra.map(column => "{column.cells.1.text}"), "soup", position)
+  unheaded = extra.filter(column => column.heading is not :word)
+  expect outcome(text)
+    == if unheaded.any(column => column.cells.0 is :word) {
+      "x.csv line 2"
+    } else if unheaded.any(column => column.cells.1 is :word) {
+      "x.csv line 3"
+    } else {
+      "pie soup"
+    }
+}
+
+test "any number of blank columns is accepted, however they're typed" {
+  blank = ",{each(Typed.all.filter(typed => typed is not :word)).text}".repeat(each(1, 2, 20_000))
+  expect outcome("name{blank}\npie{blank}\n") == "pie"
+}
+
+test outcome {
+  "name,\npie,\n,cream\n"          => "x.csv line 3"  // The row has nothing else.
+  "name,a,\npie,\"1\n2\",\nx,,0\n" => "x.csv line 4"
+  "\nname,note, Note\npie,,\n"     => "x.csv line 2"  // A heading can't be repeated.
+  "name,name\npie,soup\n"          => "x.csv line 1"
+  "name,,\n\npie,\n"               => "x.csv line 3"  // A row has a cell for each column.
+  "name,\npie,,cream\n"            => "x.csv line 2"
+}
