@@ -1,7 +1,7 @@
 # Notes
 
 ## Open questions
-- **Should a cell under a blank heading stop a run?** It's ignored, like any other extra column, since it may be a remark. But a second component that's typed beside the first is then left out of the recipe.
+None.
 
 ## Rules that must always hold
 1. A meal declares every allergen of everything in it, however deeply its recipes nest, and makes only the dietary claims that everything in it supports.
@@ -36,7 +36,8 @@
 - Names match whatever their case, their spacing, and any invisible characters, such as a soft hyphen. Recipes and ingredients are printed in lower case, and a product as its first row in stock.csv spells it.
 - A notice gives one shortest route to each recipe that uses the ingredient, not every route.
 - Any of these stops a run before it writes: a recipe that contains itself, a name that's both a recipe and stock, two sheets for a product, an unknown allergen or claim, a menu's unknown meal, or a coming flight whose meal isn't on its airline's menu.
-- Flights before today are ignored.
+- A heading or a cell counts as blank if it has only spaces and invisible characters. A cell under a blank heading is refused even in the row of a past flight, or of stock that has gone.
+- Flights before today are otherwise ignored.
 - `--today` can't be in the future, or before the last notice.
 - `ack` records nothing if one of its numbers is wrong. Acknowledging twice keeps the first date and name.
 - A notice's file is written again if it's missing, and is never overwritten. The run lists it if it's outstanding.

@@ -14,20 +14,52 @@ pub type Row { file: Str, line: Int, columns: [Text], cells: [Text] }
 // The file must have these columns, in any order. It may have others, such as quantities.
 pub fn for_each(file: Str, text: Str, columns: [Str], handle: fn(Row) fails InputError) {
   {
-    var reader = csv.named_reader(text, ',')
-    reader.rename_columns(name => name.trim().lower_ascii())
+    var reader = csv.reader(text, ',')
+    headings = read_headings(edit reader)
     for column in columns {
-      if not reader.names.has(column) {
+      if not headings.has(column) {
         fail InputError { file, message: "the header has no {column} column" }
       }
     }
 
     while reader.next() {
+      if reader.row.size != headings.size {
+        fail csv.ParseError { line: reader.line, kind: :wrong_cell_count }
+      }
+
       if reader.row.all(cell => cell.is_blank()) { continue }
-      handle(Row { file, line: reader.line, columns: reader.names, cells: reader.row })
+      row = Row { file, line: reader.line, columns: headings, cells: reader.row }
+      row.check_cells_have_headings()
+      handle(row)
     }
   } catch csv.ParseError(e) {
     fail InputError { file, line: e.line, message: "{e.kind.message()}" }
+  }
+}
+
+// A heading that looks blank is returned empty. csv.named_reader won't do, since it takes two
+// headings that are each a space for a repeated name.
+fn read_headings(edit reader: csv.Reader) -> List<Text> {
+  if not reader.next() { return [] }
+  headings = reader.row.map(cell => if looks_blank(cell) { "" } else { cell.trim().lower_ascii() })
+  named = headings.filter(heading => not heading.is_empty())
+  if Set.of(named).size < named.size {
+    fail csv.ParseError { line: reader.line, kind: :duplicate_column }
+  }
+
+  headings
+}
+
+fn looks_blank(cell: Str) -> Bool {
+  cell.chars.all(c => c.is_space() or unicode.is_default_ignorable(c))
+}
+
+// What's under a blank heading may be a component or an allergen that was typed in the wrong place.
+fn Row.check_cells_have_headings(self) {
+  for index, cell in @cells {
+    if @columns[index].is_empty() and not looks_blank(cell) {
+      fail @error("column {index + 1} has no heading, so its cell would be ignored")
+    }
   }
 }
 
