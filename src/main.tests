@@ -183,6 +183,16 @@ test "a ledger that's damaged or out of date is refused, and left as it is" with
   })
 }
 
+test "a stray file in notices/ isn't only blamed on the ledger" with scenarios {
+  with_kitchen(() => {
+    _ = output(run_on_3rd)
+    write_file("k/notices/sent-2025.txt", "Sent in January.\n")
+    ran = run_command(run_on_3rd)
+    expect ran.exit_code == 1 and ran.stderr.contains("restore its latest copy")
+    expect ran.stderr.contains("if it isn't a notice, move it out of notices/")
+  })
+}
+
 test "a ledger whose dates don't fit together is refused before a notice is built on it"
     with scenarios {
   with_kitchen(() => {
