@@ -193,6 +193,20 @@ test "a stray file in notices/ isn't only blamed on the ledger" with scenarios {
   })
 }
 
+test "any command that a stray file stops names it, with advice that works" with scenarios {
+  with_kitchen(() => {
+    command = each(run_on_3rd, "{run_on_3rd} --dry-run", ack_on_3rd("NW-1"), "status k")
+    _ = output(run_on_3rd)
+    name = "notices/{each("sent-2025", "NW-0099", "nw-7", "2025-03")}.txt"
+    write_file("k/{name}", "My own notes.\n")
+    ran = run_command(command)
+    expect ran.exit_code == 1 and ran.stderr.contains(name)
+    expect ran.stderr.contains("if it isn't a notice, move it out of notices/")
+    remove_file("k/{name}")
+    _ = output(command)
+  })
+}
+
 test "a ledger whose dates don't fit together is refused before a notice is built on it"
     with scenarios {
   with_kitchen(() => {
