@@ -50,7 +50,8 @@ pub fn load_ledger(folder: Path) -> Ledger {
     if not loaded.has(reference) {
       fail InputError {
         file: "ledger.json",
-        message: "it has no record of notices/{name}, so restore its latest copy",
+        message: "it has no record of notices/{name}, so restore its latest copy, "
+          + "or look at that file, and if it isn't a notice, move it out of notices/",
       }
     }
   }

@@ -167,8 +167,10 @@ test "a ledger that's damaged or out of date is refused, and left as it is" with
     substitute_stock()
     _ = output(run_on_3rd)
     write_file("k/ledger.json", backup)
-    expect run_command(run_on_3rd)
-      == refused("ledger.json: it has no record of notices/NW-0003.txt, so restore its latest copy")
+    expect run_command(run_on_3rd) == refused(
+      "ledger.json: it has no record of notices/NW-0003.txt, so restore its latest copy, "
+        + "or look at that file, and if it isn't a notice, move it out of notices/"
+    )
 
     for damaged in [
       "",
