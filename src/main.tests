@@ -585,6 +585,65 @@ test "a missing sheet doesn't hide the warning about the next product's" with sc
   })
 }
 
+// A kitchen that has had no run, and serves one airline one meal on two flights.
+fn with_risotto_only(scene: fn()) {
+  with_kitchen(() => {
+    write_file("k/recipes.csv", "recipe,component\nrisotto,rice\nrisotto,vegetable stock\n")
+    write_file("k/stock.csv", "ingredient,product,first_day,last_day\n")
+    add_rows("stock.csv", "rice,Po Arborio,,\nvegetable stock,Goldpot Stock,,")
+    write_file("k/menus.csv", "airline,meal\nNW,risotto\n")
+    write_file("k/flights.csv", "date,flight,airline,meal\n")
+    add_rows("flights.csv", "2025-03-11,NW101,NW,risotto\n2025-03-12,NW101,NW,risotto")
+    scene()
+  })
+}
+
+const first_risotto: Text =
+  "NW-0001  risotto\n1 new notice, 1 outstanding.\n2 meals on flights need attention.\n"
+
+test "a first run that's refused leaves a folder that can still start from 0001" with scenarios {
+  with_risotto_only(() => {
+    add_rows("stock.csv", "vegtable stock,Marlow Bouillon,2025-03-10,")
+    expect run_command(run_on_3rd) == refused_as_unused([("stock.csv", "vegtable stock")])
+    edit_file("stock.csv", "vegtable", "vegetable")
+    expect output(run_on_3rd) == first_risotto
+  })
+}
+
+test "a kitchen keeps a seasonal pudding and old stock, but not a misspelled row" with scenarios {
+  with_risotto_only(() => {
+    add_winter_pudding()
+    add_rows("stock.csv", "cream,Dale Cream,,\nsaffron,Red Gold,,2025-03-02")
+    write_file("k/unused.csv", "name,why\nWinter  Pudding,seasonal\nsummer tart,dropped\n")
+    add_rows("recipes.csv", "risoto,cream")
+    ran = run_command("{run_on_3rd} --dry-run")
+    expect ran.exit_code == 1 and ran.stdout == ""
+    expect ran.stderr.ends_with(refused_as_unused([("recipes.csv", "risoto")]).stderr)
+
+    edit_file("recipes.csv", "risoto,cream\n", "")
+    expect run_command(run_on_3rd).stdout == first_risotto
+    add_rows("menus.csv", "NW,winter pudding")
+    expect run_command(run_on_3rd).stdout
+      == "NW-0002  winter pudding\n1 new notice, 2 outstanding.\n2 meals on flights need attention.\n"
+  })
+}
+
+test "a first run accepts quantities and empty columns, but no stray cell or file" with scenarios {
+  with_risotto_only(() => {
+    write_file("k/recipes.csv", "recipe,component,\nrisotto,rice,cream\nrisotto,vegetable stock,\n")
+    expect run_command(run_on_3rd)
+      == refused("recipes.csv line 2: column 3 has no heading, so its cell would be ignored")
+
+    write_file("k/recipes.csv", "recipe,component,grams,,\n")
+    add_rows("recipes.csv", "risotto,rice,90,,\nrisotto,vegetable stock,200,,")
+    write_file("k/notices/sent-2025.txt", "Sent in January.\n")
+    ran = run_command(run_on_3rd)
+    expect ran.exit_code == 1 and ran.stdout == "" and ran.stderr.contains("move it out")
+    remove_file("k/notices/sent-2025.txt")
+    expect output(run_on_3rd) == first_risotto
+  })
+}
+
 test "one wrong number records no acknowledgement" with scenarios {
   with_kitchen(() => {
     _ = output(run_on_3rd)
