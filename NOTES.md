@@ -1,7 +1,7 @@
 # Notes
 
 ## Open questions
-None.
+- Should `labels --recorded` check `--today`? It's to refuse only what `status` does, yet `labels` takes `--today` with the usual limits. For now, a date that's given is held to those limits, and changes nothing in the list. With none, the clock isn't read.
 
 ## Rules that must always hold
 1. A meal declares every allergen of everything in it, however deeply its recipes nest, and makes only the dietary claims that everything in it supports.
@@ -14,10 +14,20 @@ None.
 8. Nothing in unused.csv changes a declaration, a notice or a flight's row.
 9. A run succeeds only if every recipe, and all stock that hasn't gone, is in a meal on a menu or is excused by unused.csv.
 10. A run that's refused changes no file and uses up no notice number.
+11. Once an airline has a batch of labels, its flight is left off the attention list only if the batch in use says exactly what the meal is that day, and the flight would be left off with no batches too.
+12. Once every batch that `labels` lists is recorded, in any order, it has none to print.
+13. No batch is ever lost, changed or renumbered, and none issues or settles a notice.
+14. `labels` changes no file, and nor does a `printed` that's refused.
 
 ## Other rules
 - The allergens are the fourteen groups of UK and EU law. So a swap of almonds for cashews, or wheat for barley, changes no declaration.
-- A flight's labels are taken to say what its airline has accepted for that day.
+- Until an airline has a batch, its flights' labels are taken to say what it has accepted for that day. Its first batch ends that for all of its meals, even if that batch's first day is still to come.
+- A batch keeps its first day's wording, even where its notice declares something else for later days.
+- A notice that's given to `printed` twice gets two batches. A refusal names every notice that's at fault.
+- A first day counts as past if it's before `--today`, where that's given. A batch puts no limit on a later command's `--today`.
+- A flight's row names the batch in use whatever its concern, even `allergens unknown` or `never approved`.
+- `labels` prints the same warnings as `run`, which say what each wait is for.
+- After a wait, `labels` lists no batch if the one that would be in use is right again.
 - Stock dates are flying days, so old stock's last day has to allow for sauces and meals that were made ahead.
 - A notice covers one meal for one airline, on every day from its date onward. So an accepted changeover needs no more notices as it happens, but moving its dates does.
 - A meal that's new to an airline gets a first notice, with its full declaration.
@@ -43,5 +53,5 @@ None.
 - A notice's file is written again if it's missing, and is never overwritten. The run lists it if it's outstanding.
 - Sending isn't recorded. If a run stops while it's writing or listing notices, no later run lists those that it had written.
 - Any file in notices/ that's named like a notice, even sent-2025.txt, is taken for one. If the ledger lacks it, the refusal says to restore the ledger, or to move the file out if it isn't a notice.
-- A ledger that's damaged, has numbers or dates that don't fit together, or lacks a notice that's in notices/, is refused. So is a folder that has attention.csv but no ledger, and `status` before the first notice.
+- A ledger that's damaged, has numbers or dates that don't fit together, or lacks a notice that's in notices/, is refused. So is a folder that has attention.csv but no ledger, and `status` or `labels --recorded` before the first notice.
 - The ledger has no checksum, so an edit that leaves its numbers and dates in order is believed.
