@@ -1,6 +1,7 @@
-// One airline's notices and acknowledgements. Both are only ever added to.
+// One airline's notices, acknowledgements and batches of labels. All are only ever added to.
 import json { Json }
 import time { Date }
+import ./batch { Batch }
 import ./meal { Meal }
 import ./schedule { Schedule, agree }
 
@@ -23,14 +24,25 @@ pub data Acknowledgement { recorded: Date, signer: Text? }
 pub type Account {
   pub readonly notices: List<Notice> = [],
   pub readonly acknowledgements: Map<Int, Acknowledgement> = Map(),
+  pub readonly batches: List<Batch> = [],
 }
   claim every index, notice in @notices { notice.number == index + 1 }
   claim every notice in @notices { notice.schedule.starts_on(notice.issued) }
   claim every i in 1..@notices.size { @notices[i - 1].issued <= @notices[i].issued }
   claim every number, _ in @acknowledgements { 1 <= number <= @notices.size }
+  claim every index, batch in @batches { batch.number == index + 1 }
+  claim every batch in @batches {
+    1 <= batch.notice <= @notices.size and is_printed_from(batch, @notices[batch.notice - 1])
+  }
   claim every method { keeps_history(old self, self) }
 
 pub Account is Json
+
+fn is_printed_from(batch: Batch, notice: Notice) -> Bool {
+  batch.meal == notice.meal.name
+    and batch.declaration.is_complete
+    and notice.schedule.on(batch.first_day) == batch.declaration
+}
 
 pub spec fn keeps_history(before: Account, after: Account) -> Bool {
   before.notices.size <= after.notices.size
@@ -38,6 +50,8 @@ pub spec fn keeps_history(before: Account, after: Account) -> Bool {
     and every number, recorded in before.acknowledgements {
       after.acknowledgements.get(number) == recorded
     }
+    and before.batches.size <= after.batches.size
+    and every index, batch in before.batches { identical(after.batches[index], batch) }
 }
 
 pub fn Account.new() -> Account { Account {} }
@@ -138,6 +152,7 @@ pub spec fn only_adds(
 ) -> Bool {
   keeps_history(before, after)
     and identical(after.acknowledgements, before.acknowledgements)
+    and identical(after.batches, before.batches)
     and every notice in after.notices[before.notices.size..] {
       notice.meal == meal and notice.schedule == current and notice.issued == today
     }
@@ -183,7 +198,7 @@ pub fn Account.notify(edit self, meal: Meal, current: Schedule, today: Date) {
     if (old self).is_outstanding(number) { @is_outstanding(number) }
   }
 
-  claim identical(@acknowledgements, old @acknowledgements)
+  claim identical(@acknowledgements, old @acknowledgements) and identical(@batches, old @batches)
 
   if not @needs_notice(meal.name, current, today) { return }
   baseline = @accepted(meal.name)?.number
@@ -209,10 +224,50 @@ pub fn Account.acknowledge(edit self, number: Int, acknowledgement: Acknowledgem
   claim (result is :recorded) == (old self).is_outstanding(number)
   claim (result is :no_such_notice) == ((old self).notice(number) is none)
   claim if result is :recorded { @acknowledgements.get(number) == acknowledgement }
-  claim identical(@notices, old @notices)
+  claim identical(@notices, old @notices) and identical(@batches, old @batches)
 
   if @notice(number) is none { return :no_such_notice }
   if @acknowledgements.has(number) { return :already_recorded }
   @acknowledgements[number] = acknowledgement
   :recorded
+}
+
+pub fn Account.batches_of(self, meal: Str) -> List<Batch> {
+  claim every batch: Batch {
+    result.has(batch) == (@batches.has(batch) and batch.meal == meal)
+  }
+
+  @batches.filter(batch => batch.meal == meal)
+}
+
+pub type BatchError = no_such_notice | allergens_unknown
+
+// Records labels that say what this notice declares for their first day.
+pub fn Account.record_batch(edit self, number: Int, first_day: Date) -> Batch {
+  // Any notice will do, outstanding or old, unless its allergens are unknown that day.
+  claim succeeds == ((old self).notice(number)?.schedule.on(first_day)?.is_complete == true)
+  claim if succeeds {
+    @batches == old @batches + [result]
+      and result.notice == number
+      and result.first_day == first_day
+  } else {
+    identical(@batches, old @batches)
+  }
+
+  // It issues no notice, and settles none.
+  claim identical(@notices, old @notices) and identical(@acknowledgements, old @acknowledgements)
+
+  notice = @notice(number) else fail BatchError.no_such_notice
+  declaration = notice.schedule.on(first_day) else fail BatchError.allergens_unknown
+  if not declaration.is_complete { fail BatchError.allergens_unknown }
+  batch = Batch {
+    number: @batches.size + 1,
+    notice: number,
+    meal: notice.meal.name,
+    first_day,
+    declaration,
+  }
+
+  @batches.push(batch)
+  batch
 }

@@ -13,7 +13,7 @@ pub type Ledger { pub readonly accounts: Map<Airline, Account> }
 
 pub Ledger is Json { is_saved = true }
 
-// No notice or acknowledgement is changed or lost, whether or not it's still outstanding.
+// No notice, acknowledgement or batch is changed or lost, however old it is.
 pub spec fn keeps_records(before: Ledger, after: Ledger) -> Bool {
   every airline, was in before.accounts {
     after.accounts.get(airline) is some(now) and keeps_history(was, now)

@@ -9,4 +9,5 @@ test "a ledger from the first version is read, and its notice still says the sam
   account = ledger.accounts["NW"]
   expect letter.compose("NW", account, account.notices[2]).bytes == first_notice
   expect [1, 2, 3].filter(number => account.is_outstanding(number)) == [2, 3]
+  expect account.batches.is_empty()
 }
