@@ -1,6 +1,8 @@
 // Labels that were really printed, and which of them a meal carries on a given day.
 import time { Date }
+import ./airline { Airline }
 import ./food { Declaration }
+import ./wording
 
 // Labels for one airline's meal. They all say the same, on whatever day they're used.
 pub data Batch { number: Int, notice: Int, meal: Text, first_day: Date, declaration: Declaration }
@@ -20,4 +22,10 @@ pub fn in_use(batches: [Batch], day: Date) -> read Batch? {
 
   latest = try batches.max_by(batch => (batch.first_day <= day, batch.first_day, batch.number))
   if latest.first_day <= day { latest } else { none }
+}
+
+pub fn Batch.reference(self, airline: Airline) -> Text { "{airline}-L{@number.zero_pad(4)}" }
+
+pub fn Batch.describe(self, airline: Airline) -> Text {
+  "{@reference(airline)}  {@meal}  from {@first_day}  {wording.label(@declaration)}"
 }

@@ -2,9 +2,10 @@
 import json { Json }
 import time { Date }
 import ./account {
-  Account, Acknowledgement, Outcome, is_drawn_up, is_informed, keeps_history, only_adds,
+  Account, Acknowledgement, BatchError, Outcome, is_drawn_up, is_informed, keeps_history, only_adds,
 }
 import ./airline { Airline, Reference }
+import ./batch { Batch }
 import ./meal { Meal }
 import ./schedule { Schedule }
 
@@ -103,6 +104,33 @@ pub fn Ledger.acknowledge(
 
   edit account = @accounts.get(reference.airline) else return :no_such_notice
   account.acknowledge(reference.number, acknowledgement)
+}
+
+// Whether all that has changed is that each of these notices, in turn, has one more batch.
+pub spec fn adds_batches(
+  before: Ledger,
+  after: Ledger,
+  notices: [Reference],
+  first_day: Date,
+) -> Bool {
+  every airline: Airline {
+    (was, now) = (before.account_of(airline), after.account_of(airline))
+    identical(now.notices, was.notices)
+      and identical(now.acknowledgements, was.acknowledgements)
+      and was.batches.size <= now.batches.size
+      and now.batches[was.batches.size..].map(batch => batch.notice)
+        == notices.filter(notice => notice.airline == airline).map(notice => notice.number)
+      and every batch in now.batches[was.batches.size..] { batch.first_day == first_day }
+  }
+}
+
+pub fn Ledger.record_batch(edit self, notice: Reference, first_day: Date) -> Batch {
+  spec before = (old self).account_of(notice.airline)
+  claim succeeds == (before.notice(notice.number)?.schedule.on(first_day)?.is_complete == true)
+  claim if succeeds { adds_batches(old self, self, [notice], first_day) }
+
+  edit account = @accounts.get(notice.airline) else fail BatchError.no_such_notice
+  account.record_batch(notice.number, first_day)
 }
 
 pub fn Ledger.outstanding_count(self) -> Int {

@@ -7,7 +7,7 @@ import zone
 import ./account { Acknowledgement }
 import ./airline { Reference }
 import ./folder
-import ./ledger { Ledger, keeps_records }
+import ./ledger { Ledger, adds_batches, keeps_records }
 import ./review { Review, adds_true_notices, is_full_review }
 import ./rows { InputError }
 import ./status
@@ -17,10 +17,11 @@ import ./wording
 
 // Tells each airline how its meals differ from the declarations that it last accepted.
 type Command =
-  | run(kitchen: cli.File, RunOptions)                    // write notices and attention.csv
+  | run(kitchen: cli.File, RunOptions)  // write notices and attention.csv
   | ack(kitchen: cli.File, notices: Notices, AckOptions)  // record that notices were acknowledged
-  | status(kitchen: cli.File, StatusOptions)              // list the outstanding notices
-  | show(kitchen: cli.File, meal: Text, ShowOptions)      // explain a meal's declaration
+  | printed(kitchen: cli.File, notices: Notices, PrintedOptions)  // record batches of labels
+  | status(kitchen: cli.File, StatusOptions)  // list the outstanding notices
+  | show(kitchen: cli.File, meal: Text, ShowOptions)  // explain a meal's declaration
 
 data RunOptions {
   dry_run: Bool,  // print drafts of the notices, and change nothing
@@ -32,6 +33,11 @@ type Notices = List<Text> where it.size > 0
 data AckOptions {
   signer: Text?,  // who acknowledged them for the airline
   today: Date?,   // record it as of an earlier date
+}
+
+data PrintedOptions {
+  first_day: Date?,  // the first day that the labels are used, if not today
+  today: Date?,      // record them as of an earlier date
 }
 
 data StatusOptions {
@@ -47,6 +53,11 @@ RunOptions is cli.Cli { today as "--today DATE" }
 
 AckOptions is cli.Cli {
   signer as "--by NAME"
+  today as "--today DATE"
+}
+
+PrintedOptions is cli.Cli {
+  first_day as "--from DATE"
   today as "--today DATE"
 }
 
@@ -155,6 +166,8 @@ fn run(path: Path, options: RunOptions) -> Text {
   review.summary(ledger, written)
 }
 
+fn not_a_number(typed: Str) -> Text { "{typed} isn't a notice number, such as NW-0001" }
+
 // Records all of the acknowledgements, or none if one is wrong.
 fn acknowledge(path: Path, notices: [Text], options: AckOptions) -> Text {
   // It settles each notice that's named, and no other.
@@ -171,8 +184,7 @@ fn acknowledge(path: Path, notices: [Text], options: AckOptions) -> Text {
   for index, typed in notices {
     invariant keeps_records(loaded, ledger) and settles(notices[..index], loaded, ledger)
 
-    reference = Reference.parse(typed)
-      else fail Refusal { message: "{typed} isn't a notice number, such as NW-0001" }
+    reference = Reference.parse(typed) else fail Refusal { message: not_a_number(typed) }
     match ledger.acknowledge(reference, reply) {
       :recorded => report.add("{reference} is acknowledged.\n")
       :already_recorded => report.add("{reference} was already acknowledged.\n")
@@ -192,6 +204,64 @@ spec fn settles(named: [Text], before: Ledger, after: Ledger) -> Bool {
       == (before.is_outstanding(reference)
         and every typed in named { Reference.parse(typed) != reference })
   }
+}
+
+// Records a batch of labels for each notice, or none if one is refused.
+fn record_batches(path: Path, notices: [Text], options: PrintedOptions) -> Text {
+  // It adds a batch for each notice that's named, never from a past day, and changes nothing else.
+  claim before folder.save_ledger(_, saved) {
+    last folder.load_ledger returned loaded
+      and last working_date returned today
+      and today <= (options.first_day else today)
+      and adds_batches(loaded, saved, references(notices), options.first_day else today)
+  }
+
+  claim if succeeds { folder.save_ledger returned _ }
+  claim if fails Refusal(_) or fails InputError(_) { folder.save_ledger never called }
+
+  _lock = io.lock("{path}/")
+  var ledger = folder.load_ledger(path), report = "", problems = List<Text>()
+  spec loaded = ledger
+  today = working_date(options.today, ledger)
+  first_day = options.first_day else today
+  if first_day < today {
+    fail Refusal { message: "{first_day} is in the past, so nothing was recorded" }
+  }
+
+  for index, typed in notices {
+    invariant keeps_records(loaded, ledger)
+    invariant if problems.is_empty() {
+      adds_batches(loaded, ledger, references(notices[..index]), first_day)
+    }
+
+    notice = Reference.parse(typed) else {
+      problems.push(not_a_number(typed))
+      continue
+    }
+
+    batch = ledger.record_batch(notice, first_day) catch e {
+      problems.push(match e {
+        :no_such_notice => "there is no notice {notice}"
+        :allergens_unknown => "the allergens of {notice} are unknown on {first_day}"
+      })
+
+      continue
+    }
+
+    report.add("{batch.describe(notice.airline)}\n")
+  }
+
+  if not problems.is_empty() {
+    for problem in problems { io.print_error("meal-notices: {problem}") }
+    fail Refusal { message: "nothing was recorded" }
+  }
+
+  folder.save_ledger(path, ledger)
+  report
+}
+
+spec fn references(named: [Text]) -> [Reference] {
+  named.filter_map(typed => Reference.parse(typed))
 }
 
 fn list_notices(path: Path, options: StatusOptions) -> Text {
@@ -220,6 +290,7 @@ fn perform(command: Command) -> Text {
   match command {
     :run(kitchen, options) => run(kitchen.path(), options)
     :ack(kitchen, notices, options) => acknowledge(kitchen.path(), notices, options)
+    :printed(kitchen, notices, options) => record_batches(kitchen.path(), notices, options)
     :status(kitchen, options) => list_notices(kitchen.path(), options)
     :show(kitchen, meal, options) => show(kitchen.path(), meal, options)
   }

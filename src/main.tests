@@ -124,7 +124,7 @@ test "no command can be dated tomorrow, or before any airline's last notice" wit
     _ = output(run_on_3rd)
     edit_file("sheets.csv", "Melon,none", "Melon,lupin")
     expect output("run k --today 2025-03-05").starts_with("SK-0003  fruit plate\n1 new notice")
-    command = each("run k", "ack k NW-1")
+    command = each("run k", "ack k NW-1", "printed k NW-1")
     expect run_command("{command} --today 2027-03-02") == refused("2027-03-02 is in the future")
     expect run_command("{command} --today 2025-03-04")
       == refused("2025-03-04 is before the last notice, which was issued on 2025-03-05")
@@ -197,7 +197,8 @@ test "a stray file in notices/ isn't only blamed on the ledger" with scenarios {
 
 test "any command that a stray file stops names it, with advice that works" with scenarios {
   with_kitchen(() => {
-    command = each(run_on_3rd, "{run_on_3rd} --dry-run", ack_on_3rd("NW-1"), "status k")
+    command =
+      each(run_on_3rd, "{run_on_3rd} --dry-run", ack_on_3rd("NW-1"), "printed k NW-1", "status k")
     _ = output(run_on_3rd)
     name = "notices/{each("sent-2025", "NW-0099", "nw-7", "2025-03")}.txt"
     write_file("k/{name}", "My own notes.\n")
@@ -525,7 +526,7 @@ test "only a run looks for unused names, or reads unused.csv" with scenarios {
     _ = output(run_on_3rd)
     add_winter_pudding()
     write_file("k/unused.csv", each("name\n", "damaged"))
-    _ = output(each(ack_on_3rd("NW-1"), "status k", "show k 'winter pudding'"))
+    _ = output(each(ack_on_3rd("NW-1"), "printed k NW-1", "status k", "show k 'winter pudding'"))
   })
 }
 
@@ -702,10 +703,112 @@ test "whatever failed before, a run names just the outstanding notices that it w
   })
 }
 
+// The stock changes over from 10 to 12 March, and melon with no sheet comes in on the 20th. A run
+// on the 2nd has issued the first notices.
+fn with_changeovers(scene: fn()) {
+  with_risotto_only(() => {
+    add_rows("recipes.csv", "fruit plate,melon")
+    substitute_stock()
+    add_rows("stock.csv", "melon,Sunfield Melon,,2025-03-21\nmelon,Harbor Melon,2025-03-20,")
+    write_file(
+      "k/sheets.csv",
+      """
+        product,contains,may_contain,suitable_for
+        Po Arborio,none,none,vegan
+        Goldpot Stock,soya,none,vegan
+        Marlow Bouillon,celery,none,vegan
+        Sunfield Melon,none,none,vegan
+
+        """,
+    )
+    add_rows("menus.csv", "NW,fruit plate\nSK,risotto")
+    write_file(
+      "k/flights.csv",
+      """
+        date,flight,airline,meal
+        2025-03-09,NW101,NW,risotto
+        2025-03-09,NW101,NW,fruit plate
+        2025-03-11,NW101,NW,risotto
+        2025-03-11,SK22,SK,risotto
+        2025-03-14,NW305,NW,risotto
+
+        """,
+    )
+    expect on_2nd("run k").stdout == """
+      NW-0001  risotto
+      NW-0002  fruit plate
+      SK-0001  risotto
+      3 new notices, 3 outstanding.
+      5 meals on flights need attention.
+
+      """
+    scene()
+  })
+}
+
+fn on_2nd(arguments: Str) -> CommandResult { run_command("{arguments} --today 2025-03-02") }
+
+fn print_labels(arguments: Str) -> Text { output("printed k {arguments} --today 2025-03-02") }
+
+test "batches are numbered for each airline, and change no notice" with scenarios {
+  with_changeovers(() => {
+    notices = output("status k --all")
+    expect print_labels("NW-0001")
+      == "NW-L0001  risotto  from 2025-03-02  Contains soya. Claims: vegan.\n"
+    expect print_labels("SK-0001 NW-0001 --from 2025-03-13") == """
+      SK-L0001  risotto  from 2025-03-13  Contains celery. Claims: vegan.
+      NW-L0002  risotto  from 2025-03-13  Contains celery. Claims: vegan.
+
+      """
+    expect print_labels("nw-2 NW-2 --from 2025-03-19") == """
+      NW-L0003  fruit plate  from 2025-03-19  No declarable allergens. Claims: vegan.
+      NW-L0004  fruit plate  from 2025-03-19  No declarable allergens. Claims: vegan.
+
+      """
+    expect output("printed k SK-1").starts_with("SK-L0002  risotto  from 2027-03-01  ")
+    expect output("status k --all") == notices
+  })
+}
+
+test "a batch takes its wording from its notice, whatever the kitchen's files say now"
+    with scenarios {
+  with_changeovers(() => {
+    edit_file("sheets.csv", "Arborio,none", "Arborio,{each("peanuts", "damaged")}")
+    _ = on_2nd("run k")
+    expect print_labels("NW-1").ends_with("  Contains soya. Claims: vegan.\n")
+  })
+}
+
+test "a past day or one refused notice records no batch, and each is named" with scenarios {
+  with_changeovers(() => {
+    before = kitchen_files()
+    expect on_2nd("printed k NW-1 --from 2025-03-01")
+      == refused("2025-03-01 is in the past, so nothing was recorded")
+    (wrong, problem) = each(
+      ("NW-0002", "the allergens of NW-0002 are unknown on 2025-03-20"),
+      ("NW-3", "there is no notice NW-0003"),
+      ("NW-L0001", "NW-L0001 isn't a notice number, such as NW-0001"),
+      ("XX-1 SK-1 SK-0", "there is no notice XX-0001\nmeal-notices: there is no notice SK-0000"),
+    )
+    expect on_2nd("printed k NW-0001 {wrong} --from 2025-03-20")
+      == refused("{problem}\nmeal-notices: nothing was recorded")
+    expect on_2nd("printed k").exit_code == 2
+    expect kitchen_files() == before
+  })
+}
+
+test "whatever fails, all of a command's batches are recorded or none" with scenarios {
+  with_changeovers(() => {
+    _ = print_labels("NW-1")
+    check_all_or_nothing("printed k NW-1 SK-1 --from 2025-03-10 --today 2025-03-02")
+  })
+}
+
 table Concurrent | arguments: Str {
   run            | run_on_3rd
   ack            | "ack k NW-1 --today 2025-03-03"
   other_ack      | "ack k SK-1 --today 2025-03-03"
+  printed        | "printed k NW-1 SK-1 --today 2025-03-03"
   status         | "status k"
 }
 
