@@ -39,12 +39,45 @@ test "acknowledging that a meal is unknown doesn't clear its flights" {
 
 test "a change that was taken back keeps its flights listed until the airline knows" {
   var account = accepting(soup_with(:soya))
+  (has_batch, once_accepted) =
+    each((false, Concern.label_outdated), (true, Concern.change_not_approved))
+  if has_batch { _ = account.record_batch(1, march(1)) }
   expect notify(edit account, soup([product("Old", [:soya]), product("New", [:milk], 4)]))
   expect concerns(edit account, soup_with(:soya)) == [(4, :approval_pending)]
   accept(edit account, 2)
-  expect concerns(edit account, soup_with(:soya)) == [(4, :label_outdated)]
+  expect concerns(edit account, soup_with(:soya)) == [(4, once_accepted)]
   accept(edit account, 3)
   expect concerns(edit account, soup_with(:soya)).is_empty()
+}
+
+test "an acknowledgement doesn't clear a flight that still carries the old labels" {
+  var account = accepting(soup_with(:soya))
+  _ = account.record_batch(1, march(1))
+  meal = soup([product("Old", [:soya]), product("New", [:peanuts], 3)])
+  expect concerns(edit account, meal) == [(3, :label_unsafe), (4, :label_unsafe)]
+  accept(edit account, 2)
+  expect concerns(edit account, meal) == [(3, :label_unsafe), (4, :label_unsafe)]
+  _ = account.record_batch(2, march(4))
+  expect concerns(edit account, meal) == [(3, :label_unsafe)]
+}
+
+test "new labels don't clear a flight whose airline hasn't accepted the change" {
+  var account = accepting(soup_with(:soya))
+  meal = soup([product("Old", [:soya], gone_on: 4), product("New", [:celery], 3)])
+  expect notify(edit account, meal)
+  for day in [2, 3] { _ = account.record_batch(2, march(day)) }
+  expect concerns(edit account, meal)
+    == [(1, :no_label), (3, :change_not_approved), (4, :change_not_approved)]
+  accept(edit account, 2)
+  expect concerns(edit account, meal) == [(1, :no_label), (4, :label_outdated)]
+}
+
+test "an airline's first batch, for any meal or day, ends the assumption about its labels" {
+  var account = accepting(soup_with(:soya))
+  expect notify(edit account, Meal { ..soup_with(:soya), name: "pie" })
+  (notice, day) = each((1, 9), (2, 1))
+  _ = account.record_batch(notice, march(day))
+  expect concerns(edit account, soup_with(:soya)).count(found => found.1 is :no_label) == 4
 }
 
 test "a spreadsheet shows each flight just as the kitchen wrote it" {
@@ -52,7 +85,7 @@ test "a spreadsheet shows each flight just as the kitchen wrote it" {
   flight = Flight { date: march(1), number: "0012", airline: "NW", meal: meal.name }
   entries = review([flight], Account(), meal, Schedule.of(meal, march(1)))
   expect to_csv(entries)
-    == "\u{feff}date,flight,airline,meal,concern,awaiting,details,correct_label\r\n"
-      + `"2025-03-01","'0012","NW","crème","never approved","","","Contains soya. Claims: none."`
+    == "\u{feff}date,flight,airline,meal,concern,awaiting,details,correct_label,batch\r\n"
+      + `"2025-03-01","'0012","NW","crème","never approved","","","Contains soya. Claims: none.",""`
       + "\r\n"
 }

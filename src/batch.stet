@@ -24,8 +24,8 @@ pub fn in_use(batches: [Batch], day: Date) -> read Batch? {
   if latest.first_day <= day { latest } else { none }
 }
 
-pub fn Batch.reference(self, airline: Airline) -> Text { "{airline}-L{@number.zero_pad(4)}" }
+pub fn reference(airline: Airline, number: Int) -> Text { "{airline}-L{number.zero_pad(4)}" }
 
 pub fn Batch.describe(self, airline: Airline) -> Text {
-  "{@reference(airline)}  {@meal}  from {@first_day}  {wording.label(@declaration)}"
+  "{reference(airline, @number)}  {@meal}  from {@first_day}  {wording.label(@declaration)}"
 }

@@ -311,11 +311,11 @@ test "flights are listed until their own airline acknowledges" with scenarios {
     claims = "May contain gluten. Claims: vegetarian, vegan, halal, dairy free."
     expected: List<Text> = [
       "2025-03-11|NW101|NW|chicken pie|label unsafe|NW-0003|celery: absent -> contains"
-        + "|Contains celery, gluten, milk, soya. Claims: halal.",
+        + "|Contains celery, gluten, milk, soya. Claims: halal.|",
       "2025-03-11|SK22|SK|risotto|label unsafe|SK-0003|{added}; gluten free: no longer claimed"
-        + "|Contains celery, soya. {claims}",
+        + "|Contains celery, soya. {claims}|",
       "2025-03-14|NW305|NW|risotto|label unsafe|NW-0004|{added}; soya: contains -> absent; "
-        + "gluten free: no longer claimed|Contains celery. {claims}",
+        + "gluten free: no longer claimed|Contains celery. {claims}|",
     ]
     expect attention_rows() == expected
 
@@ -400,7 +400,7 @@ test "a run warns of contradictory sheets and what's missing" with scenarios {
       """
     expect attention_rows().has(
       "2025-03-11|SK22|SK|fruit plate|allergens unknown|SK-0002|melon (Market Melon, no sheet)"
-        + "|ALLERGENS UNKNOWN: none can be ruled out. Claims: none."
+        + "|ALLERGENS UNKNOWN: none can be ruled out. Claims: none.|"
     )
   })
 }
@@ -794,6 +794,23 @@ test "a past day or one refused notice records no batch, and each is named" with
       == refused("{problem}\nmeal-notices: nothing was recorded")
     expect on_2nd("printed k").exit_code == 2
     expect kitchen_files() == before
+  })
+}
+
+test "a row names the batch in use, and compares it with the meal" with scenarios {
+  with_changeovers(() => {
+    _ = print_labels("NW-0001")
+    expect on_2nd("ack k NW-0001 NW-0002 SK-0001").stdout
+      == "NW-0001 is acknowledged.\nNW-0002 is acknowledged.\nSK-0001 is acknowledged.\n"
+    expect on_2nd("run k").stdout
+      == "0 new notices, 0 outstanding.\n3 meals on flights need attention.\n"
+    expect attention_rows() == [
+      "2025-03-09|NW101|NW|fruit plate|no label|||No declarable allergens. Claims: vegan.|",
+      "2025-03-11|NW101|NW|risotto|label unsafe||celery: absent -> contains"
+        + "|Contains celery, soya. Claims: vegan.|NW-L0001",
+      "2025-03-14|NW305|NW|risotto|label unsafe||celery: absent -> contains; soya: contains -> absent"
+        + "|Contains celery. Claims: vegan.|NW-L0001",
+    ]
   })
 }
 

@@ -40,6 +40,9 @@ pub data Sent {
   is_accepted: Bool = false,
 }
 
+// A batch of labels, which describe these products.
+pub data Printed { carrier: Carrier, number: Int, dish: Dish, first: Int, used: List<Used> }
+
 pub data Model {
   deliveries: List<Delivery>,
   sheets: Map<Brand, Facts>,
@@ -47,6 +50,7 @@ pub data Model {
   off_menu: Set<(Carrier, Dish)> = Set(),
   listed: Set<Name> = Set(),
   sent: List<Sent> = [],
+  printed: List<Printed> = [],
   today: Int = 1,
 }
 
@@ -239,6 +243,45 @@ pub fn reference(carrier: Carrier, number: Int) -> Text {
   "{carrier.name.upper_ascii()}-{number.zero_pad(4)}"
 }
 
+// Returns the line for the new batch, or none if it's refused.
+pub fn Model.print(edit self, sent: Sent, first: Int) -> Text? {
+  used = sent.used[first]
+  if not missing(used).is_empty() { return none }
+  number = @printed.count(batch => batch.carrier == sent.carrier) + 1
+  batch = Printed { carrier: sent.carrier, number, dish: sent.dish, first, used }
+  @printed.push(batch)
+  "{batch.name()}  {sent.dish.name}  from {march(first)}  {label(used)}"
+}
+
+fn Printed.name(self) -> Text { reference(@carrier, @number).replace("-", "-L") }
+
+// Each batch takes over on its first day, in the order that they were recorded.
+fn Model.carried(self, carrier: Carrier, dish: Dish, day: Int) -> Printed? {
+  var carried: Printed? = none
+  for first in 1..=day {
+    for batch in @printed {
+      if batch.carrier == carrier and batch.dish == dish and batch.first == first {
+        carried = batch
+      }
+    }
+  }
+
+  carried
+}
+
+fn concern_with_batches(history: [Sent], used: [Used], day: Int, carried: Printed?) -> Text? {
+  if not missing(used).is_empty() { return "allergens unknown" }
+  accepted = history.find_last_where(sent => sent.is_accepted) else return "never approved"
+  batch = carried else return "no label"
+  if subjects.any(subject => risk(batch.used, subject) < risk(used, subject)) {
+    return "label unsafe"
+  }
+
+  if label(history[accepted].used[day]) != label(used) { return "change not approved" }
+  if label(batch.used) != label(used) { return "label outdated" }
+  concern(history, used, day)
+}
+
 fn concern(history: [Sent], used: [Used], day: Int) -> Text? {
   if not missing(used).is_empty() { return "allergens unknown" }
   accepted = history.find_last_where(sent => sent.is_accepted) else return "never approved"
@@ -255,13 +298,19 @@ fn concern(history: [Sent], used: [Used], day: Int) -> Text? {
 // Returns the flight's row of attention.csv, if it has one, with its details singly and in order.
 pub fn Model.attention_row(self, carrier: Carrier, dish: Dish, day: Int) -> List<Text>? {
   (history, used) = (@history(carrier, dish), @used(dish, day))
-  words = try concern(history, used, day)
+  carried = @carried(carrier, dish, day)
+  words = if @printed.any(batch => batch.carrier == carrier) {
+    try concern_with_batches(history, used, day, carried)
+  } else {
+    try concern(history, used, day)
+  }
+
+  var compared = history.last_where(sent => sent.is_accepted).map(sent => copy sent.used[day])
+  if carried is some(batch) and words.starts_with("label") { compared = batch.used }
   var details = missing(used).map(product => product.name)
-  if history.last_where(sent => sent.is_accepted) is some(accepted) {
+  if compared is some(stated) {
     details.append(
-      subjects.filter_map(
-        subject => phrase(subject, risk(accepted.used[day], subject), risk(used, subject))
-      )
+      subjects.filter_map(subject => phrase(subject, risk(stated, subject), risk(used, subject)))
     )
   }
 
@@ -274,5 +323,6 @@ pub fn Model.attention_row(self, carrier: Carrier, dish: Dish, day: Int) -> List
     awaited(history).map(number => reference(carrier, number)) else "",
     details.sorted().join("; "),
     label(used),
+    carried?.name() else "",
   ]
 }

@@ -20,6 +20,7 @@ type Step =
   | next_day
   | reply(Carrier, u8)
   | reply_to_all(Carrier)
+  | print(u8, days_ahead: Day?)
 
 fn Facts.cell(self, level: Level) -> Text {
   if @milk == level and @soya == level { return "milk; soya" }
@@ -119,7 +120,7 @@ fn Trial.run(edit self) {
 fn listed_rows(review: Review) -> List<List<Text>> {
   csv.rows(attention.to_csv(review.flights), ',')[1..].map(row => {
     details = row[6].split_text("; ").list().flat_map(phrase => reading.single_changes(phrase))
-    row[..6] + [details.sorted().join("; "), row[7]]
+    row[..6] + [details.sorted().join("; ")] + row[7..]
   })
 }
 
@@ -166,6 +167,10 @@ fn Trial.take_step(edit self, step: Step) {
     :reply_to_all(carrier) => for number in 1..=@plain.count_sent(carrier) {
       @reply(carrier, number)
     }
+    :print(choice, days_ahead) => @print(
+      @plain.sent[Int(choice) % @plain.sent.size],
+      min(@plain.today + (days_ahead else 0), horizon),
+    )
   }
 }
 
@@ -180,6 +185,15 @@ fn Trial.reply(edit self, carrier: Carrier, number: Int) {
     @ledger.acknowledge(chosen.reference(), Acknowledgement { recorded: march(1), signer: none })
   expect outcome == if chosen.is_accepted { :already_recorded } else { :recorded }
   chosen.is_accepted = true
+}
+
+fn Trial.print(edit self, sent: Sent, first_day: Int) {
+  notice = sent.reference()
+  if @plain.print(sent, first_day) is some(line) {
+    expect @ledger.record_batch(notice, march(first_day)).describe(notice.airline) == line
+  } else {
+    expect @ledger.record_batch(notice, march(first_day)) fails :allergens_unknown
+  }
 }
 
 test "any history of changes and replies matches the model" (rounds: List<(Step, Step?)>) {
