@@ -112,7 +112,7 @@ pub spec fn is_informed(account: Account, meal: Str, current: Schedule, today: D
       and (latest.baseline == accepted.number or latest.replaces == accepted.number))
 }
 
-fn Account.needs_notice(self, meal: Str, current: Schedule, today: Date) -> Bool {
+pub fn Account.needs_notice(self, meal: Str, current: Schedule, today: Date) -> Bool {
   claim result == not is_informed(self, meal, current, today)
 
   latest = @latest(meal) else return true

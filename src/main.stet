@@ -7,6 +7,8 @@ import zone
 import ./account { Acknowledgement }
 import ./airline { Reference }
 import ./folder
+import ./kitchen { Kitchen }
+import ./labels
 import ./ledger { Ledger, adds_batches, keeps_records }
 import ./review { Review, adds_true_notices, is_full_review }
 import ./rows { InputError }
@@ -19,6 +21,7 @@ import ./wording
 type Command =
   | run(kitchen: cli.File, RunOptions)  // write notices and attention.csv
   | ack(kitchen: cli.File, notices: Notices, AckOptions)  // record that notices were acknowledged
+  | labels(kitchen: cli.File, LabelsOptions)  // list the labels to print
   | printed(kitchen: cli.File, notices: Notices, PrintedOptions)  // record batches of labels
   | status(kitchen: cli.File, StatusOptions)  // list the outstanding notices
   | show(kitchen: cli.File, meal: Text, ShowOptions)  // explain a meal's declaration
@@ -33,6 +36,10 @@ type Notices = List<Text> where it.size > 0
 data AckOptions {
   signer: Text?,  // who acknowledged them for the airline
   today: Date?,   // record it as of an earlier date
+}
+
+data LabelsOptions {
+  today: Date?,  // list them as of an earlier date
 }
 
 data PrintedOptions {
@@ -55,6 +62,8 @@ AckOptions is cli.Cli {
   signer as "--by NAME"
   today as "--today DATE"
 }
+
+LabelsOptions is cli.Cli { today as "--today DATE" }
 
 PrintedOptions is cli.Cli {
   first_day as "--from DATE"
@@ -95,6 +104,23 @@ fn working_date(requested: Date?, ledger: Ledger) -> Date {
   }
 
   today
+}
+
+// Prints the warnings, and refuses a kitchen that has unused names.
+fn check_kitchen(path: Path, kitchen: Kitchen, today: Date) {
+  unused_names = unused.find(kitchen, folder.read_unused(path))
+  meals = kitchen.menus.map(item => item.meal)
+  for warning in warnings.find(kitchen.cookbook, meals, unused_names.gone, today) {
+    io.print_error("meal-notices: warning: {warning}")
+  }
+
+  if not unused_names.current.is_empty() {
+    for name in unused_names.current {
+      io.print_error("meal-notices: {unused.describe(name, kitchen.cookbook)}")
+    }
+
+    fail Refusal { message: "correct the spelling of each unused name, or list it in unused.csv" }
+  }
 }
 
 fn run(path: Path, options: RunOptions) -> Text {
@@ -143,20 +169,7 @@ fn run(path: Path, options: RunOptions) -> Text {
   var ledger = folder.load_ledger(path)
   today = working_date(options.today, ledger)
   kitchen = folder.read_kitchen(path, today)
-  unused_names = unused.find(kitchen, folder.read_unused(path))
-  meals = kitchen.menus.map(item => item.meal)
-  for warning in warnings.find(kitchen.cookbook, meals, unused_names.gone, today) {
-    io.print_error("meal-notices: warning: {warning}")
-  }
-
-  if not unused_names.current.is_empty() {
-    for name in unused_names.current {
-      io.print_error("meal-notices: {unused.describe(name, kitchen.cookbook)}")
-    }
-
-    fail Refusal { message: "correct the spelling of each unused name, or list it in unused.csv" }
-  }
-
+  check_kitchen(path, kitchen, today)
   review = Review.of(kitchen, edit ledger, today)
   if options.dry_run { return review.drafts(ledger) }
 
@@ -204,6 +217,19 @@ spec fn settles(named: [Text], before: Ledger, after: Ledger) -> Bool {
       == (before.is_outstanding(reference)
         and every typed in named { Reference.parse(typed) != reference })
   }
+}
+
+fn list_labels(path: Path, options: LabelsOptions) -> Text {
+  claim never uses files except [files.read, io.lock]
+
+  _lock = io.lock("{path}/", shared: true)
+  ledger = folder.load_ledger(path)
+  today = working_date(options.today, ledger)
+  kitchen = folder.read_kitchen(path, today)
+  check_kitchen(path, kitchen, today)
+  lines = labels.needed(kitchen, ledger, today)
+    else fail Refusal { message: "notices are due, so run first" }
+  labels.report(lines)
 }
 
 // Records a batch of labels for each notice, or none if one is refused.
@@ -290,6 +316,7 @@ fn perform(command: Command) -> Text {
   match command {
     :run(kitchen, options) => run(kitchen.path(), options)
     :ack(kitchen, notices, options) => acknowledge(kitchen.path(), notices, options)
+    :labels(kitchen, options) => list_labels(kitchen.path(), options)
     :printed(kitchen, notices, options) => record_batches(kitchen.path(), notices, options)
     :status(kitchen, options) => list_notices(kitchen.path(), options)
     :show(kitchen, meal, options) => show(kitchen.path(), meal, options)

@@ -124,7 +124,7 @@ test "no command can be dated tomorrow, or before any airline's last notice" wit
     _ = output(run_on_3rd)
     edit_file("sheets.csv", "Melon,none", "Melon,lupin")
     expect output("run k --today 2025-03-05").starts_with("SK-0003  fruit plate\n1 new notice")
-    command = each("run k", "ack k NW-1", "printed k NW-1")
+    command = each("run k", "ack k NW-1", "printed k NW-1", "labels k")
     expect run_command("{command} --today 2027-03-02") == refused("2027-03-02 is in the future")
     expect run_command("{command} --today 2025-03-04")
       == refused("2025-03-04 is before the last notice, which was issued on 2025-03-05")
@@ -197,8 +197,14 @@ test "a stray file in notices/ isn't only blamed on the ledger" with scenarios {
 
 test "any command that a stray file stops names it, with advice that works" with scenarios {
   with_kitchen(() => {
-    command =
-      each(run_on_3rd, "{run_on_3rd} --dry-run", ack_on_3rd("NW-1"), "printed k NW-1", "status k")
+    command = each(
+      run_on_3rd,
+      "{run_on_3rd} --dry-run",
+      ack_on_3rd("NW-1"),
+      "printed k NW-1",
+      "labels k",
+      "status k",
+    )
     _ = output(run_on_3rd)
     name = "notices/{each("sent-2025", "NW-0099", "nw-7", "2025-03")}.txt"
     write_file("k/{name}", "My own notes.\n")
@@ -521,7 +527,7 @@ test "a refusal keeps the warning that shows where a component is misspelled" wi
   })
 }
 
-test "only a run looks for unused names, or reads unused.csv" with scenarios {
+test "only run and labels look for unused names, or read unused.csv" with scenarios {
   with_kitchen(() => {
     _ = output(run_on_3rd)
     add_winter_pudding()
@@ -814,6 +820,67 @@ test "a row names the batch in use, and compares it with the meal" with scenario
   })
 }
 
+test "labels lists what's still to print, until it's recorded or a notice is due" with scenarios {
+  with_changeovers(() => {
+    _ = print_labels("NW-0001")
+    if each(true, false) { _ = on_2nd("ack k NW-0001 NW-0002 SK-0001") }
+    _ = print_labels("SK-0001 NW-0001 --from 2025-03-13")
+    before = kitchen_files()
+    wait = "2025-03-20  NW-0002  fruit plate  WAIT: allergens unknown"
+    ran = on_2nd("labels k")
+    expect ran.exit_code == 0 and ran.stdout == """
+      2025-03-02  NW-0002  fruit plate  No declarable allergens. Claims: vegan.
+      2025-03-02  SK-0001  risotto  Contains soya. Claims: vegan.
+      2025-03-10  NW-0001  risotto  Contains celery, soya. Claims: vegan.
+      2025-03-10  SK-0001  risotto  Contains celery, soya. Claims: vegan.
+      {wait}
+      4 batches to print.
+
+      """
+    expect ran.stderr.contains("melon (Harbor Melon, no sheet) is needed on 2025-03-20")
+    expect kitchen_files() == before
+
+    _ = print_labels("SK-1 NW-1 --from 2025-03-10")
+    _ = print_labels("SK-1")
+    expect on_2nd("labels k").stdout.ends_with("\n1 batch to print.\n")
+    _ = print_labels("NW-2")
+    expect on_2nd("labels k").stdout == "{wait}\n0 batches to print.\n"
+
+    edit_file("stock.csv", "2025-03-12", "2025-03-15")
+    due = refused("notices are due, so run first")
+    expect on_2nd("labels k") == CommandResult { ..due, stderr: ran.stderr + due.stderr }
+  })
+}
+
+test "a first notice is due for a new kitchen, airline or meal, and labels doesn't issue it"
+    with scenarios {
+  with_kitchen(() => {
+    expect run_command("labels k") == refused("notices are due, so run first")
+    _ = output(run_on_3rd)
+    add_rows("menus.csv", each("BA,risotto", "NW,fruit plate"))
+    before = kitchen_files()
+    expect run_command("labels k") == refused("notices are due, so run first")
+    expect kitchen_files() == before
+  })
+}
+
+test "labels refuses whatever run does, in the same words" with scenarios {
+  with_substitution(() => {
+    (file, row) = each(
+      ("recipes.csv", "risoto,cream"),
+      ("recipes.csv", "gravy,chicken pie"),
+      ("stock.csv", "vegtable stock,Marlow Bouillon,,"),
+      ("sheets.csv", "Red Gold,,,"),
+      ("menus.csv", "NW,stew"),
+      ("flights.csv", "2025-03-11,NW1,NW,fruit plate"),
+      ("ledger.json", "damage"),
+    )
+    add_rows(file, row)
+    ran = run_command("labels k --today 2025-03-03")
+    expect ran.exit_code == 1 and ran == run_command(run_on_3rd)
+  })
+}
+
 test "whatever fails, all of a command's batches are recorded or none" with scenarios {
   with_changeovers(() => {
     _ = print_labels("NW-1")
@@ -826,6 +893,7 @@ table Concurrent | arguments: Str {
   ack            | "ack k NW-1 --today 2025-03-03"
   other_ack      | "ack k SK-1 --today 2025-03-03"
   printed        | "printed k NW-1 SK-1 --today 2025-03-03"
+  labels         | "labels k --today 2025-03-03"
   status         | "status k"
 }
 

@@ -1,0 +1,48 @@
+// Lists the batches of labels that a whole kitchen still needs.
+import time { Date }
+import ./airline { Reference }
+import ./food { Declaration }
+import ./kitchen { Kitchen }
+import ./ledger { Ledger }
+import ./reprints
+import ./schedule { Schedule }
+import ./wording
+
+pub type Need = print(Declaration) | wait
+pub data Line { day: Date, notice: Reference, meal: Text, need: Need }
+
+// Returns none if a notice is due. Batches are recorded from notices, so those have to come first.
+pub fn needed(kitchen: Kitchen, ledger: Ledger, today: Date) -> List<Line>? {
+  var lines = List<Line>()
+  for meal, items in kitchen.menus.keys().group_by(item => item.meal) {
+    current = Schedule.of(kitchen.cookbook.meal(meal), today)
+    for item in items {
+      account = try ledger.accounts.get(item.airline)
+      latest = try account.latest(meal)
+      if account.needs_notice(meal, current, today) { return none }
+      notice = Reference { airline: item.airline, number: latest.number }
+      for planned in reprints.plan(account.batches_of(meal), current, today) {
+        lines.push(Line { day: planned.start, notice, meal, need: :print(planned.declaration) })
+      }
+
+      for day in reprints.waits(current) { lines.push(Line { day, notice, meal, need: :wait }) }
+    }
+  }
+
+  lines.sort_by(line => (line.day, line.notice.airline[..], line.notice.number))
+  lines
+}
+
+pub fn report(lines: [Line]) -> Text {
+  var text = ""
+  for line in lines {
+    words: Text = match line.need {
+      :print(declaration) => wording.label(declaration)
+      :wait => "WAIT: allergens unknown"
+    }
+
+    text.add("{line.day}  {line.notice}  {line.meal}  {words}\n")
+  }
+
+  text + "{lines.count(line => line.need is :print(_)).with_noun("batch", "batches")} to print.\n"
+}
