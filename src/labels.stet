@@ -1,4 +1,4 @@
-// Lists the batches of labels that a whole kitchen still needs.
+// Lists the batches of labels that a whole kitchen still needs, and those that it has.
 import time { Date }
 import ./airline { Reference }
 import ./food { Declaration }
@@ -45,4 +45,13 @@ pub fn report(lines: [Line]) -> Text {
   }
 
   text + "{lines.count(line => line.need is :print(_)).with_noun("batch", "batches")} to print.\n"
+}
+
+pub fn recorded(ledger: Ledger) -> Text {
+  var text = ""
+  for airline in ledger.accounts.keys().sorted() {
+    for batch in ledger.accounts[airline].batches { text.add("{batch.describe(airline)}\n") }
+  }
+
+  if text.is_empty() { "No batches are recorded.\n" } else { text }
 }

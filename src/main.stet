@@ -39,7 +39,8 @@ data AckOptions {
 }
 
 data LabelsOptions {
-  today: Date?,  // list them as of an earlier date
+  recorded: Bool,  // list the batches that were printed instead
+  today: Date?,    // list them as of an earlier date
 }
 
 data PrintedOptions {
@@ -224,6 +225,14 @@ fn list_labels(path: Path, options: LabelsOptions) -> Text {
 
   _lock = io.lock("{path}/", shared: true)
   ledger = folder.load_ledger(path)
+  if options.recorded {
+    check_has_notices(ledger)
+
+    // This list needs no date, so like `status`, it can't be stopped by a clock that's wrong.
+    if options.today is not none { _ = working_date(options.today, ledger) }
+    return labels.recorded(ledger)
+  }
+
   today = working_date(options.today, ledger)
   kitchen = folder.read_kitchen(path, today)
   check_kitchen(path, kitchen, today)
@@ -293,13 +302,15 @@ spec fn references(named: [Text]) -> [Reference] {
 fn list_notices(path: Path, options: StatusOptions) -> Text {
   _lock = io.lock("{path}/", shared: true)
   ledger = folder.load_ledger(path)
+  check_has_notices(ledger)
+  status.report(ledger, options.all)
+}
 
-  // In the wrong folder, "nothing is outstanding" would be a false comfort.
+// In the wrong folder, an empty list would be a false comfort.
+fn check_has_notices(ledger: Ledger) {
   if ledger.accounts.is_empty() {
     fail Refusal { message: "no notice has been issued in that folder" }
   }
-
-  status.report(ledger, options.all)
 }
 
 fn show(path: Path, typed_name: Str, options: ShowOptions) -> Text {

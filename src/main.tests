@@ -203,6 +203,7 @@ test "any command that a stray file stops names it, with advice that works" with
       ack_on_3rd("NW-1"),
       "printed k NW-1",
       "labels k",
+      "labels k --recorded",
       "status k",
     )
     _ = output(run_on_3rd)
@@ -663,12 +664,14 @@ test "one wrong number records no acknowledgement" with scenarios {
   })
 }
 
-test "whatever fails, no notice or acknowledgement is lost or doubled" with scenarios {
+test "whatever fails, no notice, acknowledgement or batch is lost or doubled" with scenarios {
   with_kitchen(() => {
     _ = output(run_on_3rd)
     substitute_stock()
+    _ = output("printed k NW-1")
     check_all_or_nothing(each(run_on_3rd, "ack k NW-1 SK-1 --today 2025-03-03"), reads: [
       "status k --all",
+      "labels k --recorded",
     ])
   })
 }
@@ -878,6 +881,41 @@ test "labels refuses whatever run does, in the same words" with scenarios {
     add_rows(file, row)
     ran = run_command("labels k --today 2025-03-03")
     expect ran.exit_code == 1 and ran == run_command(run_on_3rd)
+  })
+}
+
+test "recorded batches are listed as they were printed, from the ledger alone" with scenarios {
+  with_kitchen(() => {
+    // SK's account is first.
+    edit_file("menus.csv", "airline,meal\n", "airline,meal\nSK,risotto\n")
+    _ = on_2nd("run k")
+    expect output("labels k --recorded") == "No batches are recorded.\n"
+    lines =
+      ["SK-1", "NW-2 --from 2025-04-01", "NW-1", "NW-1"].map(arguments => print_labels(arguments))
+    edit_file("sheets.csv", "Arborio,none", "Arborio,peanuts")
+    _ = output(run_on_3rd)
+    _ = output(ack_on_3rd("NW-3"))
+    for name in ["recipes", "sheets", "stock", "menus", "flights", "unused"] {
+      write_file("k/{name}.csv", "damaged")
+    }
+
+    expect output("labels k --recorded" + each("", " --today 2025-03-03"))
+      == lines[1..].join("") + lines[0]
+  })
+}
+
+test "the recorded list is refused in the wrong folder, or with a date that's out of bounds"
+    with scenarios {
+  with_kitchen(() => {
+    expect run_command("labels k --recorded") == refused("no notice has been issued in that folder")
+    _ = output(run_on_3rd)
+    today = each("2025-03-02", "2027-03-02")
+    ran = run_command("labels k --recorded --today {today}")
+    expect ran.exit_code == 1 and ran == run_command("run k --today {today}")
+
+    // The clock is now behind the last notice.
+    edit_file("ledger.json", "2025-03-03", "2030-03-03")
+    expect output("labels k --recorded") == "No batches are recorded.\n"
   })
 }
 
