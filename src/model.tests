@@ -269,6 +269,42 @@ fn Model.carried(self, carrier: Carrier, dish: Dish, day: Int) -> Printed? {
   carried
 }
 
+// A line of the list of labels. Its words are none if it's a wait.
+pub data Wanted { day: Int, sent: Sent, words: Text? }
+
+pub fn Model.wanted(self) -> List<Wanted> {
+  var supposed = copy self, wanted = List<Wanted>()
+  for (carrier, dish) in @menu() {
+    history = @history(carrier, dish)
+    sent = history.last() else panic("a run comes first")
+    for day in @today..=horizon {
+      used = @used(dish, day)
+      if not missing(used).is_empty() {
+        if day == @today or missing(@used(dish, day - 1)).is_empty() {
+          wanted.push(Wanted { day, sent, words: none })
+        }
+      } else if supposed.carried(carrier, dish, day).map(batch => label(batch.used))
+          != label(used) {
+        wanted.push(Wanted { day, sent, words: label(used) })
+        _ = supposed.print(sent, day)
+      }
+    }
+  }
+
+  wanted
+}
+
+pub fn Model.label_lines(self) -> List<Text> {
+  wanted = @wanted()
+  lines = wanted.map(line => {
+    notice = reference(line.sent.carrier, line.sent.number)
+    "{march(line.day)}  {notice}  {line.sent.dish.name}  {line.words else "WAIT: allergens unknown"}"
+  })
+
+  count = wanted.count(line => line.words is not none)
+  lines.sorted() + [if count == 1 { "1 batch to print." } else { "{count} batches to print." }]
+}
+
 fn concern_with_batches(history: [Sent], used: [Used], day: Int, carried: Printed?) -> Text? {
   if not missing(used).is_empty() { return "allergens unknown" }
   accepted = history.find_last_where(sent => sent.is_accepted) else return "never approved"

@@ -1,7 +1,9 @@
 // Compares whole runs with the model, from CSV text to the text of notices and the flight list.
 import csv
 import json
+import random
 import ./account { Acknowledgement }
+import ./labels
 import ./model {
   Brand, Carrier, Day, Delivery, Dish, Facts, Item, Level, Link, Model, Name, Sent, horizon,
 }
@@ -21,6 +23,7 @@ type Step =
   | reply(Carrier, u8)
   | reply_to_all(Carrier)
   | print(u8, days_ahead: Day?)
+  | print_all_needed(seed: u8)
 
 fn Facts.cell(self, level: Level) -> Text {
   if @milk == level and @soya == level { return "milk; soya" }
@@ -73,7 +76,8 @@ fn Sent.text(self, ledger: Ledger) -> Text {
 data Trial {
   plain: Model = Model(),
   ledger: Ledger = Ledger(),
-  texts: List<Text> = [],  // What each notice said when it was issued.
+  texts: List<Text> = [],        // What each notice said when it was issued.
+  batch_lines: List<Text> = [],  // And each batch, when it was recorded.
 }
 
 fn check_refusal(plain: Model) {
@@ -89,6 +93,7 @@ fn check_refusal(plain: Model) {
 // After a refusal, this goes on as if the names had been listed for that run.
 fn Trial.run(edit self) {
   check_refusal(@plain)
+  are_notices_due = @label_lines() is none
   review = Review.of(@plain.kitchen(), edit @ledger, march(@plain.today))
   @ledger = json.decode<Ledger>(json.encode(@ledger))
 
@@ -102,6 +107,8 @@ fn Trial.run(edit self) {
   }
 
   expect listed_rows(review) == rows.sorted()
+  expect are_notices_due == (@plain.sent.size > earlier)
+  expect @label_lines() == @plain.label_lines()
   expect review.issued.map(((reference, meal)) => "{reference} {meal}")
     == @plain.sent[earlier..].map(sent => "{sent.reference()} {sent.dish.name}").sorted()
   for sent in @plain.sent[earlier..] {
@@ -115,6 +122,11 @@ fn Trial.run(edit self) {
     expect @ledger.accounts[sent.reference().airline].is_outstanding(sent.number)
       != sent.is_accepted
   }
+}
+
+fn Trial.label_lines(self) -> List<Text>? {
+  text = labels.report(try labels.needed(@plain.kitchen(), @ledger, march(@plain.today)))
+  text.lines().map(line => "{line}")
 }
 
 fn listed_rows(review: Review) -> List<List<Text>> {
@@ -171,6 +183,7 @@ fn Trial.take_step(edit self, step: Step) {
       @plain.sent[Int(choice) % @plain.sent.size],
       min(@plain.today + (days_ahead else 0), horizon),
     )
+    :print_all_needed(seed) => @print_all_needed(seed)
   }
 }
 
@@ -191,9 +204,18 @@ fn Trial.print(edit self, sent: Sent, first_day: Int) {
   notice = sent.reference()
   if @plain.print(sent, first_day) is some(line) {
     expect @ledger.record_batch(notice, march(first_day)).describe(notice.airline) == line
+    @batch_lines.push(line)
   } else {
     expect @ledger.record_batch(notice, march(first_day)) fails :allergens_unknown
   }
+}
+
+fn Trial.print_all_needed(edit self, seed: u8) {
+  @run()
+  var wanted = @plain.wanted().filter(line => line.words is not none), rng = random.new(seed)
+  rng.shuffle(edit wanted)
+  for line in wanted { @print(line.sent, line.day) }
+  expect @label_lines()?.last() == "0 batches to print."
 }
 
 test "any history of changes and replies matches the model" (rounds: List<(Step, Step?)>) {
@@ -207,6 +229,11 @@ test "any history of changes and replies matches the model" (rounds: List<(Step,
 
   // What a notice says never changes.
   expect trial.plain.sent.map(sent => sent.text(trial.ledger)) == trial.texts
+
+  // Nor does a batch.
+  if not trial.batch_lines.is_empty() {
+    expect labels.recorded(trial.ledger) == "{trial.batch_lines.sorted().join("\n")}\n"
+  }
 }
 
 test "with any recipes, menus and list, just what the model leaves out is refused" (
