@@ -223,6 +223,13 @@ spec fn settles(named: [Text], before: Ledger, after: Ledger) -> Bool {
 fn list_labels(path: Path, options: LabelsOptions) -> Text {
   claim never uses files except [files.read, io.lock]
 
+  // No wording is given out while a misspelled row could be hiding an allergen.
+  claim if succeeds and not options.recorded {
+    last folder.read_kitchen returned kitchen
+      and last folder.read_unused returned listed
+      and leaves_nothing_out(kitchen, listed)
+  }
+
   _lock = io.lock("{path}/", shared: true)
   ledger = folder.load_ledger(path)
   if options.recorded {

@@ -55,8 +55,8 @@ pub fn Review.of(kitchen: Kitchen, edit ledger: Ledger, today: Date) -> Review {
   review
 }
 
-// Nothing is settled, and each new notice is true of its meal, as today's recipes and sheets have
-// it.
+// Nothing is settled, no batch is added, and each new notice is true of its meal, as today's
+// recipes and sheets have it.
 pub spec fn adds_true_notices(
   before: Ledger,
   after: Ledger,
@@ -67,6 +67,7 @@ pub spec fn adds_true_notices(
     (was, now) = (before.account_of(airline), after.account_of(airline))
     was.notices.size <= now.notices.size
       and identical(now.acknowledgements, was.acknowledgements)
+      and identical(now.batches, was.batches)
       and every notice in now.notices[was.notices.size..] {
         notice.issued == today
           and is_traced(notice.meal, kitchen.cookbook)
