@@ -53,5 +53,5 @@
 - A notice's file is written again if it's missing, and is never overwritten. The run lists it if it's outstanding.
 - Sending isn't recorded. If a run stops while it's writing or listing notices, no later run lists those that it had written.
 - Any file in notices/ that's named like a notice, even sent-2025.txt, is taken for one. If the ledger lacks it, the refusal says to restore the ledger, or to move the file out if it isn't a notice.
-- A ledger that's damaged, has numbers or dates that don't fit together, or lacks a notice that's in notices/, is refused. So is a folder that has attention.csv but no ledger, and `status` or `labels --recorded` before the first notice.
-- The ledger has no checksum, so an edit that leaves its numbers and dates in order is believed.
+- A ledger that's damaged, has numbers, dates or batches that don't fit together, or lacks a notice that's in notices/, is refused. So is a folder that has attention.csv but no ledger, and `status` or `labels --recorded` before the first notice.
+- The ledger has no checksum, so an edit that leaves those in order is believed. So is an old copy that lacks only later batches, whose numbers would then be used again.
