@@ -1,7 +1,7 @@
 # Notes
 
 ## Open questions
-- Should `labels --recorded` check `--today`? It's to refuse only what `status` does, yet `labels` takes `--today` with the usual limits. For now, a date that's given is held to those limits, and changes nothing in the list. With none, the clock isn't read.
+- Should a sheet that says vegan still count as vegetarian and dairy free when its own allergens rule vegan out, as eggs do? For now it does, just as if they were typed in, since rule 15 would otherwise fail for such sheets. Each of the two is still dropped if the allergens rule it out too, and the warning about vegan stays.
 
 ## Rules that must always hold
 1. A meal declares every allergen of everything in it, however deeply its recipes nest, and makes only the dietary claims that everything in it supports.
@@ -18,6 +18,8 @@
 12. Once every batch that `labels` lists is recorded, in any order, it has none to print.
 13. No batch is ever lost, changed or renumbered, and none issues or settles a notice.
 14. `labels` changes no file, and nor does a `printed` that's refused.
+15. Swapping one vegan product for another with the same allergens issues no notice just because only one of their sheets spells out vegetarian or dairy free.
+16. Counting vegan as vegetarian and dairy free takes no claim away from any meal, and changes none of its allergens.
 
 ## Other rules
 - The allergens are the fourteen groups of UK and EU law. So a swap of almonds for cashews, or wheat for barley, changes no declaration.
@@ -27,6 +29,7 @@
 - A first day counts as past if it's before `--today`, where that's given. A batch puts no limit on a later command's `--today`.
 - A flight's row names the batch in use whatever its concern, even `allergens unknown` or `never approved`.
 - `labels` prints the same warnings as `run`, which say what each wait is for.
+- `labels --recorded` holds a `--today` that's given to the usual limits, and the date changes nothing in the list. With none, the clock isn't read.
 - After a wait, `labels` lists no batch if the one that would be in use is right again.
 - Stock dates are flying days, so old stock's last day has to allow for sauces and meals that were made ahead.
 - A notice covers one meal for one airline, on every day from its date onward. So an accepted changeover needs no more notices as it happens, but moving its dates does.
@@ -38,6 +41,8 @@
 - If an airline accepts an out-of-date notice that its latest wasn't compared with, the next run issues a fresh comparison.
 - A meal that leaves a menu gets no more notices, but those it has stay outstanding. If it's then on no menu, it has to be listed in unused.csv, or its rows removed.
 - "May contain" rules out gluten free and dairy free, but not vegetarian or vegan. A claim that a sheet's own allergens rule out is dropped, with a warning.
+- A sheet that says vegan counts as vegetarian and dairy free too, unless its allergens rule that claim out. So a vegan product that may contain milk isn't dairy free. Only a claim that's typed in gets a warning.
+- Notices and batches from before vegan counted that way keep their wording. The notice that adds the claims gives them as "previously due to" each product whose sheet didn't spell them out, even if it's still in use.
 - While a sheet is missing, every allergen that the meal isn't known to contain is unknown, even one that another sheet has as "may contain". So a change in traces gets no notice for those days.
 - A run ignores stock whose last day has passed, and doesn't warn of its sheet. An unused ingredient whose stock has all gone only gets a warning.
 - A name in unused.csv is excused, and so is everything in a listed recipe, at any depth. Excused names get no warning that they're unused, but their sheets are checked as usual. A listed name that has no recipe and no stock is ignored.
