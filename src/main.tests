@@ -926,6 +926,32 @@ test "whatever fails, all of a command's batches are recorded or none" with scen
   })
 }
 
+// These were written before vegan counted as anything else, so don't make them again.
+const swap_ledger: [u8] = embed "../golden/vegan_swap/ledger.json"
+const swap_notice: [u8] = embed "../golden/vegan_swap/NW-0002.txt"
+
+// On 10 March, the stock gives way to one whose sheet leaves out vegetarian and dairy free. NW was
+// told that the risotto loses them, and has accepted that. Its labels are printed.
+fn with_old_vegan_swap(scene: fn()) {
+  with_risotto_only(() => {
+    add_rows("sheets.csv", "Fenwick Stock,soya,none,vegan; halal; gluten free")
+    edit_file("stock.csv", "Goldpot Stock,,", "Goldpot Stock,,2025-03-09")
+    add_rows("stock.csv", "vegetable stock,Fenwick Stock,2025-03-10,")
+    write_file("k/ledger.json", swap_ledger)
+    scene()
+  })
+}
+
+test "a notice or a batch from when vegan stood alone still says the same" with scenarios {
+  with_old_vegan_swap(() => {
+    _ = output(run_on_3rd)
+    expect contents("notices/NW-0002.txt").bytes == swap_notice
+    batch = "risotto  from 2025-03-10  Contains soya. Claims: vegan, halal, gluten free.\n"
+    expect output("labels k --recorded").ends_with("NW-L0002  {batch}")
+    expect output("printed k NW-2 --from 2025-03-10 --today 2025-03-03") == "NW-L0003  {batch}"
+  })
+}
+
 table Concurrent | arguments: Str {
   run            | run_on_3rd
   ack            | "ack k NW-1 --today 2025-03-03"
