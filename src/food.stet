@@ -31,7 +31,7 @@ claim Presence.absent.risk
   < Presence.unknown.risk
   < Presence.contains.risk
 
-// What a supplier states about one product.
+// What a supplier states about one product, and any claims that it was taken to imply.
 pub data Sheet {
   contains: List<Allergen> = [],
   may_contain: List<Allergen> = [],
@@ -83,6 +83,16 @@ table rules_out(diet: Diet, allergen: Allergen, presence: Presence) -> Bool {
 pub fn Sheet.contradicts(self, diet: Diet) -> Bool {
   @contains.any(allergen => rules_out(diet, allergen, :contains))
     or @may_contain.any(allergen => rules_out(diet, allergen, :may_contain))
+}
+
+// Vegan brings vegetarian and dairy free, unless the allergens rule them out. They're added as a
+// sheet is read, and not by `supports`, which also works out the causes in notices already sent.
+pub fn Sheet.with_implied_claims(self) -> Sheet {
+  if not @suitable_for.has(:vegan) { return self }
+  implied = [Diet.vegetarian, Diet.dairy_free].filter(
+    diet => not @suitable_for.has(diet) and not @contradicts(diet)
+  )
+  Sheet { ..self, suitable_for: @suitable_for + implied }
 }
 
 pub fn supports(sheet: Sheet?, diet: Diet) -> Bool {

@@ -47,11 +47,13 @@ fn read_sheets(text: Str) -> Map<Text, Sheet> {
   rows.for_each("sheets.csv", text, ["product", "contains", "may_contain", "suitable_for"], row => {
     product = row.name("product")
     if sheets.has(product) { fail row.error("{row.cell("product")} already has a sheet") }
-    sheets[product] = Sheet {
+    stated = Sheet {
       contains: read_allergens(row, "contains"),
       may_contain: read_allergens(row, "may_contain"),
       suitable_for: read_diets(row),
     }
+
+    sheets[product] = stated.with_implied_claims()
   })
 
   sheets

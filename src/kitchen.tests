@@ -81,8 +81,32 @@ test "each allergen and claim in the README is read as itself" {
   }
 
   for diet in "vegetarian, vegan, halal, kosher, gluten free, dairy free".split_text(", ") {
-    expect label_of("B1,none,none,{diet}") == "No declarable allergens. Claims: {diet}."
+    claims = if diet == "vegan" { "vegetarian, vegan, dairy free" } else { diet }
+    expect label_of("B1,none,none,{diet}") == "No declarable allergens. Claims: {claims}."
   }
+}
+
+test "what vegan brings comes once, in the usual order, whether or not it's typed in" {
+  typed = each("", "; vegetarian", "; dairy free", "; dairy free; vegan; vegetarian")
+  expect label_of("B1,soya,none,halal; Vegan{typed}")
+    == "Contains soya. Claims: vegetarian, vegan, halal, dairy free."
+}
+
+test "vegetarian and dairy free don't make vegan" {
+  expect label_of("B1,none,none,vegetarian; dairy free")
+    == "No declarable allergens. Claims: vegetarian, dairy free."
+}
+
+test "a sheet's allergens overrule each claim that vegan brings, as if it were typed in" {
+  (allergens, label) = each(
+    ("none,milk", "May contain milk. Claims: vegetarian, vegan."),
+    ("none,fish", "May contain fish. Claims: vegetarian, vegan, dairy free."),
+    ("milk,none", "Contains milk. Claims: vegetarian."),
+    ("eggs,none", "Contains eggs. Claims: vegetarian, dairy free."),
+    ("fish,none", "Contains fish. Claims: dairy free."),
+    ("fish,milk", "Contains fish. May contain milk. Claims: none."),
+  )
+  expect label_of("B1,{allergens},vegan{each("", "; vegetarian; dairy free")}") == label
 }
 
 test "stock is in use on its first and last days" {

@@ -412,6 +412,22 @@ test "a run warns of contradictory sheets and what's missing" with scenarios {
   })
 }
 
+test "a claim that vegan would bring gets no warning unless it's typed in" with scenarios {
+  with_kitchen(() => {
+    (sheet, ruled_out) = each(
+      ("none,milk,vegan", ""),
+      ("milk,none,vegan", "vegan"),
+      ("fish,none,vegan", "vegan"),
+      ("none,milk,vegan; dairy free", "dairy free"),
+    )
+    edit_file("stock.csv", "Po Arborio", "Delta")
+    add_rows("sheets.csv", "Delta,{sheet}")
+    warning = "meal-notices: warning: sheets.csv: the allergens of Delta rule out {ruled_out}\n"
+    ran = run_command(run_on_3rd)
+    expect ran.exit_code == 0 and ran.stderr == if ruled_out.is_empty() { "" } else { warning }
+  })
+}
+
 fn add_rows(name: Str, added: Str) { write_file("k/{name}", "{contents(name)}{added}\n") }
 
 // No menu has the pudding, which shares its cream with the pie.
@@ -763,15 +779,15 @@ test "batches are numbered for each airline, and change no notice" with scenario
   with_changeovers(() => {
     notices = output("status k --all")
     expect print_labels("NW-0001")
-      == "NW-L0001  risotto  from 2025-03-02  Contains soya. Claims: vegan.\n"
+      == "NW-L0001  risotto  from 2025-03-02  Contains soya. Claims: vegetarian, vegan, dairy free.\n"
     expect print_labels("SK-0001 NW-0001 --from 2025-03-13") == """
-      SK-L0001  risotto  from 2025-03-13  Contains celery. Claims: vegan.
-      NW-L0002  risotto  from 2025-03-13  Contains celery. Claims: vegan.
+      SK-L0001  risotto  from 2025-03-13  Contains celery. Claims: vegetarian, vegan, dairy free.
+      NW-L0002  risotto  from 2025-03-13  Contains celery. Claims: vegetarian, vegan, dairy free.
 
       """
     expect print_labels("nw-2 NW-2 --from 2025-03-19") == """
-      NW-L0003  fruit plate  from 2025-03-19  No declarable allergens. Claims: vegan.
-      NW-L0004  fruit plate  from 2025-03-19  No declarable allergens. Claims: vegan.
+      NW-L0003  fruit plate  from 2025-03-19  No declarable allergens. Claims: vegetarian, vegan, dairy free.
+      NW-L0004  fruit plate  from 2025-03-19  No declarable allergens. Claims: vegetarian, vegan, dairy free.
 
       """
     expect output("printed k SK-1").starts_with("SK-L0002  risotto  from 2027-03-01  ")
@@ -784,7 +800,8 @@ test "a batch takes its wording from its notice, whatever the kitchen's files sa
   with_changeovers(() => {
     edit_file("sheets.csv", "Arborio,none", "Arborio,{each("peanuts", "damaged")}")
     _ = on_2nd("run k")
-    expect print_labels("NW-1").ends_with("  Contains soya. Claims: vegan.\n")
+    expect print_labels("NW-1")
+      .ends_with("  Contains soya. Claims: vegetarian, vegan, dairy free.\n")
   })
 }
 
@@ -814,11 +831,11 @@ test "a row names the batch in use, and compares it with the meal" with scenario
     expect on_2nd("run k").stdout
       == "0 new notices, 0 outstanding.\n3 meals on flights need attention.\n"
     expect attention_rows() == [
-      "2025-03-09|NW101|NW|fruit plate|no label|||No declarable allergens. Claims: vegan.|",
+      "2025-03-09|NW101|NW|fruit plate|no label|||No declarable allergens. Claims: vegetarian, vegan, dairy free.|",
       "2025-03-11|NW101|NW|risotto|label unsafe||celery: absent -> contains"
-        + "|Contains celery, soya. Claims: vegan.|NW-L0001",
+        + "|Contains celery, soya. Claims: vegetarian, vegan, dairy free.|NW-L0001",
       "2025-03-14|NW305|NW|risotto|label unsafe||celery: absent -> contains; soya: contains -> absent"
-        + "|Contains celery. Claims: vegan.|NW-L0001",
+        + "|Contains celery. Claims: vegetarian, vegan, dairy free.|NW-L0001",
     ]
   })
 }
@@ -832,10 +849,10 @@ test "labels lists what's still to print, until it's recorded or a notice is due
     wait = "2025-03-20  NW-0002  fruit plate  WAIT: allergens unknown"
     ran = on_2nd("labels k")
     expect ran.exit_code == 0 and ran.stdout == """
-      2025-03-02  NW-0002  fruit plate  No declarable allergens. Claims: vegan.
-      2025-03-02  SK-0001  risotto  Contains soya. Claims: vegan.
-      2025-03-10  NW-0001  risotto  Contains celery, soya. Claims: vegan.
-      2025-03-10  SK-0001  risotto  Contains celery, soya. Claims: vegan.
+      2025-03-02  NW-0002  fruit plate  No declarable allergens. Claims: vegetarian, vegan, dairy free.
+      2025-03-02  SK-0001  risotto  Contains soya. Claims: vegetarian, vegan, dairy free.
+      2025-03-10  NW-0001  risotto  Contains celery, soya. Claims: vegetarian, vegan, dairy free.
+      2025-03-10  SK-0001  risotto  Contains celery, soya. Claims: vegetarian, vegan, dairy free.
       {wait}
       4 batches to print.
 

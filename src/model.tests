@@ -24,7 +24,15 @@ pub table Link   | recipe: Str | component: Str {
 
 pub type Level = free | traces | present
 
-pub data Facts { milk: Level = :free, soya: Level = :free, is_vegan: Bool = true }
+// What a sheet says.
+pub data Facts {
+  milk: Level = :free,
+  soya: Level = :free,
+  is_vegan: Bool = true,
+  is_vegetarian: Bool = false,
+  is_dairy_free: Bool = false,
+}
+
 pub data Delivery { item: Item, brand: Brand, first: Day, last: Day? }
 
 // A product in a dish on some day, as a notice names it.
@@ -59,9 +67,9 @@ pub fn Model.new() -> Model {
     deliveries: Item.all.map(item => Delivery { item, brand: :oat, first: 1, last: none }),
     sheets: Map.of_pairs([
       (Brand.oat, Facts {}),
-      (Brand.lard, Facts { is_vegan: false }),
+      (Brand.lard, Facts { is_vegan: false, is_dairy_free: true }),
       (Brand.traces, Facts { milk: :traces }),
-      (Brand.butter, Facts { milk: :present, is_vegan: false }),
+      (Brand.butter, Facts { milk: :present, is_vegan: false, is_vegetarian: true }),
     ]),
     links: Set.of([Link.soup_in_pie]),
   }
@@ -138,15 +146,19 @@ pub fn Model.used(self, dish: Dish, day: Int) -> List<Used> {
   used
 }
 
-// A dish is as bad as its worst product, for each allergen and for the one claim that's modeled.
+// A dish is as bad as its worst product, for each allergen and for each claim that's modeled.
 const allergens: List<Text> = Allergen.all.map(allergen => allergen.name.replace("_", " "))
-const subjects: List<Text> = allergens + ["vegan"]
+const diets: List<Text> = ["vegetarian", "vegan", "dairy free"]
+const subjects: List<Text> = allergens + diets
 const risk_words: List<Text> = ["absent", "may contain", "unknown", "contains"]
 
 fn Used.risk(self, subject: Str) -> Int {
-  facts = @facts else return if subject == "vegan" { 1 } else { 2 }
+  facts = @facts else return if diets.has(subject) { 1 } else { 2 }
   match subject {
+    "vegetarian" => if facts.is_vegetarian or facts.is_vegan { 0 } else { 1 }
     "vegan" => if facts.is_vegan and facts.milk is not :present { 0 } else { 1 }
+    "dairy free" if facts.milk is not :free => 1
+    "dairy free" => if facts.is_dairy_free or facts.is_vegan { 0 } else { 1 }
     "milk" => [0, 1, 3][Int(facts.milk)]
     "soya" => [0, 1, 3][Int(facts.soya)]
     else => 0
@@ -165,15 +177,16 @@ pub fn label(used: [Used]) -> Text {
   if not contains.is_empty() { text.add("Contains {contains.join(", ")}. ") }
   if not traces.is_empty() { text.add("May contain {traces.join(", ")}. ") }
   if text.is_empty() { text.add("No declarable allergens. ") }
-  text + if risk(used, "vegan") == 0 { "Claims: vegan." } else { "Claims: none." }
+  claims = diets.filter(diet => risk(used, diet) == 0)
+  text + if claims.is_empty() { "Claims: none." } else { "Claims: {claims.join(", ")}." }
 }
 
 fn missing(used: [Used]) -> List<Used> { used.filter(product => product.facts is none) }
 
 fn phrase(subject: Str, was: Int, now: Int) -> Text? {
   if was == now { return none }
-  if subject != "vegan" { return "{subject}: {risk_words[was]} -> {risk_words[now]}" }
-  if now == 0 { "vegan: now claimed" } else { "vegan: no longer claimed" }
+  if not diets.has(subject) { return "{subject}: {risk_words[was]} -> {risk_words[now]}" }
+  if now == 0 { "{subject}: now claimed" } else { "{subject}: no longer claimed" }
 }
 
 // Returns a line for each change and each product that's responsible.

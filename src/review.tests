@@ -38,7 +38,10 @@ fn Model.kitchen(self) -> Kitchen {
 
   var sheets = "product,contains,may_contain,suitable_for\n"
   for brand, facts in @sheets {
-    claims = if facts.is_vegan { "vegan" } else { "" }
+    var claims = ""
+    if facts.is_dairy_free { claims.add("dairy free;") }
+    if facts.is_vegan { claims.add("vegan;") }
+    if facts.is_vegetarian { claims.add("vegetarian;") }
     sheets.add("{brand.name},{facts.cell(:present)},{facts.cell(:traces)},{claims}\n")
   }
 
