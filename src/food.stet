@@ -1,4 +1,5 @@
 // Allergens, dietary claims, and how suppliers' sheets add up to one declaration.
+part proofs/food
 
 pub type Allergen =
   | celery
@@ -88,11 +89,28 @@ pub fn Sheet.contradicts(self, diet: Diet) -> Bool {
 // Vegan brings vegetarian and dairy free, unless the allergens rule them out. They're added as a
 // sheet is read, and not by `supports`, which also works out the causes in notices already sent.
 pub fn Sheet.with_implied_claims(self) -> Sheet {
+  claim is_read_as(self, result)
+
   if not @suitable_for.has(:vegan) { return self }
   implied = [Diet.vegetarian, Diet.dairy_free].filter(
     diet => not @suitable_for.has(diet) and not @contradicts(diet)
   )
   Sheet { ..self, suitable_for: @suitable_for + implied }
+}
+
+spec fn comes_with_vegan(diet: Diet) -> Bool { diet is :vegetarian | :dairy_free }
+
+// Whether the sheet is the one that was typed, with just the claims that vegan brings added.
+spec fn is_read_as(typed: Sheet?, sheet: Sheet?) -> Bool {
+  stated = typed else return sheet is none
+  taken = sheet else return false
+  taken.contains == stated.contains
+    and taken.may_contain == stated.may_contain
+    and every diet: Diet {
+      taken.suitable_for.has(diet)
+        == (stated.suitable_for.has(diet)
+          or (stated.suitable_for.has(:vegan) and comes_with_vegan(diet) and allows(stated, diet)))
+    }
 }
 
 pub fn supports(sheet: Sheet?, diet: Diet) -> Bool {
@@ -164,4 +182,68 @@ pub proof fn claims_never_mislead(sheets: [Sheet?], declared: Declaration) {
       and not declared.contains.has(:crustaceans)
       and not declared.contains.has(:molluscs)
   }
+}
+
+// Implied claims cost a food no claim, change none of its allergens, and never make it vegan,
+// halal, kosher or gluten free.
+pub proof fn implied_claims_only_add(typed: [Sheet?], sheets: [Sheet?]) {
+  require typed.size == sheets.size
+  require every i in 0..typed.size { is_read_as(typed[i], sheets[i]) }
+
+  spec before = declare(typed)
+  spec after = declare(sheets)
+  claim every allergen: Allergen { after.presence(allergen) == before.presence(allergen) }
+  claim every diet in before.suitable_for { after.suitable_for.has(diet) }
+  claim every diet in after.suitable_for {
+    before.suitable_for.has(diet) or diet is :vegetarian | :dairy_free
+  }
+
+  // No airline is told that a vegan meal isn't vegetarian, or that one with no milk has dairy.
+  claim if after.suitable_for.has(:vegan) {
+    after.suitable_for.has(:vegetarian)
+      and after.suitable_for.has(:dairy_free) == (after.presence(:milk) is :absent)
+  }
+
+  prove every i in 0..typed.size { only_gains(typed[i], sheets[i]) } by {
+    sheet_only_gains(typed[i], sheets[i])
+  }
+
+  same_allergens_add_up_alike(typed, sheets)
+}
+
+// Whether both sheets say vegan, and differ only in what they spell out of the claims it brings.
+spec fn are_vegan_twins(one: Sheet?, other: Sheet?) -> Bool {
+  first = one else return false
+  second = other else return false
+  first.suitable_for.has(:vegan) and has_same_allergens(one, other) and every diet: Diet {
+    comes_with_vegan(diet) or first.suitable_for.has(diet) == second.suitable_for.has(diet)
+  }
+}
+
+spec fn has_same_allergens(one: Sheet?, other: Sheet?) -> Bool {
+  (one is none) == (other is none)
+    and every allergen: Allergen { presence_in(one, allergen) == presence_in(other, allergen) }
+}
+
+// Whatever else is in a food, swapping products for their twins leaves its declaration as it was.
+pub proof fn vegan_swap_changes_nothing(
+  typed: [Sheet?],
+  sheets: [Sheet?],
+  typed_after: [Sheet?],
+  sheets_after: [Sheet?],
+) {
+  require typed.size == sheets.size == typed_after.size == sheets_after.size
+  require every i in 0..typed.size {
+    is_read_as(typed[i], sheets[i])
+      and is_read_as(typed_after[i], sheets_after[i])
+      and (typed[i] == typed_after[i] or are_vegan_twins(typed[i], typed_after[i]))
+  }
+
+  claim declare(sheets) == declare(sheets_after)
+
+  prove every i in 0..typed.size { mean_alike(sheets[i], sheets_after[i]) } by {
+    twins_mean_alike(typed[i], sheets[i], typed_after[i], sheets_after[i])
+  }
+
+  like_sheets_declare_alike(sheets, sheets_after)
 }
