@@ -241,9 +241,5 @@ pub proof fn vegan_swap_changes_nothing(
 
   claim declare(sheets) == declare(sheets_after)
 
-  prove every i in 0..typed.size { mean_alike(sheets[i], sheets_after[i]) } by {
-    twins_mean_alike(typed[i], sheets[i], typed_after[i], sheets_after[i])
-  }
-
   like_sheets_declare_alike(sheets, sheets_after)
 }

@@ -17,12 +17,6 @@ spec fn mean_alike(one: Sheet?, other: Sheet?) -> Bool {
     and every diet: Diet { supports(one, diet) == supports(other, diet) }
 }
 
-proof fn twins_mean_alike(typed: Sheet?, sheet: Sheet?, typed_after: Sheet?, sheet_after: Sheet?) {
-  require is_read_as(typed, sheet), is_read_as(typed_after, sheet_after)
-  require typed == typed_after or are_vegan_twins(typed, typed_after)
-  claim mean_alike(sheet, sheet_after)
-}
-
 proof fn same_allergens_add_up_alike(one: [Sheet?], other: [Sheet?]) {
   require one.size == other.size
   require every i in 0..one.size { has_same_allergens(one[i], other[i]) }
