@@ -544,6 +544,16 @@ test "a refusal keeps the warning that shows where a component is misspelled" wi
   })
 }
 
+test "a sheet under a misspelled product gets a warning, and doesn't stop the run" with scenarios {
+  with_kitchen(() => {
+    substitute_stock()
+    add_rows("sheets.csv", "Goldpot Stok,soya; peanuts,none,vegan")
+    ran = run_command(run_on_3rd)
+    expect ran.exit_code == 0 and ran.stdout.contains("4 new notices")
+    expect ran.stderr == "meal-notices: warning: sheets.csv: no stock uses Goldpot Stok\n"
+  })
+}
+
 test "only run and labels look for unused names, or read unused.csv" with scenarios {
   with_kitchen(() => {
     _ = output(run_on_3rd)
