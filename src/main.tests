@@ -554,6 +554,42 @@ test "a sheet under a misspelled product gets a warning, and doesn't stop the ru
   })
 }
 
+// A product's row of stock.csv, without its name.
+table Stocking | ingredient: Str | days: Str {
+  gone         | "rice"          | ",2025-03-02"
+  in_use       | "rice"          | ","
+  coming       | "rice"          | "2025-04-01,"
+  spare        | "saffron"       | ","
+}
+
+data Sheeted { stocking: Stocking?, is_listed: Bool }
+
+test "just the sheets that are neither stocked nor excused get a warning" (products: [Sheeted; 3])
+    with scenarios {
+  with_risotto_only(() => {
+    write_file("k/sheets.csv", "product,contains,may_contain,suitable_for\n")
+    add_rows("sheets.csv", "Po Arborio,none,none,\nGoldpot Stock,soya,none,")
+    write_file("k/unused.csv", "name\nsaffron\nrisotto\n")
+    var expected = ""
+    for index, product in products {
+      add_rows("sheets.csv", " Red  Gold {index},peanuts,none,")
+      if product.is_listed { add_rows("unused.csv", "RED GOLD {index}") }
+      if product.stocking is some(row) {
+        add_rows("stock.csv", "{row.ingredient},red gold {index},{row.days}")
+      } else if not product.is_listed {
+        expected.add("meal-notices: warning: sheets.csv: no stock uses Red  Gold {index}\n")
+      }
+    }
+
+    for command in ["run k --dry-run", "run k", "labels k"] {
+      ran = run_command("{command} --today 2025-03-03")
+      expect ran.exit_code == 0 and ran.stderr == expected
+    }
+
+    for command in ["show k risotto", "labels k --recorded"] { _ = output(command) }
+  })
+}
+
 test "only run and labels look for unused names, or read unused.csv" with scenarios {
   with_kitchen(() => {
     _ = output(run_on_3rd)
