@@ -20,6 +20,7 @@
 14. `labels` changes no file, and nor does a `printed` that's refused.
 15. Swapping one vegan product for another with the same allergens issues no notice just because only one of their sheets spells out vegetarian or dairy free.
 16. Counting vegan as vegetarian and dairy free takes no claim away from any meal, and changes none of its allergens.
+17. No run succeeds without a warning of each sheet that's neither stocked nor excused.
 
 ## Other rules
 - The allergens are the fourteen groups of UK and EU law. So a swap of almonds for cashews, or wheat for barley, changes no declaration.
@@ -45,7 +46,7 @@
 - Notices and batches from before vegan counted that way keep their wording. The notice that adds the claims gives them as "previously due to" each product whose sheet didn't spell them out, even if it's still in use.
 - While a sheet is missing, every allergen that the meal isn't known to contain is unknown, even one that another sheet has as "may contain". So a change in traces gets no notice for those days.
 - A run ignores stock whose last day has passed, and doesn't warn of its sheet. An unused ingredient whose stock has all gone only gets a warning.
-- A name in unused.csv is excused, and so is everything in a listed recipe, at any depth. Excused names get no warning that they're unused, but their sheets are checked as usual. A listed name that has no recipe and no stock is ignored.
+- A name in unused.csv is excused, and so is everything in a listed recipe, at any depth. Excused names get no warning that they're unused, but their sheets are checked as usual. A sheet with no stock is excused only by its own product's name. A listed name that has no recipe, stock or sheet is ignored.
 - An edit to a sheet applies to every day. For a product that's reformulated on a date, list the new version under another name.
 - A component with no recipe, and no stock on some day, counts as a missing sheet on that day.
 - Names match whatever their case, their spacing, and any invisible characters, such as a soft hyphen. Recipes and ingredients are printed in lower case, and a product as its first row in stock.csv spells it.

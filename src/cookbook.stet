@@ -3,11 +3,21 @@ part proofs/cookbook
 
 import graph
 import time { Date }
+import ./food { Sheet }
 import ./meal { Ingredient, Meal, Stock, covers, is_before }
+
+// A row of sheets.csv, as it was typed.
+pub data FiledSheet {
+  product: Text,
+  stated: Sheet,
+  // Whether any row of stock.csv has the product, even one that has gone.
+  is_stocked: Bool = false,
+}
 
 pub data Cookbook {
   recipes: Map<Text, List<Text>>,  // Each recipe's components, which may be recipes themselves.
   stocks: Map<Text, List<Stock>>,  // The products for each bought ingredient.
+  sheets: Map<Text, FiledSheet> = Map(),  // By product. Only warnings use these.
 }
 
 pub fn Cookbook.has(self, name: Str) -> Bool { @recipes.has(name) or @stocks.has(name) }
@@ -41,7 +51,7 @@ pub fn Cookbook.left_on(take self, today: Date) -> Cookbook {
     listed.retain(stock => not (stock.gone_on is some(gone) and gone <= today))
   }
 
-  Cookbook { recipes: @recipes, stocks }
+  Cookbook { recipes: @recipes, stocks, sheets: @sheets }
 }
 
 // Whether the chain starts at the meal, and each later name is a component of the one before it.

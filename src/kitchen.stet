@@ -1,7 +1,7 @@
 // Reads and checks the files that the kitchen keeps.
 import time { Date }
 import ./airline { Airline }
-import ./cookbook { Cookbook }
+import ./cookbook { Cookbook, FiledSheet }
 import ./food { Allergen, Diet, Sheet }
 import ./meal { Stock }
 import ./rows { InputError, Row }
@@ -21,8 +21,9 @@ const list_separators = ascii_set(";,")
 
 pub fn read_cookbook(recipes_csv: Str, sheets_csv: Str, stock_csv: Str) -> Cookbook {
   recipes = read_recipes(recipes_csv)
-  stocks = read_stocks(stock_csv, recipes, read_sheets(sheets_csv))
-  cookbook = Cookbook { recipes, stocks }
+  var sheets = read_sheets(sheets_csv)
+  stocks = read_stocks(stock_csv, recipes, edit sheets)
+  cookbook = Cookbook { recipes, stocks, sheets }
   if cookbook.cycle() is some(cycle) {
     fail InputError {
       file: "recipes.csv",
@@ -42,8 +43,8 @@ fn read_recipes(text: Str) -> Map<Text, List<Text>> {
   recipes
 }
 
-fn read_sheets(text: Str) -> Map<Text, Sheet> {
-  var sheets = Map<Text, Sheet>()
+fn read_sheets(text: Str) -> Map<Text, FiledSheet> {
+  var sheets = Map<Text, FiledSheet>()
   rows.for_each("sheets.csv", text, ["product", "contains", "may_contain", "suitable_for"], row => {
     product = row.name("product")
     if sheets.has(product) { fail row.error("{row.cell("product")} already has a sheet") }
@@ -53,7 +54,7 @@ fn read_sheets(text: Str) -> Map<Text, Sheet> {
       suitable_for: read_diets(row),
     }
 
-    sheets[product] = stated.with_implied_claims()
+    sheets[product] = FiledSheet { product: row.text("product"), stated }
   })
 
   sheets
@@ -93,7 +94,7 @@ fn split_terms(cell: Str) -> List<Text> {
 fn read_stocks(
   text: Str,
   recipes: Map<Text, List<Text>>,
-  sheets: Map<Text, Sheet>,
+  edit sheets: Map<Text, FiledSheet>,
 ) -> Map<Text, List<Stock>> {
   var stocks = Map<Text, List<Stock>>(), first_spellings = Map<Text, Text>()
   rows.for_each("stock.csv", text, ["ingredient", "product", "first_day", "last_day"], row => {
@@ -109,9 +110,10 @@ fn read_stocks(
     }
 
     product = row.name("product")
+    if edit sheets.get(product) is some(filed) { filed.is_stocked = true }
     stocks.get_or_insert(ingredient, []).push(Stock {
       product: first_spellings.get_or_insert(product, row.text("product")),
-      sheet: sheets.get(product),
+      sheet: sheets.get(product)?.stated.with_implied_claims(),
       first_day,
       gone_on: last_day?.plus_days(1),
     })

@@ -109,9 +109,10 @@ fn working_date(requested: Date?, ledger: Ledger) -> Date {
 
 // Prints the warnings, and refuses a kitchen that has unused names.
 fn check_kitchen(path: Path, kitchen: Kitchen, today: Date) {
-  unused_names = unused.find(kitchen, folder.read_unused(path))
+  listed = folder.read_unused(path)
+  unused_names = unused.find(kitchen, listed)
   meals = kitchen.menus.map(item => item.meal)
-  for warning in warnings.find(kitchen.cookbook, meals, unused_names.gone, today) {
+  for warning in warnings.find(kitchen.cookbook, meals, unused_names.gone, listed, today) {
     io.print_error("meal-notices: warning: {warning}")
   }
 

@@ -11,6 +11,9 @@ const stock: [u8] = embed "../example/stock.csv"
 const menus: [u8] = embed "../example/menus.csv"
 const flights: [u8] = embed "../example/flights.csv"
 
+// The bouillon's sheet has come before its stock.
+const awaiting_stock: [u8] = "name\nMarlow Bouillon\n"
+
 fn with_kitchen(scene: fn()) {
   scenarios.run(
     main,
@@ -21,6 +24,7 @@ fn with_kitchen(scene: fn()) {
       ("k/stock.csv", stock),
       ("k/menus.csv", menus),
       ("k/flights.csv", flights),
+      ("k/unused.csv", awaiting_stock),
     ],
     scene,
   )
@@ -400,6 +404,7 @@ test "a run warns of contradictory sheets and what's missing" with scenarios {
     ran = run_command(run_on_3rd)
     expect ran.exit_code == 0
     expect ran.stderr.replace("meal-notices: warning: ", "") == """
+      sheets.csv: no stock uses Sunfield Melon
       sheets.csv: the allergens of Po Arborio rule out vegan
       melon (Market Melon, no sheet) is needed on 2025-03-03
       melon (no stock listed) is needed on 2025-03-21
@@ -421,6 +426,7 @@ test "a claim that vegan would bring gets no warning unless it's typed in" with 
       ("none,milk,vegan; dairy free", "dairy free"),
     )
     edit_file("stock.csv", "Po Arborio", "Delta")
+    remove_sheets(["Po"])
     add_rows("sheets.csv", "Delta,{sheet}")
     warning = "meal-notices: warning: sheets.csv: the allergens of Delta rule out {ruled_out}\n"
     ran = run_command(run_on_3rd)
@@ -468,7 +474,7 @@ test "an excused product is still warned of if its sheet contradicts itself" wit
   with_kitchen(() => {
     add_rows("stock.csv", "brandy,Old Oak,,")
     add_rows("sheets.csv", "Old Oak,eggs,none,vegan")
-    write_file("k/unused.csv", "name\nbrandy\n")
+    add_rows("unused.csv", "brandy")
     expect run_command(run_on_3rd).stderr
       == "meal-notices: warning: sheets.csv: the allergens of Old Oak rule out vegan\n"
   })
@@ -515,7 +521,7 @@ test "a refusal names everything that's unused and isn't excused" with scenarios
       == refused_as_unused([("recipes.csv", "white sause"), ("stock.csv", "cream")])
 
     add_winter_pudding()
-    write_file("k/unused.csv", "name\nbrandy sauce\n")
+    add_rows("unused.csv", "brandy sauce")
     expect run_command(run_on_3rd)
       == refused_as_unused([("recipes.csv", "white sause"), ("recipes.csv", "winter pudding")])
   })
@@ -528,7 +534,7 @@ test "unused stock stops a run until its last day, and then only gets a warning"
     ran = run_command(run_on_3rd)
     expect ran.exit_code == 0
       and ran.stderr == "meal-notices: warning: stock.csv: no meal on a menu uses saffron\n"
-    write_file("k/unused.csv", "name\nsaffron\n")
+    add_rows("unused.csv", "saffron")
     _ = output(run_on_3rd)
   })
 }
@@ -546,7 +552,6 @@ test "a refusal keeps the warning that shows where a component is misspelled" wi
 
 test "a sheet under a misspelled product gets a warning, and doesn't stop the run" with scenarios {
   with_kitchen(() => {
-    substitute_stock()
     add_rows("sheets.csv", "Goldpot Stok,soya; peanuts,none,vegan")
     ran = run_command(run_on_3rd)
     expect ran.exit_code == 0 and ran.stdout.contains("4 new notices")
@@ -567,9 +572,7 @@ data Sheeted { stocking: Stocking?, is_listed: Bool }
 test "just the sheets that are neither stocked nor excused get a warning" (products: [Sheeted; 3])
     with scenarios {
   with_risotto_only(() => {
-    write_file("k/sheets.csv", "product,contains,may_contain,suitable_for\n")
-    add_rows("sheets.csv", "Po Arborio,none,none,\nGoldpot Stock,soya,none,")
-    write_file("k/unused.csv", "name\nsaffron\nrisotto\n")
+    add_rows("unused.csv", "saffron\nrisotto")
     var expected = ""
     for index, product in products {
       add_rows("sheets.csv", " Red  Gold {index},peanuts,none,")
@@ -616,7 +619,6 @@ test "cream or peanuts under a blank heading stop a run, and stop show" with sce
 
 test "each file may have empty columns, but nothing may be typed in one" with scenarios {
   with_kitchen(() => {
-    write_file("k/unused.csv", "name\nsummer tart\n")
     run_on_10th = "run k --today 2025-03-10 --dry-run"  // The first flight has left.
     drafts = output(run_on_10th)
     file = "{each("recipes", "sheets", "stock", "menus", "flights", "unused")}.csv"
@@ -655,12 +657,18 @@ test "a missing sheet doesn't hide the warning about the next product's" with sc
   })
 }
 
+fn remove_sheets(brands: [Str]) {
+  kept = contents("sheets.csv").lines().filter(line => not brands.has(line.cut(' ').0))
+  write_file("k/sheets.csv", "{kept.join("\n")}\n")
+}
+
 // A kitchen that has had no run, and serves one airline one meal on two flights.
 fn with_risotto_only(scene: fn()) {
   with_kitchen(() => {
     write_file("k/recipes.csv", "recipe,component\nrisotto,rice\nrisotto,vegetable stock\n")
     write_file("k/stock.csv", "ingredient,product,first_day,last_day\n")
     add_rows("stock.csv", "rice,Po Arborio,,\nvegetable stock,Goldpot Stock,,")
+    remove_sheets(["Hearth", "Ashby", "Dale", "Sunfield"])
     write_file("k/menus.csv", "airline,meal\nNW,risotto\n")
     write_file("k/flights.csv", "date,flight,airline,meal\n")
     add_rows("flights.csv", "2025-03-11,NW101,NW,risotto\n2025-03-12,NW101,NW,risotto")
@@ -1035,6 +1043,7 @@ fn with_vegan_sheets(scene: fn()) {
 
         """,
     )
+    add_rows("unused.csv", "Fenwick Stock\nTarn Stock")
     write_file("k/menus.csv", "airline,meal\n")
     add_rows("menus.csv", "NW,risotto\nNW,creamy risotto\nNW,chicken rice\nNW,honey rice")
     write_file("k/flights.csv", "date,flight,airline,meal\n")

@@ -4,9 +4,24 @@ import ./cookbook { Cookbook }
 import ./unused
 import ./wording
 
-pub fn find(cookbook: Cookbook, meals: [Text], gone_unused: [Text], today: Date) -> List<Text> {
+pub fn find(
+  cookbook: Cookbook,
+  meals: [Text],
+  gone_unused: [Text],
+  listed: [Text],
+  today: Date,
+) -> List<Text> {
   served = Set.of(meals.flat_map(meal => cookbook.parts_of(meal)))
   var found = Set.of(gone_unused.map(name => unused.describe(name, cookbook)))
+
+  // The sheet may have come before its stock, or its product may be misspelled.
+  excused = Set.of(listed)
+  for product, filed in cookbook.sheets {
+    if not filed.is_stocked and not excused.has(product) {
+      _ = found.add("sheets.csv: no stock uses {filed.product}")
+    }
+  }
+
   for _, stocks in cookbook.stocks {
     for stock in stocks {
       sheet = stock.sheet else continue
