@@ -641,6 +641,30 @@ test "a row that was pasted in with a no-break space is part of its recipe" with
   })
 }
 
+test "a second sheet in Turkish capitals is refused" with scenarios {
+  with_kitchen(() => {
+    for file in ["sheets.csv", "stock.csv"] { edit_file(file, "Dale Cream", "Pınar Krema") }
+    add_rows("sheets.csv", "PINAR KREMA,milk; peanuts,none,vegetarian")
+    expect run_command(run_on_3rd) == refused("sheets.csv line 9: PINAR KREMA already has a sheet")
+  })
+}
+
+test "Turkish names match in capitals, and are printed as they're first spelled" with scenarios {
+  with_kitchen(() => {
+    write_file("k/recipes.csv", "recipe,component\nfırın sütlaç,pirinç\nFIRIN SÜTLAÇ,krema\n")
+    write_file("k/stock.csv", "ingredient,product,first_day,last_day\n")
+    add_rows("stock.csv", "PİRİNÇ,Po Arborio,,\nkrema,Pınar Krema,,")
+    write_file("k/sheets.csv", "product,contains,may_contain,suitable_for\n")
+    add_rows("sheets.csv", "Po Arborio,none,none,vegan\nPINAR KREMA,milk,none,vegetarian")
+    write_file("k/menus.csv", "airline,meal\nNW,FIRIN SÜTLAÇ\n")
+    write_file("k/flights.csv", "date,flight,airline,meal\n2025-03-11,NW101,NW,Fırın Sütlaç\n")
+    expect output(run_on_3rd)
+      == "NW-0001  fırın sütlaç\n1 new notice, 1 outstanding.\n1 meal on a flight needs attention.\n"
+    expect output("labels k --today 2025-03-03")
+      == "2025-03-03  NW-0001  fırın sütlaç  Contains milk. Claims: vegetarian.\n1 batch to print.\n"
+  })
+}
+
 test "a missing sheet doesn't hide the warning about the next product's" with scenarios {
   with_kitchen(() => {
     edit_file("sheets.csv", "Arborio,none", "Arborio,eggs")
