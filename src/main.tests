@@ -665,6 +665,75 @@ test "Turkish names match in capitals, and are printed as they're first spelled"
   })
 }
 
+// The ways to type an i.
+table Letter     | text: Str {
+  small          | "i"
+  dotless        | "ı"
+  capital        | "I"
+  dotted_capital | "İ"
+  two_characters | "I\u{307}"
+}
+
+// Types each i as the next of its letters, in turn.
+data Typist { letters: [Letter], count: Int = 0 }
+
+fn Typist.retype(edit self, text: Str) -> Text {
+  var typed = ""
+  for c in text.chars {
+    if c == 'i' {
+      typed.add(@letters[@count % @letters.size].text)
+      @count += 1
+    } else {
+      typed.push_char(c)
+    }
+  }
+
+  typed
+}
+
+// Takes a kitchen through a swap, and types its files again before each command. Returns all that
+// was printed and written, with one kind of i.
+fn transcript(letters: [Letter]) -> Text {
+  var text = "", typist = Typist { letters }
+  with_kitchen(() => {
+    add_winter_pudding()
+    add_rows("unused.csv", "winter pudding")
+    add_rows("sheets.csv", "Fine Fishcake,fish,none,vegan")
+    edit_file("stock.csv", "Sunfield Melon,,", "Sunfield Melon,,2025-03-20")
+    names = ["recipes", "sheets", "stock", "menus", "flights", "unused"]
+    var files = Map.of(names, name => ("{name}.csv", contents("{name}.csv")))
+    for command in [
+      run_on_3rd,
+      ack_on_3rd("NW-1 NW-2 SK-1"),
+      "printed k NW-1 NW-2 --today 2025-03-03",
+      "labels k --today 2025-03-03",
+      "run k --today 2025-03-04",
+      "labels k --today 2025-03-04",
+      "status k --all",
+      "show k '{typist.retype("chicken pie")}'",
+    ] {
+      if command.ends_with("03-04") {
+        files["stock.csv"].add("vegetable stock,Marlow Bouillon,2025-03-10,\n")
+      }
+
+      for name, plain in files { write_file("k/{name}", typist.retype(plain)) }
+      ran = run_command(command)
+      expect ran.exit_code == 0
+      text.add(ran.stdout + ran.stderr + contents("attention.csv"))
+    }
+
+    text.add(contents("notices/NW-0003.txt") + contents("notices/SK-0003.txt"))
+  })
+
+  text.replace("ı", "i").replace("I", "i").replace("İ", "i").replace("\u{307}", "")
+}
+
+test "however each i is typed, and whenever that changes, every command does the same" (
+  letters: [Letter; 11],
+) with scenarios {
+  expect transcript(letters) == transcript([:small])
+}
+
 test "a missing sheet doesn't hide the warning about the next product's" with scenarios {
   with_kitchen(() => {
     edit_file("sheets.csv", "Arborio,none", "Arborio,eggs")
