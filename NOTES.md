@@ -21,6 +21,7 @@
 15. Swapping one vegan product for another with the same allergens issues no notice just because only one of their sheets spells out vegetarian or dairy free.
 16. Counting vegan as vegetarian and dairy free takes no claim away from any meal, and changes none of its allergens.
 17. No run succeeds without a warning of each sheet that's neither stocked nor excused.
+18. A meal keeps its notices, acknowledgements and batches however its name is spelled, and what they say doesn't change.
 
 ## Other rules
 - The allergens are the fourteen groups of UK and EU law. So a swap of almonds for cashews, or wheat for barley, changes no declaration.
@@ -49,7 +50,9 @@
 - A name in unused.csv is excused, and so is everything in a listed recipe, at any depth. Excused names get no warning that they're unused, but their sheets are checked as usual. A sheet with no stock is excused only by its own product's name. A listed name that has no recipe, stock or sheet is ignored.
 - An edit to a sheet applies to every day. For a product that's reformulated on a date, list the new version under another name.
 - A component with no recipe, and no stock on some day, counts as a missing sheet on that day.
-- Names match whatever their case, their spacing, and any invisible characters, such as a soft hyphen. Recipes and ingredients are printed in lower case, and a product as its first row in stock.csv spells it.
+- Names match whatever their case, their spacing, and any invisible characters, such as a soft hyphen. Recipes and ingredients are printed in lower case, as they first appear in recipes.csv, or else in stock.csv. A product is printed as its first row in stock.csv spells it.
+- i, ı, I and İ are one letter in headings, allergens and claims too. An airline's code can have only i or I.
+- Each notice and batch keeps the spelling that it was issued with. If an airline has notices under two names that now count as one, they're all one meal's history, and the newest that it acknowledged is the one it accepted.
 - A notice gives one shortest route to each recipe that uses the ingredient, not every route.
 - Any of these stops a run before it writes: a recipe that contains itself, a name that's both a recipe and stock, two sheets for a product, an unknown allergen or claim, a menu's unknown meal, or a coming flight whose meal isn't on its airline's menu.
 - A heading or a cell counts as blank if it has only spaces and invisible characters. A cell under a blank heading is refused even in the row of a past flight, or of stock that has gone.

@@ -1,4 +1,5 @@
 // One airline's notices, acknowledgements and batches of labels. All are only ever added to.
+// A meal is looked up by the key of its name, since its notices may each spell that another way.
 import json { Json }
 import time { Date }
 import ./batch { Batch }
@@ -73,29 +74,29 @@ pub fn Account.is_outstanding(self, number: Int) -> Bool {
 }
 
 pub fn Account.latest(self, meal: Str) -> read Notice? {
-  claim if result is some(found) { @notices.has(found) and found.meal.name == meal }
+  claim if result is some(found) { @notices.has(found) and found.meal.name.key == meal }
   claim every notice in @notices {
-    if notice.meal.name == meal { result is some(found) and notice.number <= found.number }
+    if notice.meal.name.key == meal { result is some(found) and notice.number <= found.number }
   }
 
-  @notices[try @notices.find_last_where(notice => notice.meal.name == meal)]
+  @notices[try @notices.find_last_where(notice => notice.meal.name.key == meal)]
 }
 
 // Returns the newest acknowledged notice, so a late reply to an older one turns nothing back.
 pub fn Account.accepted(self, meal: Str) -> read Notice? {
   claim if result is some(found) {
-    @notices.has(found) and found.meal.name == meal and @acknowledgements.has(found.number)
+    @notices.has(found) and found.meal.name.key == meal and @acknowledgements.has(found.number)
   }
 
   claim every notice in @notices {
-    if notice.meal.name == meal and @acknowledgements.has(notice.number) {
+    if notice.meal.name.key == meal and @acknowledgements.has(notice.number) {
       result is some(found) and notice.number <= found.number
     }
   }
 
   @notices[
     try @notices.find_last_where(
-      notice => notice.meal.name == meal and @acknowledgements.has(notice.number)
+      notice => notice.meal.name.key == meal and @acknowledgements.has(notice.number)
     )
   ]
 }
@@ -133,11 +134,11 @@ pub spec fn is_drawn_up(
   current: Schedule,
   today: Date,
 ) -> Bool {
-  previous = before.latest(meal.name)?.number
+  previous = before.latest(meal.name.key)?.number
   notice.meal == meal
     and notice.schedule == current
     and notice.issued == today
-    and notice.baseline == before.accepted(meal.name)?.number
+    and notice.baseline == before.accepted(meal.name.key)?.number
     and notice.replaces
       == if previous is some(number) and before.is_outstanding(number) { previous } else { none }
 }
@@ -166,7 +167,7 @@ pub proof fn other_meals_stand(
   today: Date,
   other: Text,
 ) {
-  require only_adds(before, after, meal, current, today), other != meal.name
+  require only_adds(before, after, meal, current, today), other != meal.name.key
   claim after.latest(other) == before.latest(other)
   claim after.accepted(other) == before.accepted(other)
   claim every schedule: Schedule {
@@ -178,9 +179,9 @@ pub proof fn other_meals_stand(
 pub fn Account.notify(edit self, meal: Meal, current: Schedule, today: Date) {
   require current.starts_on(today)
   require (@notices.last()?.issued else today) <= today
-  claim is_informed(self, meal.name, current, today)
+  claim is_informed(self, meal.name.key, current, today)
   claim @notices.size
-    == old @notices.size + if is_informed(old self, meal.name, current, today) { 0 } else { 1 }
+    == old @notices.size + if is_informed(old self, meal.name.key, current, today) { 0 } else { 1 }
 
   claim every notice in @notices[old @notices.size..] {
     is_drawn_up(notice, old self, meal, current, today)
@@ -188,7 +189,7 @@ pub fn Account.notify(edit self, meal: Meal, current: Schedule, today: Date) {
 
   // The airline's other meals stand as they did.
   claim every other: Text {
-    other == meal.name
+    other == meal.name.key
       or (@latest(other) == (old self).latest(other)
         and @accepted(other) == (old self).accepted(other))
   }
@@ -200,9 +201,9 @@ pub fn Account.notify(edit self, meal: Meal, current: Schedule, today: Date) {
 
   claim identical(@acknowledgements, old @acknowledgements) and identical(@batches, old @batches)
 
-  if not @needs_notice(meal.name, current, today) { return }
-  baseline = @accepted(meal.name)?.number
-  previous = @latest(meal.name)?.number
+  if not @needs_notice(meal.name.key, current, today) { return }
+  baseline = @accepted(meal.name.key)?.number
+  previous = @latest(meal.name.key)?.number
   @notices.push(Notice {
     number: @notices.size + 1,
     issued: today,
@@ -234,10 +235,10 @@ pub fn Account.acknowledge(edit self, number: Int, acknowledgement: Acknowledgem
 
 pub fn Account.batches_of(self, meal: Str) -> List<Batch> {
   claim every batch: Batch {
-    result.has(batch) == (@batches.has(batch) and batch.meal == meal)
+    result.has(batch) == (@batches.has(batch) and batch.meal.key == meal)
   }
 
-  @batches.filter(batch => batch.meal == meal)
+  @batches.filter(batch => batch.meal.key == meal)
 }
 
 pub type BatchError = no_such_notice | allergens_unknown

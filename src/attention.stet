@@ -90,19 +90,19 @@ fn assess(
 pub fn review(flights: [Flight], account: Account, meal: Meal, current: Schedule) -> List<Entry> {
   // Every flight that isn't cleared is listed, once, and no other.
   claim result.map(entry => entry.flight)
-    == flights.filter(flight => not is_cleared(flight.date, current, account, meal.name))
-  claim every entry in result { is_accurate(entry, current, account, meal.name) }
+    == flights.filter(flight => not is_cleared(flight.date, current, account, meal.name.key))
+  claim every entry in result { is_accurate(entry, current, account, meal.name.key) }
 
-  accepted = account.accepted(meal.name)
+  accepted = account.accepted(meal.name.key)
   pending = account.notices.filter(
-    notice => notice.meal.name == meal.name and notice.number > (accepted?.number else 0)
+    notice => notice.meal.name.key == meal.name.key and notice.number > (accepted?.number else 0)
   )
-  batches = account.batches_of(meal.name)
+  batches = account.batches_of(meal.name.key)
   var entries = List<Entry>()
   for index, flight in flights {
     invariant entries.map(entry => entry.flight)
-      == flights[..index].filter(done => not is_cleared(done.date, current, account, meal.name))
-    invariant every entry in entries { is_accurate(entry, current, account, meal.name) }
+      == flights[..index].filter(done => not is_cleared(done.date, current, account, meal.name.key))
+    invariant every entry in entries { is_accurate(entry, current, account, meal.name.key) }
 
     day = flight.date
     actual = current.on(day) else panic("flights that have left aren't reviewed")
@@ -145,7 +145,7 @@ spec fn is_approved(day: Date, current: Schedule, account: Account, meal: Str) -
   actual = current.on(day) else return false
   accepted = account.accepted(meal) else return false
   actual.is_complete and accepted.schedule.on(day) == actual and every notice in account.notices {
-    if notice.meal.name == meal and notice.number > accepted.number {
+    if notice.meal.name.key == meal and notice.number > accepted.number {
       notice.schedule.on(day) == actual
     }
   }
@@ -207,7 +207,7 @@ pub proof fn other_meals_stand(
   other: Text,
   schedule: Schedule,
 ) {
-  require only_adds(before, after, meal, current, today), other != meal.name
+  require only_adds(before, after, meal, current, today), other != meal.name.key
   claim every day: Date {
     is_cleared(day, schedule, before, other) == is_cleared(day, schedule, after, other)
   }
@@ -234,7 +234,7 @@ pub fn to_csv(entries: [Entry]) -> Text {
       "{flight.date}",
       flight.number,
       flight.airline,
-      flight.meal,
+      flight.meal.spelling,
       entry.concern.words,
       awaited else "",
       details.join("; "),

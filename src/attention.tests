@@ -1,3 +1,4 @@
+import ./names { Name }
 import ./samples { accept, march, notify, product, soup, soup_with }
 
 // Notifies the airline, and then returns the concerns for its flights on the first four days.
@@ -5,7 +6,7 @@ fn concerns(edit account: Account, meal: Meal) -> List<(Int, Concern)> {
   _ = notify(edit account, meal)
   flights = march(1)
     .through(march(4))
-    .map(date => Flight { date, number: "NW1", airline: "NW", meal: "soup" })
+    .map(date => Flight { date, number: "NW1", airline: "NW", meal: Name("soup") })
   entries = review(flights, account, meal, Schedule.of(meal, march(1)))
   entries.map(entry => (Int(entry.flight.date.day), entry.concern))
 }
@@ -74,14 +75,14 @@ test "new labels don't clear a flight whose airline hasn't accepted the change" 
 
 test "an airline's first batch, for any meal or day, ends the assumption about its labels" {
   var account = accepting(soup_with(:soya))
-  expect notify(edit account, Meal { ..soup_with(:soya), name: "pie" })
+  expect notify(edit account, Meal { ..soup_with(:soya), name: Name("pie") })
   (notice, day) = each((1, 9), (2, 1))
   _ = account.record_batch(notice, march(day))
   expect concerns(edit account, soup_with(:soya)).count(found => found.1 is :no_label) == 4
 }
 
 test "a spreadsheet shows each flight just as the kitchen wrote it" {
-  meal = Meal { ..soup_with(:soya), name: "crème" }
+  meal = Meal { ..soup_with(:soya), name: Name("crème") }
   flight = Flight { date: march(1), number: "0012", airline: "NW", meal: meal.name }
   entries = review([flight], Account(), meal, Schedule.of(meal, march(1)))
   expect to_csv(entries)

@@ -2,10 +2,11 @@
 import time { Date }
 import ./airline { Airline }
 import ./food { Declaration }
+import ./names { Name }
 import ./wording
 
 // Labels for one airline's meal. They all say the same, on whatever day they're used.
-pub data Batch { number: Int, notice: Int, meal: Text, first_day: Date, declaration: Declaration }
+pub data Batch { number: Int, notice: Int, meal: Name, first_day: Date, declaration: Declaration }
 
 // Returns the one of a meal's batches that it carries that day.
 pub fn in_use(batches: [Batch], day: Date) -> read Batch? {

@@ -5,6 +5,7 @@ import graph
 import time { Date }
 import ./food { Sheet }
 import ./meal { Ingredient, Meal, Stock, covers, is_before }
+import ./names { Name }
 
 // A row of sheets.csv, as it was typed.
 pub data FiledSheet {
@@ -14,13 +15,19 @@ pub data FiledSheet {
   is_stocked: Bool = false,
 }
 
+// Every name here is a key, and so is each that the methods take.
 pub data Cookbook {
   recipes: Map<Text, List<Text>>,  // Each recipe's components, which may be recipes themselves.
   stocks: Map<Text, List<Stock>>,  // The products for each bought ingredient.
   sheets: Map<Text, FiledSheet> = Map(),  // By product. Only warnings use these.
+  spellings: Map<Text, Text> = Map(),  // How each recipe and ingredient was first spelled.
 }
 
 pub fn Cookbook.has(self, name: Str) -> Bool { @recipes.has(name) or @stocks.has(name) }
+
+pub fn Cookbook.spelling(self, key: Str) -> Text { @spellings.get(key) else key }
+
+pub fn Cookbook.name(self, key: Str) -> Name { Name { spelling: @spelling(key), key } }
 
 fn Cookbook.components_of(self, name: Str) -> List<Text> { @recipes.get(name) else [] }
 
@@ -51,7 +58,7 @@ pub fn Cookbook.left_on(take self, today: Date) -> Cookbook {
     listed.retain(stock => not (stock.gone_on is some(gone) and gone <= today))
   }
 
-  Cookbook { recipes: @recipes, stocks, sheets: @sheets }
+  Cookbook { recipes: @recipes, stocks, sheets: @sheets, spellings: @spellings }
 }
 
 // Whether the chain starts at the meal, and each later name is a component of the one before it.
@@ -103,20 +110,28 @@ pub spec fn is_in(part: Text, cookbook: Cookbook, meal: Text) -> Bool {
 pub spec fn is_traced(meal: Meal, cookbook: Cookbook) -> Bool {
   opaque
   every chain: List<Text> {
-    if is_chain(cookbook, meal.name, chain) and not cookbook.recipes.has(chain[chain.size - 1]) {
-      any ingredient in meal.ingredients { ingredient.name == chain[chain.size - 1] }
+    if is_chain(cookbook, meal.name.key, chain)
+        and not cookbook.recipes.has(chain[chain.size - 1]) {
+      any ingredient in meal.ingredients { stands_for(ingredient, chain[chain.size - 1], cookbook) }
     }
   }
     and every ingredient in meal.ingredients {
-      ingredient.stocks == (cookbook.stocks.get(ingredient.name) else [])
-        and is_in(ingredient.name, cookbook, meal.name)
-        and not cookbook.recipes.has(ingredient.name)
+      any part: Text {
+        stands_for(ingredient, part, cookbook)
+          and is_in(part, cookbook, meal.name.key)
+          and not cookbook.recipes.has(part)
+      }
     }
+}
+
+spec fn stands_for(ingredient: Ingredient, part: Text, cookbook: Cookbook) -> Bool {
+  ingredient.name == cookbook.spelling(part)
+    and ingredient.stocks == (cookbook.stocks.get(part) else [])
 }
 
 // A component that has neither a recipe nor stock stays in the meal, as an unknown ingredient.
 pub fn Cookbook.meal(self, name: Text) -> Meal {
-  claim result.name == name and is_traced(result, self)
+  claim result.name.key == name and is_traced(result, self)
 
   parts = @parts_of(name)
   prove every chain: List<Text> {
@@ -126,10 +141,10 @@ pub fn Cookbook.meal(self, name: Text) -> Meal {
   users = @users_among(parts)
   bought = parts.filter(part => not @recipes.has(part))
   Meal {
-    name,
+    name: @name(name),
     ingredients: bought.map(part => Ingredient {
-      name: part,
-      routes: routes_to(part, users),
+      name: @spelling(part),
+      routes: @routes_to(part, users),
       stocks: @stocks_of(part),
     }),
   }
@@ -149,12 +164,12 @@ fn Cookbook.users_among(self, parts: [Text]) -> Map<Text, List<Text>> {
 
 // Returns one shortest route from the meal to each recipe that uses the ingredient. There can be
 // exponentially many routes in all.
-fn routes_to(ingredient: Str, users: Map<Text, List<Text>>) -> List<Text> {
+fn Cookbook.routes_to(self, ingredient: Str, users: Map<Text, List<Text>>) -> List<Text> {
   recipes = users.get(ingredient) else return []
   recipes.map(recipe => {
     var steps: List<Text> = [recipe]
     while users.get(steps[steps.size - 1]) is some(outer) { steps.push(outer[0]) }
-    steps.reversed().join(" > ")
+    steps.reversed().map(step => @spelling(step)).join(" > ")
   })
 }
 

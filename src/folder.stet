@@ -26,7 +26,7 @@ pub fn read_kitchen(folder: Path, today: Date) -> Kitchen {
 
   cookbook = read_cookbook(folder).left_on(today)
   menus = kitchen.read_menus(io.read_text("{folder}/menus.csv"), cookbook)
-  flights = kitchen.read_flights(io.read_text("{folder}/flights.csv"), menus, today)
+  flights = kitchen.read_flights(io.read_text("{folder}/flights.csv"), cookbook, menus, today)
   Kitchen { cookbook, menus, flights }
 }
 

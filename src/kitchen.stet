@@ -4,27 +4,33 @@ import ./airline { Airline }
 import ./cookbook { Cookbook, FiledSheet }
 import ./food { Allergen, Diet, Sheet }
 import ./meal { Stock }
+import ./names { Name }
 import ./rows { InputError, Row }
 
-pub data MenuItem { airline: Airline, meal: Text }
+pub data MenuItem {
+  airline: Airline,
+  meal: Text,  // The key of its name.
+}
 
 // One meal on one flight.
-pub data Flight { date: Date, number: Text, airline: Airline, meal: Text }
+pub data Flight { date: Date, number: Text, airline: Airline, meal: Name }
 
 pub Flight is Ordered
 
-pub fn Flight.item(self) -> MenuItem { MenuItem { airline: @airline, meal: @meal } }
+pub fn Flight.item(self) -> MenuItem { MenuItem { airline: @airline, meal: @meal.key } }
 
 pub data Kitchen { cookbook: Cookbook, menus: Set<MenuItem>, flights: List<Flight> }
 
 const list_separators = ascii_set(";,")
 
 pub fn read_cookbook(recipes_csv: Str, sheets_csv: Str, stock_csv: Str) -> Cookbook {
-  recipes = read_recipes(recipes_csv)
+  var spellings = Map<Text, Text>()
+  recipes = read_recipes(recipes_csv, edit spellings)
   var sheets = read_sheets(sheets_csv)
-  stocks = read_stocks(stock_csv, recipes, edit sheets)
-  cookbook = Cookbook { recipes, stocks, sheets }
-  if cookbook.cycle() is some(cycle) {
+  stocks = read_stocks(stock_csv, recipes, edit sheets, edit spellings)
+  cookbook = Cookbook { recipes, stocks, sheets, spellings }
+  if cookbook.cycle() is some(keys) {
+    cycle = keys.map(key => cookbook.spelling(key))
     fail InputError {
       file: "recipes.csv",
       message: "a recipe contains itself: {cycle.join(" > ")} > {cycle[0]}",
@@ -34,10 +40,17 @@ pub fn read_cookbook(recipes_csv: Str, sheets_csv: Str, stock_csv: Str) -> Cookb
   cookbook
 }
 
-fn read_recipes(text: Str) -> Map<Text, List<Text>> {
+// Returns the name's key, and keeps its spelling if it's the first.
+fn enroll(name: Name, edit spellings: Map<Text, Text>) -> Text {
+  if not spellings.has(name.key) { spellings[name.key] = name.spelling }
+  name.key
+}
+
+fn read_recipes(text: Str, edit spellings: Map<Text, Text>) -> Map<Text, List<Text>> {
   var recipes = Map<Text, List<Text>>()
   rows.for_each("recipes.csv", text, ["recipe", "component"], row => {
-    recipes.get_or_insert(row.name("recipe"), []).push_unique(row.name("component"))
+    recipe = enroll(row.name("recipe"), edit spellings)
+    recipes.get_or_insert(recipe, []).push_unique(enroll(row.name("component"), edit spellings))
   })
 
   recipes
@@ -46,7 +59,7 @@ fn read_recipes(text: Str) -> Map<Text, List<Text>> {
 fn read_sheets(text: Str) -> Map<Text, FiledSheet> {
   var sheets = Map<Text, FiledSheet>()
   rows.for_each("sheets.csv", text, ["product", "contains", "may_contain", "suitable_for"], row => {
-    product = row.name("product")
+    product = row.name("product").key
     if sheets.has(product) { fail row.error("{row.cell("product")} already has a sheet") }
     stated = Sheet {
       contains: read_allergens(row, "contains"),
@@ -70,7 +83,7 @@ fn read_allergens(row: Row, column: Str) -> List<Allergen> {
 
   if terms is ["none"] { return [] }
   terms.map(
-    term => Allergen.from_name(term) else fail row.error(
+    term => Allergen.from_name(names.with_plain_i(term)) else fail row.error(
       "\"{term}\" isn't one of {Allergen.all.map(known => known.name).join(", ")}"
     )
   )
@@ -80,7 +93,7 @@ fn read_diets(row: Row) -> List<Diet> {
   terms = split_terms(row.cell("suitable_for"))
   if terms is ["none"] { return [] }
   terms.map(
-    term => Diet.from_name(term)
+    term => Diet.from_name(names.with_plain_i(term))
       else fail row.error("\"{term}\" isn't one of {Diet.all.map(known => known.name).join(", ")}")
   )
 }
@@ -88,18 +101,19 @@ fn read_diets(row: Row) -> List<Diet> {
 // Turns "Tree nuts; gluten-free" into tree_nuts and gluten_free.
 fn split_terms(cell: Str) -> List<Text> {
   terms = cell.split_in(list_separators).filter(term => not term.is_blank())
-  terms.map(term => rows.normal_name(term).replace(" ", "_").replace("-", "_"))
+  terms.map(term => Name(term).spelling.replace(" ", "_").replace("-", "_"))
 }
 
 fn read_stocks(
   text: Str,
   recipes: Map<Text, List<Text>>,
   edit sheets: Map<Text, FiledSheet>,
+  edit spellings: Map<Text, Text>,
 ) -> Map<Text, List<Stock>> {
-  var stocks = Map<Text, List<Stock>>(), first_spellings = Map<Text, Text>()
+  var stocks = Map<Text, List<Stock>>(), product_spellings = Map<Text, Text>()
   rows.for_each("stock.csv", text, ["ingredient", "product", "first_day", "last_day"], row => {
     ingredient = row.name("ingredient")
-    if recipes.has(ingredient) {
+    if recipes.has(ingredient.key) {
       fail row.error("{ingredient} is a recipe, so it can't be bought too")
     }
 
@@ -109,10 +123,10 @@ fn read_stocks(
       fail row.error("last_day is before first_day")
     }
 
-    product = row.name("product")
+    product = row.name("product").key
     if edit sheets.get(product) is some(filed) { filed.is_stocked = true }
-    stocks.get_or_insert(ingredient, []).push(Stock {
-      product: first_spellings.get_or_insert(product, row.text("product")),
+    stocks.get_or_insert(enroll(ingredient, edit spellings), []).push(Stock {
+      product: product_spellings.get_or_insert(product, row.text("product")),
       sheet: sheets.get(product)?.stated.with_implied_claims(),
       first_day,
       gone_on: last_day?.plus_days(1),
@@ -126,7 +140,10 @@ pub fn read_menus(text: Str, cookbook: Cookbook) -> Set<MenuItem> {
   var menus = Set<MenuItem>()
   rows.for_each("menus.csv", text, ["airline", "meal"], row => {
     item = read_menu_item(row)
-    if not cookbook.has(item.meal) { fail row.error("{item.meal} has no recipe and no stock") }
+    if not cookbook.has(item.meal) {
+      fail row.error("{row.name("meal")} has no recipe and no stock")
+    }
+
     _ = menus.add(item)
   })
 
@@ -134,21 +151,26 @@ pub fn read_menus(text: Str, cookbook: Cookbook) -> Set<MenuItem> {
 }
 
 // Returns the flights from today onward. Earlier ones may name meals that have since been dropped.
-pub fn read_flights(text: Str, menus: Set<MenuItem>, today: Date) -> List<Flight> {
+pub fn read_flights(
+  text: Str,
+  cookbook: Cookbook,
+  menus: Set<MenuItem>,
+  today: Date,
+) -> List<Flight> {
   var flights = Set<Flight>()
   rows.for_each("flights.csv", text, ["date", "flight", "airline", "meal"], row => {
     date = row.date("date")
     if date < today { return }
     item = read_menu_item(row)
     if not menus.has(item) {
-      fail row.error("menus.csv has no {item.meal} for {item.airline}")
+      fail row.error("menus.csv has no {row.name("meal")} for {item.airline}")
     }
 
     _ = flights.add(Flight {
       date,
       number: row.text("flight"),
       airline: item.airline,
-      meal: item.meal,
+      meal: cookbook.name(item.meal),
     })
   })
 
@@ -156,13 +178,13 @@ pub fn read_flights(text: Str, menus: Set<MenuItem>, today: Date) -> List<Flight
 }
 
 pub fn read_unused(text: Str) -> List<Text> {
-  var names = List<Text>()
-  rows.for_each("unused.csv", text, ["name"], row => names.push(row.name("name")))
-  names
+  var keys = List<Text>()
+  rows.for_each("unused.csv", text, ["name"], row => keys.push(row.name("name").key))
+  keys
 }
 
 fn read_menu_item(row: Row) -> MenuItem {
   code = airline.parse(row.cell("airline"))
     else fail row.error("airline must be a code of 1 to 32 letters and digits")
-  MenuItem { airline: code, meal: row.name("meal") }
+  MenuItem { airline: code, meal: row.name("meal").key }
 }

@@ -1,5 +1,6 @@
 import unicode
 import ./samples { march }
+import ./unused
 import ./wording
 
 fn cookbook_of(
@@ -40,6 +41,18 @@ test "a spreadsheet's export is read, whatever its case, spacing and extra colum
 test "a recipe stays whole, however its accents and capitals are typed" {
   cookbook = cookbook_of(recipes: "crème,broth\n{each("CRÈME", "cre\u{300}me")},egg")
   expect cookbook.recipes.values() == [["broth", "egg"]]
+}
+
+test "each name is printed in lower case, as recipes.csv or else stock.csv first spells it" {
+  cookbook = cookbook_of(
+    recipes: "Tepsi,Fırın\nFIRIN,Kıyma\nTEPSİ,KIYMA",
+    stock: "KIYMA,B1,,\nSarımsak,B1,,\nSARIMSAK,B1,,",
+  )
+  [mince] = cookbook.meal("tepsi").ingredients else panic("it has one ingredient")
+  expect mince.name == "kıyma" and mince.routes == ["tepsi", "tepsi > fırın"]
+  expect unused.describe("sarimsak", cookbook) == "stock.csv: no meal on a menu uses sarımsak"
+  expect refusal(() => cookbook_of(recipes: "fırın,FIRIN"))
+    == "recipes.csv: a recipe contains itself: fırın > fırın"
 }
 
 // Returns each character with this Unicode property, apart from those that no cell may hold.
@@ -162,8 +175,9 @@ test "a menu needs a plain airline code and a known meal" {
 test "a flight's meal has to be on its airline's menu, unless the flight has left" {
   menus = read_menus("airline,meal\nNW,soup", cookbook_of())
   flights = "date,flight,airline,meal\n2025-03-01,SK1,SK,soup\n2025-03-02,NW1,NW,soup"
-  expect read_flights(flights, menus, march(2)).map(flight => flight.number) == ["NW1"]
-  expect refusal(() => read_flights(flights, menus, march(1)))
+  expect read_flights(flights, cookbook_of(), menus, march(2)).map(flight => flight.number)
+    == ["NW1"]
+  expect refusal(() => read_flights(flights, cookbook_of(), menus, march(1)))
     == "flights.csv line 2: menus.csv has no soup for SK"
 }
 
@@ -178,5 +192,5 @@ test "flights that differ in any way are kept apart, and repeats aren't" {
     2025-03-01,NW1001,SK,soup
     2025-03-01,NW1001,NW,broth
     """
-  expect read_flights(flights, menus, march(1)).size == 5
+  expect read_flights(flights, cookbook_of(), menus, march(1)).size == 5
 }

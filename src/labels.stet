@@ -14,14 +14,15 @@ pub data Line { day: Date, notice: Reference, meal: Text, need: Need }
 // Returns none if a notice is due. Batches are recorded from notices, so those have to come first.
 pub fn needed(kitchen: Kitchen, ledger: Ledger, today: Date) -> List<Line>? {
   var lines = List<Line>()
-  for meal, items in kitchen.menus.keys().group_by(item => item.meal) {
-    current = Schedule.of(kitchen.cookbook.meal(meal), today)
+  for key, items in kitchen.menus.keys().group_by(item => item.meal) {
+    meal = kitchen.cookbook.spelling(key)
+    current = Schedule.of(kitchen.cookbook.meal(key), today)
     for item in items {
       account = try ledger.accounts.get(item.airline)
-      latest = try account.latest(meal)
-      if account.needs_notice(meal, current, today) { return none }
+      latest = try account.latest(key)
+      if account.needs_notice(key, current, today) { return none }
       notice = Reference { airline: item.airline, number: latest.number }
-      for planned in reprints.plan(account.batches_of(meal), current, today) {
+      for planned in reprints.plan(account.batches_of(key), current, today) {
         lines.push(Line { day: planned.start, notice, meal, need: :print(planned.declaration) })
       }
 

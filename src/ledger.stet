@@ -49,8 +49,8 @@ pub fn Ledger.notify(
   today: Date,
 ) -> Reference? {
   spec before = (old self).account_of(airline)
-  claim is_informed(@account_of(airline), meal.name, current, today)
-  claim (result is none) == is_informed(before, meal.name, current, today)
+  claim is_informed(@account_of(airline), meal.name.key, current, today)
+  claim (result is none) == is_informed(before, meal.name.key, current, today)
 
   // The notice that's returned is the only one added, and it records this meal.
   claim @account_of(airline).notices.size
@@ -64,7 +64,7 @@ pub fn Ledger.notify(
   // The airline stays informed of its other meals, and no other airline is touched.
   claim every other: Text {
     every schedule: Schedule {
-      if other != meal.name and is_informed(before, other, schedule, today) {
+      if other != meal.name.key and is_informed(before, other, schedule, today) {
         is_informed(@account_of(airline), other, schedule, today)
       }
     }

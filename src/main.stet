@@ -10,6 +10,7 @@ import ./folder
 import ./kitchen { Kitchen }
 import ./labels
 import ./ledger { Ledger, adds_batches, keeps_records }
+import ./names { Name }
 import ./review { Review, adds_true_notices, is_full_review }
 import ./rows { InputError }
 import ./status
@@ -323,12 +324,12 @@ fn check_has_notices(ledger: Ledger) {
 
 fn show(path: Path, typed_name: Str, options: ShowOptions) -> Text {
   cookbook = folder.read_cookbook(path)
-  name = rows.normal_name(typed_name)
-  if not cookbook.has(name) {
+  name = Name(typed_name)
+  if not cookbook.has(name.key) {
     fail Refusal { message: "{name} has no recipe and no stock" }
   }
 
-  wording.breakdown(cookbook.meal(name), options.on else local_date())
+  wording.breakdown(cookbook.meal(name.key), options.on else local_date())
 }
 
 fn perform(command: Command) -> Text {

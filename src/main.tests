@@ -665,6 +665,29 @@ test "Turkish names match in capitals, and are printed as they're first spelled"
   })
 }
 
+// The second is how the first version saved a name that had a no-break space.
+test "a meal keeps its records, in their own spelling, when it's spelled another way"
+    with scenarios {
+  with_kitchen(() => {
+    _ = output(run_on_3rd)
+    _ = output(ack_on_3rd("NW-1 NW-2 SK-1 SK-2"))
+    _ = output("printed k NW-1 NW-2 --today 2025-03-03")
+    earlier = each("chıcken pıe", "chicken\u{a0}pie")
+    edit_file("ledger.json", "chicken pie", earlier)
+    remove_file("k/notices/NW-0001.txt")
+    expect output(run_on_3rd)
+      == "0 new notices, 0 outstanding.\n0 meals on flights need attention.\n"
+    expect contents("notices/NW-0001.txt").contains("Meal:    {earlier}\n")
+    expect output("labels k --recorded").starts_with("NW-L0001  {earlier}  from")
+
+    substitute_stock()
+    expect output(run_on_3rd).starts_with("NW-0003  chicken pie\n")
+    expect contents("notices/NW-0003.txt").contains("CHANGES FROM NW-0001, WHICH YOU LAST ACCEPTED")
+    expect attention_rows()[0].starts_with("2025-03-11|NW101|NW|chicken pie|label unsafe|")
+    expect attention_rows()[0].ends_with("|NW-L0001")
+  })
+}
+
 // The ways to type an i.
 table Letter     | text: Str {
   small          | "i"

@@ -1,6 +1,7 @@
 // A meal broken down to its bought ingredients, and what it declares on a given day.
 import time { Date }
 import ./food { Allergen, Declaration, Diet, Sheet }
+import ./names { Name }
 
 // A product, and the days on which it's used for an ingredient.
 pub data Stock {
@@ -16,7 +17,7 @@ pub data Ingredient {
   stocks: List<Stock>,
 }
 
-pub data Meal { name: Text, ingredients: List<Ingredient> }
+pub data Meal { name: Name, ingredients: List<Ingredient> }
 
 pub fn Stock.is_used_on(self, day: Date) -> Bool {
   if @first_day is some(first) and day < first { return false }

@@ -29,7 +29,7 @@ pub fn Review.of(kitchen: Kitchen, edit ledger: Ledger, today: Date) -> Review {
     }
 
     invariant every entry in review.flights {
-      not _rest.has(entry.flight.meal) and belongs_on_list(entry, kitchen, ledger, today)
+      not _rest.has(entry.flight.meal.key) and belongs_on_list(entry, kitchen, ledger, today)
     }
 
     meal = kitchen.cookbook.meal(name)
@@ -43,7 +43,7 @@ pub fn Review.of(kitchen: Kitchen, edit ledger: Ledger, today: Date) -> Review {
 
     entries = review_flights(items, flights_by_item, ledger, meal, current)
     prove every flight in kitchen.flights {
-      if flight.meal == name and kitchen.menus.has(flight.item()) {
+      if flight.meal.key == name and kitchen.menus.has(flight.item()) {
         is_seen_to(flight, entries, ledger, current)
       }
     }
@@ -97,7 +97,7 @@ spec fn is_reviewed(
   if schedule_of(kitchen, item.meal, today) returns current {
     is_informed(ledger.account_of(item.airline), item.meal, current, today)
       and every flight in kitchen.flights {
-        if flight.airline == item.airline and flight.meal == item.meal {
+        if flight.airline == item.airline and flight.meal.key == item.meal {
           is_seen_to(flight, entries, ledger, current)
         }
       }
@@ -105,7 +105,7 @@ spec fn is_reviewed(
 }
 
 spec fn belongs_on_list(entry: Entry, kitchen: Kitchen, ledger: Ledger, today: Date) -> Bool {
-  if schedule_of(kitchen, entry.flight.meal, today) returns current {
+  if schedule_of(kitchen, entry.flight.meal.key, today) returns current {
     kitchen.flights.has(entry.flight) and is_rightly_listed(entry, ledger, current)
   }
 }
@@ -115,14 +115,14 @@ fn schedule_of(kitchen: Kitchen, meal: Text, today: Date) -> Schedule {
 }
 
 spec fn is_seen_to(flight: Flight, entries: [Entry], ledger: Ledger, current: Schedule) -> Bool {
-  is_cleared(flight.date, current, ledger.account_of(flight.airline), flight.meal)
+  is_cleared(flight.date, current, ledger.account_of(flight.airline), flight.meal.key)
     or any entry in entries { entry.flight == flight }
 }
 
 spec fn is_rightly_listed(entry: Entry, ledger: Ledger, current: Schedule) -> Bool {
   flight = entry.flight
-  not is_cleared(flight.date, current, ledger.account_of(flight.airline), flight.meal)
-    and is_accurate(entry, current, ledger.account_of(flight.airline), flight.meal)
+  not is_cleared(flight.date, current, ledger.account_of(flight.airline), flight.meal.key)
+    and is_accurate(entry, current, ledger.account_of(flight.airline), flight.meal.key)
 }
 
 fn group_by_item(flights: [Flight]) -> Map<MenuItem, List<Flight>> {
@@ -146,7 +146,7 @@ fn notify_each(
   today: Date,
 ) -> List<(Reference, Text)> {
   claim every item in items {
-    is_informed(ledger.account_of(item.airline), meal.name, current, today)
+    is_informed(ledger.account_of(item.airline), meal.name.key, current, today)
   }
 
   claim keeps_records(old ledger, ledger)
@@ -157,7 +157,7 @@ fn notify_each(
   var issued = List<(Reference, Text)>()
   for index, item in items {
     invariant every done in items[..index] {
-      is_informed(ledger.account_of(done.airline), meal.name, current, today)
+      is_informed(ledger.account_of(done.airline), meal.name.key, current, today)
     }
 
     invariant keeps_records(old ledger, ledger)
@@ -166,7 +166,7 @@ fn notify_each(
     }
 
     if ledger.notify(item.airline, meal, current, today) is some(reference) {
-      issued.push((reference, meal.name))
+      issued.push((reference, meal.name.spelling))
     }
   }
 
@@ -180,7 +180,7 @@ fn review_flights(
   meal: Meal,
   current: Schedule,
 ) -> List<Entry> {
-  proved require every item in items { item.meal == meal.name }
+  proved require every item in items { item.meal == meal.name.key }
   proved require every item, flights in flights_by_item {
     every flight in flights { flight.item() == item }
   }
@@ -192,7 +192,7 @@ fn review_flights(
   }
 
   claim every entry in result {
-    entry.flight.meal == meal.name
+    entry.flight.meal.key == meal.name.key
       and (flights_by_item.get(entry.flight.item()) else []).has(entry.flight)
       and is_rightly_listed(entry, ledger, current)
   }
@@ -206,7 +206,7 @@ fn review_flights(
     }
 
     invariant every entry in entries {
-      entry.flight.meal == meal.name
+      entry.flight.meal.key == meal.name.key
         and (flights_by_item.get(entry.flight.item()) else []).has(entry.flight)
         and is_rightly_listed(entry, ledger, current)
     }

@@ -63,7 +63,8 @@ fn Model.kitchen(self) -> Kitchen {
 
   cookbook = kitchen.read_cookbook(recipes, sheets, stock).left_on(march(@today))
   items = kitchen.read_menus(menus, cookbook)
-  Kitchen { cookbook, menus: items, flights: kitchen.read_flights(flights, items, march(@today)) }
+  coming = kitchen.read_flights(flights, cookbook, items, march(@today))
+  Kitchen { cookbook, menus: items, flights: coming }
 }
 
 fn Sent.reference(self) -> Reference {

@@ -2,6 +2,7 @@
 import csv
 import time { Date }
 import unicode
+import ./names { Name }
 
 pub data InputError { file: Text, line: Int? = none, message: Text }
 
@@ -41,13 +42,17 @@ pub fn for_each(file: Str, text: Str, columns: [Str], handle: fn(Row) fails Inpu
 // headings that are each a space for a repeated name.
 fn read_headings(edit reader: csv.Reader) -> List<Text> {
   if not reader.next() { return [] }
-  headings = reader.row.map(cell => if looks_blank(cell) { "" } else { cell.trim().lower_ascii() })
+  headings = reader.row.map(cell => heading_in(cell))
   named = headings.filter(heading => not heading.is_empty())
   if Set.of(named).size < named.size {
     fail csv.ParseError { line: reader.line, kind: :duplicate_column }
   }
 
   headings
+}
+
+fn heading_in(cell: Str) -> Text {
+  if looks_blank(cell) { "" } else { names.with_plain_i(cell.trim()).lower_ascii() }
 }
 
 fn looks_blank(cell: Str) -> Bool {
@@ -61,12 +66,6 @@ fn Row.check_cells_have_headings(self) {
       fail @error("column {index + 1} has no heading, so its cell would be ignored")
     }
   }
-}
-
-// Two spellings of a name mustn't split one recipe in two, which would hide half of it.
-pub fn normal_name(typed: Str) -> Text {
-  visible = unicode.split_where(typed, unicode.is_default_ignorable).join("")
-  unicode.words(unicode.name_key(visible)).join(" ")
 }
 
 pub fn Row.error(self, message: Str) -> InputError {
@@ -84,9 +83,9 @@ pub fn Row.text(self, column: Str) -> Text {
   cell
 }
 
-pub fn Row.name(self, column: Str) -> Text {
-  name = normal_name(@text(column))
-  if name.is_empty() { fail @error("{column} is empty") }
+pub fn Row.name(self, column: Str) -> Name {
+  name = Name(@text(column))
+  if name.key.is_empty() { fail @error("{column} is empty") }
   name
 }
 

@@ -15,12 +15,12 @@ fn line_of(cells: [Text], name: Str, position: Int) -> Text {
 
 // Returns the names that were read, or where the file was refused.
 fn outcome(text: Str) -> Text {
-  var names = List<Text>()
-  for_each("x.csv", text, ["name"], row => names.push(row.name("name"))) catch e {
+  var found = List<Text>()
+  for_each("x.csv", text, ["name"], row => found.push(row.name("name").key)) catch e {
     return e.describe().cut(':').0
   }
 
-  names.join(" ")
+  found.join(" ")
 }
 
 test "a file is read just when all that can be seen in it is under a heading" (

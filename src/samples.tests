@@ -3,6 +3,7 @@ import time { Date }
 import ./account { Account, Acknowledgement }
 import ./food { Allergen, Sheet }
 import ./meal { Ingredient, Meal, Stock }
+import ./names { Name }
 import ./schedule { Schedule }
 
 pub fn march(day: Int) -> Date { Date.of(2025, 3, day) else panic("March has no such day") }
@@ -24,7 +25,7 @@ pub fn product(
 
 // A meal whose only ingredient is broth.
 pub fn soup(take stocks: List<Stock>) -> Meal {
-  Meal { name: "soup", ingredients: [Ingredient { name: "broth", routes: ["soup"], stocks }] }
+  Meal { name: Name("soup"), ingredients: [Ingredient { name: "broth", routes: ["soup"], stocks }] }
 }
 
 // A generated stock, whose few days and allergens often coincide with another's.

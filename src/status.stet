@@ -13,7 +13,7 @@ pub fn report(ledger: Ledger, includes_acknowledged: Bool) -> Text {
       reference = Reference { airline, number: notice.number }
       lines.push([
         "{reference}",
-        notice.meal.name,
+        notice.meal.name.spelling,
         "{notice.issued}",
         state(airline, account, notice),
       ])
@@ -29,7 +29,7 @@ fn state(airline: Airline, account: Account, notice: Notice) -> Text {
     return "acknowledged {reply.recorded} by {signer}"
   }
 
-  if account.latest(notice.meal.name) is some(latest) and latest.number != notice.number {
+  if account.latest(notice.meal.name.key) is some(latest) and latest.number != notice.number {
     "outstanding, and {Reference { airline, number: latest.number }} is newer"
   } else {
     "outstanding"

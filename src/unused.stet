@@ -42,5 +42,5 @@ pub fn find(kitchen: Kitchen, listed: [Text]) -> Unused {
 
 pub fn describe(name: Str, cookbook: Cookbook) -> Text {
   file = if cookbook.recipes.has(name) { "recipes.csv" } else { "stock.csv" }
-  "{file}: no meal on a menu uses {name}"
+  "{file}: no meal on a menu uses {cookbook.spelling(name)}"
 }

@@ -15,7 +15,7 @@ proof fn other_meals_stand(
 
   claim every item: MenuItem {
     every schedule: Schedule {
-      if item.meal != meal.name
+      if item.meal != meal.name.key
           and is_informed(before.account_of(item.airline), item.meal, schedule, today) {
         is_informed(after.account_of(item.airline), item.meal, schedule, today)
       }
@@ -33,7 +33,7 @@ proof fn other_meals_stand(
 
   claim every flight: Flight {
     every schedule: Schedule {
-      if flight.meal != meal.name and is_seen_to(flight, entries, before, schedule) {
+      if flight.meal.key != meal.name.key and is_seen_to(flight, entries, before, schedule) {
         is_seen_to(flight, entries, after, schedule)
       }
     }
@@ -44,14 +44,14 @@ proof fn other_meals_stand(
       meal,
       current,
       today,
-      flight.meal,
+      flight.meal.key,
       schedule,
     )
   }
 
   claim every entry: Entry {
     every schedule: Schedule {
-      if entry.flight.meal != meal.name and is_rightly_listed(entry, before, schedule) {
+      if entry.flight.meal.key != meal.name.key and is_rightly_listed(entry, before, schedule) {
         is_rightly_listed(entry, after, schedule)
       }
     }
@@ -62,7 +62,7 @@ proof fn other_meals_stand(
       meal,
       current,
       today,
-      entry.flight.meal,
+      entry.flight.meal.key,
       schedule,
     )
   }
