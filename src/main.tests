@@ -633,6 +633,29 @@ test "each file may have empty columns, but nothing may be typed in one" with sc
   })
 }
 
+fn refused_for_line_break(file: Str, line: Int) -> CommandResult {
+  refused("{file} line {line}: a cell has a line break in it, so look for a stray quotation mark")
+}
+
+test "ditto marks can't swallow the cream, or a flight" with scenarios {
+  with_substitution(() => {
+    (file, added, line) = each(
+      ("recipes.csv", "fruit plate,melon,\"\nfruit plate,cream,\"", 13),
+      ("flights.csv", "2025-03-02,NW101,NW,risotto,\"\n2025-03-11,NW101,NW,risotto,\"", 7),
+    )
+    write_file("k/{file}", with_notes(file, `"early, gate 4"`).join(""))
+    add_rows(file, added)
+    before = kitchen_files()
+    expect run_command(run_on_3rd) == refused_for_line_break(file, line)
+    expect kitchen_files() == before
+  })
+}
+
+// Returns the file's lines, with one more column.
+fn with_notes(file: Str, note: Str) -> List<Text> {
+  contents(file).lines().map(line => "{line},{note}\n")
+}
+
 test "a row that was pasted in with a no-break space is part of its recipe" with scenarios {
   with_kitchen(() => {
     edit_file("recipes.csv", "plate,melon", "plate,melon\nfruit\u{a0}plate,cream")
