@@ -651,6 +651,25 @@ test "ditto marks can't swallow the cream, or a flight" with scenarios {
   })
 }
 
+test "each command refuses a note of two lines in any file that it reads" with scenarios {
+  with_kitchen(() => {
+    edit_file("stock.csv", "pastry,", "pastry,Hearth Puff,,2025-01-01\npastry,")
+    _ = output(run_on_3rd)
+    file = "{each("recipes", "sheets", "stock", "menus", "flights", "unused")}.csv"
+    line = each(1, 2)  // That's the heading, or a row whose stock has gone or flight has left.
+    var lines = with_notes(file, "note")
+    lines[line - 1] = lines[line - 1].replace(",note", ",\"two\nlines\"")
+    write_file("k/{file}", lines.join(""))
+    for command in ["run k", "run k --dry-run", "labels k"] {
+      expect run_command(command) == refused_for_line_break(file, line)
+    }
+
+    if file is "recipes.csv" | "sheets.csv" | "stock.csv" {
+      expect run_command("show k risotto") == refused_for_line_break(file, line)
+    }
+  })
+}
+
 // Returns the file's lines, with one more column.
 fn with_notes(file: Str, note: Str) -> List<Text> {
   contents(file).lines().map(line => "{line},{note}\n")

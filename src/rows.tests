@@ -52,6 +52,45 @@ test "any number of blank columns is accepted, however they're typed" {
   expect outcome("name{blank}\npie{blank}\n") == "pie"
 }
 
+// A note as someone might type it, and whether it leaves a quotation open at the end of its line.
+table Note   | text: Str              | is_open: Bool {
+  plain      | "chilled"              | false
+  quoted     | `"a 9"" tin, chilled"` | false
+  ditto      | `"`                    | true
+  unfinished | `"chilled`             | true
+}
+
+test "each line is read as a row of its own, or the first that can't be is named" (
+  heading: Note,
+  lines: List<(Note, Note)?>,
+  is_crlf: Bool,
+) {
+  var typed: List<Text> = ["why,name,{heading.text}"], expected = List<Text>()
+  var first_open: Int? = if heading.is_open { 1 } else { none }
+  for index, line in lines {
+    (before, after) = line else {
+      typed.push("")
+      continue
+    }
+
+    // Two open notes on one line would close each other.
+    typed.push("{before.text},r{index},{if before.is_open { "" } else { after.text }}")
+    expected.push("r{index}")
+    if before.is_open or after.is_open { first_open = first_open else typed.size }
+  }
+
+  text = typed.map(line => line + if is_crlf { "\r\n" } else { "\n" }).join("")
+  if first_open is some(line) {
+    expect for_each("x.csv", text, ["name"], _ => {}) fails InputError {
+      file: "x.csv",
+      line,
+      message: "a cell has a line break in it, so look for a stray quotation mark",
+    }
+  } else {
+    expect outcome(text) == expected.join(" ")
+  }
+}
+
 test outcome {
   "name,\npie,\n,cream\n"          => "x.csv line 3"  // The row has nothing else.
   "name,a,\npie,\"1\n2\",\nx,,0\n" => "x.csv line 4"
