@@ -22,6 +22,7 @@
 16. Counting vegan as vegetarian and dairy free takes no claim away from any meal, and changes none of its allergens.
 17. No run succeeds without a warning of each sheet that's neither stocked nor excused.
 18. A meal keeps its notices, acknowledgements and batches however its name is spelled, and what they say doesn't change.
+19. No run succeeds with one row of a file swallowed by another.
 
 ## Other rules
 - The allergens are the fourteen groups of UK and EU law. So a swap of almonds for cashews, or wheat for barley, changes no declaration.
@@ -56,6 +57,7 @@
 - A notice gives one shortest route to each recipe that uses the ingredient, not every route.
 - Any of these stops a run before it writes: a recipe that contains itself, a name that's both a recipe and stock, two sheets for a product, an unknown allergen or claim, a menu's unknown meal, or a coming flight whose meal isn't on its airline's menu.
 - A heading or a cell counts as blank if it has only spaces and invisible characters. A cell under a blank heading is refused even in the row of a past flight, or of stock that has gone.
+- A line break is refused in those rows too, and in a heading or an extra column. It's an LF or a CR, and a quotation that's still open at the end of its line counts as one. The refusal names the line where the row starts.
 - Flights before today are otherwise ignored.
 - `--today` can't be in the future, or before the last notice.
 - `ack` records nothing if one of its numbers is wrong. Acknowledging twice keeps the first date and name.

@@ -158,6 +158,8 @@ test "damaged recipes are refused" {
     == "recipes.csv: a recipe contains itself: soup > soup"
   expect refusal(() => cookbook_of(recipes: "soup,")) == "recipes.csv line 2: component is empty"
   expect refusal(() => cookbook_of(recipes: "soup,\"a\nb\""))
+    == "recipes.csv line 2: a cell has a line break in it, so look for a stray quotation mark"
+  expect refusal(() => cookbook_of(recipes: "soup,a\u{1b}b"))
     == "recipes.csv line 2: component has a control character"
   expect refusal(() => cookbook_of(recipes: "soup,broth,cream")).starts_with("recipes.csv line 2:")
   expect refusal(() => read_cookbook("", "", "")) == "recipes.csv: the header has no recipe column"

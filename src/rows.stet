@@ -14,41 +14,67 @@ pub type Row { file: Str, line: Int, columns: [Text], cells: [Text] }
 
 // The file must have these columns, in any order. It may have others, such as quantities.
 pub fn for_each(file: Str, text: Str, columns: [Str], handle: fn(Row) fails InputError) {
-  {
-    var reader = csv.reader(text, ',')
-    headings = read_headings(edit reader)
-    for column in columns {
-      if not headings.has(column) {
-        fail InputError { file, message: "the header has no {column} column" }
+  var headings = List<Text>()
+  for_each_line(file, text, (line, cells) => {
+    if headings.is_empty() {
+      headings = read_headings(file, line, cells)
+      check_has_columns(file, headings, columns)
+      return
+    }
+
+    if cells.size != headings.size { fail csv_error(file, line, :wrong_cell_count) }
+    if cells.all(cell => cell.is_blank()) { return }
+    row = Row { file, line, columns: headings, cells }
+    row.check_cells_have_headings()
+    handle(row)
+  })
+
+  if headings.is_empty() { check_has_columns(file, headings, columns) }
+}
+
+// Gives the number and the cells of each line that isn't empty. CSV lets a quoted cell run on to
+// later lines, but two ditto marks would then swallow a row.
+fn for_each_line(file: Str, text: Str, handle: fn(Int, [Text]) fails InputError) {
+  var reader = csv.line_reader(',')
+  reader.max_row_bytes = Size.largest()
+  for index, typed in text.lines() {
+    line = index + 1
+    outcome = reader.add_line(typed)
+    if reader.is_mid_row() or (outcome is :row and reader.row.any(cell => cell.has('\r'))) {
+      fail InputError {
+        file,
+        line,
+        message: "a cell has a line break in it, so look for a stray quotation mark",
       }
     }
 
-    while reader.next() {
-      if reader.row.size != headings.size {
-        fail csv.ParseError { line: reader.line, kind: :wrong_cell_count }
-      }
-
-      if reader.row.all(cell => cell.is_blank()) { continue }
-      row = Row { file, line: reader.line, columns: headings, cells: reader.row }
-      row.check_cells_have_headings()
-      handle(row)
+    match outcome {
+      :row => handle(line, reader.row)
+      :need_input => {}
+      :invalid(kind) => fail csv_error(file, line, kind)
     }
-  } catch csv.ParseError(e) {
-    fail InputError { file, line: e.line, message: "{e.kind.message()}" }
   }
 }
 
-// A heading that looks blank is returned empty. csv.named_reader won't do, since it takes two
-// headings that are each a space for a repeated name.
-fn read_headings(edit reader: csv.Reader) -> List<Text> {
-  if not reader.next() { return [] }
-  headings = reader.row.map(cell => heading_in(cell))
-  named = headings.filter(heading => not heading.is_empty())
-  if Set.of(named).size < named.size {
-    fail csv.ParseError { line: reader.line, kind: :duplicate_column }
-  }
+fn csv_error(file: Str, line: Int, kind: csv.ErrorKind) -> InputError {
+  InputError { file, line, message: "{kind.message()}" }
+}
 
+// A heading that looks blank is returned empty. csv.named_line_reader won't do, since it takes two
+// headings that are each a space for a repeated name.
+fn read_headings(file: Str, line: Int, cells: [Text]) -> List<Text> {
+  headings = cells.map(cell => heading_in(cell))
+  named = headings.filter(heading => not heading.is_empty())
+  if Set.of(named).size < named.size { fail csv_error(file, line, :duplicate_column) }
   headings
+}
+
+fn check_has_columns(file: Str, headings: [Text], columns: [Str]) {
+  for column in columns {
+    if not headings.has(column) {
+      fail InputError { file, message: "the header has no {column} column" }
+    }
+  }
 }
 
 fn heading_in(cell: Str) -> Text {

@@ -93,9 +93,16 @@ test "each line is read as a row of its own, or the first that can't be is named
 
 test outcome {
   "name,\npie,\n,cream\n"          => "x.csv line 3"  // The row has nothing else.
-  "name,a,\npie,\"1\n2\",\nx,,0\n" => "x.csv line 4"
+  "name,a,\npie,\"1\n2\",\nx,,0\n" => "x.csv line 2"  // A cell can't have a line break.
+  "name,a\npie,\"1\r2\"\n"         => "x.csv line 2"
+  "name,a\n,\"\n\"\npie,\n"        => "x.csv line 2"  // Not even in a row that looks blank.
+  "\u{feff}\"name\"\n\"pie\""      => "pie"
   "\nname,note, Note\npie,,\n"     => "x.csv line 2"  // A heading can't be repeated.
   "name,name\npie,soup\n"          => "x.csv line 1"
   "name,,\n\npie,\n"               => "x.csv line 3"  // A row has a cell for each column.
   "name,\npie,,cream\n"            => "x.csv line 2"
+}
+
+test "a line may be as long as it likes" {
+  expect outcome("name,note\npie,{"x".repeat(2_000_000)}\n") == "pie"
 }
