@@ -3,8 +3,8 @@ part proofs/cookbook
 
 import graph
 import time { Date }
-import ./food { Sheet }
-import ./meal { Ingredient, Meal, Stock, covers, is_before }
+import ./food { Declaration, Sheet, is_kosher_shellfish }
+import ./meal { Ingredient, Meal, Stock, covers, describes, is_before }
 import ./names { Name }
 
 // A row of sheets.csv, as it was typed.
@@ -148,6 +148,26 @@ pub fn Cookbook.meal(self, name: Text) -> Meal {
       stocks: @stocks_of(part),
     }),
   }
+}
+
+pub spec fn has_no_kosher_shellfish(stocks: Map<Text, List<Stock>>) -> Bool {
+  every _, listed in stocks {
+    every stock in listed {
+      if stock.sheet is some(sheet) { not is_kosher_shellfish(sheet.contains, sheet.suitable_for) }
+    }
+  }
+}
+
+// No passenger who keeps kosher is told that a meal with crustaceans or molluscs is.
+pub proof fn shellfish_is_never_kosher(
+  cookbook: Cookbook,
+  meal: Meal,
+  day: Date,
+  declared: Declaration,
+) {
+  require has_no_kosher_shellfish(cookbook.stocks)
+  require is_traced(meal, cookbook), describes(declared, meal, day)
+  claim not is_kosher_shellfish(declared.contains, declared.suitable_for)
 }
 
 // Returns the recipes that directly use each part, in the order of `parts`.

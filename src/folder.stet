@@ -5,13 +5,15 @@ import json
 import time { Date }
 import ./airline { Reference }
 import ./attention
-import ./cookbook { Cookbook, is_left_on }
+import ./cookbook { Cookbook, has_no_kosher_shellfish, is_left_on }
 import ./kitchen { Kitchen }
 import ./ledger { Ledger }
 import ./letter
 import ./rows { InputError }
 
 pub fn read_cookbook(folder: Path) -> Cookbook {
+  claim if succeeds { has_no_kosher_shellfish(result.stocks) }
+
   kitchen.read_cookbook(
     io.read_text("{folder}/recipes.csv"),
     io.read_text("{folder}/sheets.csv"),
@@ -23,6 +25,8 @@ pub fn read_kitchen(folder: Path, today: Date) -> Kitchen {
   claim if succeeds {
     last read_cookbook returned whole and is_left_on(today, result.cookbook, whole)
   }
+
+  claim if succeeds { has_no_kosher_shellfish(result.cookbook.stocks) }
 
   cookbook = read_cookbook(folder).left_on(today)
   menus = kitchen.read_menus(io.read_text("{folder}/menus.csv"), cookbook)

@@ -132,6 +132,10 @@ spec fn allows(sheet: Sheet, diet: Diet) -> Bool {
   }
 }
 
+pub spec fn is_kosher_shellfish(contains: [Allergen], suitable_for: [Diet]) -> Bool {
+  suitable_for.has(:kosher) and (contains.has(:crustaceans) or contains.has(:molluscs))
+}
+
 // Declares a food that's made of these products. A none is a product that has no sheet.
 pub fn declare(sheets: [Sheet?]) -> Declaration {
   // Each allergen is declared at the highest risk that any of the products has, and no higher.

@@ -122,6 +122,16 @@ test "a sheet's allergens overrule each claim that vegan brings, as if it were t
   expect label_of("B1,{allergens},vegan{each("", "; vegetarian; dairy free")}") == label
 }
 
+test "a sheet's halal always stands, and its kosher unless it contains crustaceans or molluscs" (
+  contains: List<Allergen>,
+  may_contain: List<Allergen>,
+) {
+  cells = [contains, may_contain].map(listed => "\"{wording.allergen_list(listed)}\"")
+  is_shellfish = contains.any(allergen => allergen is :crustaceans | :molluscs)
+  expect label_of("B1,{cells.join(",")},kosher; halal; Kosher")
+    .ends_with(if is_shellfish { "Claims: halal." } else { "Claims: halal, kosher." })
+}
+
 test "stock is in use on its first and last days" {
   soup = cookbook_of(stock: "broth,B1,2025-03-05,2025-03-05").meal("soup")
   expect soup.declaration_on(march(5)).contains == [:soya]
