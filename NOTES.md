@@ -23,6 +23,7 @@
 17. No run succeeds without a warning of each sheet that's neither stocked nor excused.
 18. A meal keeps its notices, acknowledgements and batches however its name is spelled, and what they say doesn't change.
 19. No run succeeds with one row of a file swallowed by another.
+20. No new declaration claims kosher while it contains crustaceans or molluscs.
 
 ## Other rules
 - The allergens are the fourteen groups of UK and EU law. So a swap of almonds for cashews, or wheat for barley, changes no declaration.
@@ -46,6 +47,7 @@
 - "May contain" rules out gluten free and dairy free, but not vegetarian or vegan. A claim that a sheet's own allergens rule out is dropped, with a warning.
 - A sheet that says vegan counts as vegetarian and dairy free too, unless its allergens rule that claim out. So a vegan product that may contain milk isn't dairy free. Only a claim that's typed in gets a warning.
 - Notices and batches from before vegan counted that way keep their wording. The notice that adds the claims gives them as "previously due to" each product whose sheet didn't spell them out, even if it's still in use.
+- Notices and batches from before shellfish ruled out kosher keep their wording. So does a batch that's recorded later from such a notice, since it says what was printed, and its flights are `label unsafe`.
 - While a sheet is missing, every allergen that the meal isn't known to contain is unknown, even one that another sheet has as "may contain". So a change in traces gets no notice for those days.
 - A run ignores stock whose last day has passed, and doesn't warn of its sheet. An unused ingredient whose stock has all gone only gets a warning.
 - A name in unused.csv is excused, and so is everything in a listed recipe, at any depth. Excused names get no warning that they're unused, but their sheets are checked as usual. A sheet with no stock is excused only by its own product's name. A listed name that has no recipe, stock or sheet is ignored.

@@ -32,7 +32,7 @@ claim Presence.absent.risk
   < Presence.unknown.risk
   < Presence.contains.risk
 
-// What a supplier states about one product, and any claims that it was taken to imply.
+// What a supplier states about one product, or what it was taken to mean (see `as_read`).
 pub data Sheet {
   contains: List<Allergen> = [],
   may_contain: List<Allergen> = [],
@@ -72,7 +72,8 @@ pub fn presence_in(sheet: Sheet?, allergen: Allergen) -> Presence {
   if stated.may_contain.has(allergen) { :may_contain } else { :absent }
 }
 
-// Traces spoil a "free from" claim, but not a vegetarian or a vegan one.
+// Traces spoil a "free from" claim, but not a vegetarian or a vegan one. A row that's added here
+// would reword the notices already sent, so kosher is ruled out by `as_read`.
 table rules_out(diet: Diet, allergen: Allergen, presence: Presence) -> Bool {
   :vegetarian or :vegan | :fish or :crustaceans or :molluscs | :contains                 => true
   :vegan                | :milk or :eggs                     | :contains                 => true
@@ -81,14 +82,32 @@ table rules_out(diet: Diet, allergen: Allergen, presence: Presence) -> Bool {
   _                     | _                                  | _                         => false
 }
 
-pub fn Sheet.contradicts(self, diet: Diet) -> Bool {
+fn Sheet.contradicts(self, diet: Diet) -> Bool {
   @contains.any(allergen => rules_out(diet, allergen, :contains))
     or @may_contain.any(allergen => rules_out(diet, allergen, :may_contain))
 }
 
-// Vegan brings vegetarian and dairy free, unless the allergens rule them out. They're added as a
-// sheet is read, and not by `supports`, which also works out the causes in notices already sent.
-pub fn Sheet.with_implied_claims(self) -> Sheet {
+// These rules are applied as a sheet is read, and not by `supports`, which also works out the
+// causes in notices already sent.
+pub fn Sheet.as_read(self) -> Sheet {
+  claim not is_kosher_shellfish(result.contains, result.suitable_for)
+
+  @without_false_kosher().with_implied_claims()
+}
+
+fn Sheet.without_false_kosher(self) -> Sheet {
+  claim result.contains == @contains and result.may_contain == @may_contain
+  claim every diet: Diet {
+    result.suitable_for.has(diet)
+      == (@suitable_for.has(diet) and not is_kosher_shellfish(@contains, [diet]))
+  }
+
+  if not @contains.any(allergen => allergen is :crustaceans | :molluscs) { return self }
+  Sheet { ..self, suitable_for: @suitable_for.filter(diet => diet is not :kosher) }
+}
+
+// Vegan brings vegetarian and dairy free, unless the allergens rule them out.
+fn Sheet.with_implied_claims(self) -> Sheet {
   claim is_read_as(self, result)
 
   if not @suitable_for.has(:vegan) { return self }

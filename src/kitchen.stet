@@ -1,7 +1,7 @@
 // Reads and checks the files that the kitchen keeps.
 import time { Date }
 import ./airline { Airline }
-import ./cookbook { Cookbook, FiledSheet }
+import ./cookbook { Cookbook, FiledSheet, has_no_kosher_shellfish }
 import ./food { Allergen, Diet, Sheet }
 import ./meal { Stock }
 import ./names { Name }
@@ -24,6 +24,8 @@ pub data Kitchen { cookbook: Cookbook, menus: Set<MenuItem>, flights: List<Fligh
 const list_separators = ascii_set(";,")
 
 pub fn read_cookbook(recipes_csv: Str, sheets_csv: Str, stock_csv: Str) -> Cookbook {
+  claim if succeeds { has_no_kosher_shellfish(result.stocks) }
+
   var spellings = Map<Text, Text>()
   recipes = read_recipes(recipes_csv, edit spellings)
   var sheets = read_sheets(sheets_csv)
@@ -110,8 +112,12 @@ fn read_stocks(
   edit sheets: Map<Text, FiledSheet>,
   edit spellings: Map<Text, Text>,
 ) -> Map<Text, List<Stock>> {
+  claim if succeeds { has_no_kosher_shellfish(result) }
+
   var stocks = Map<Text, List<Stock>>(), product_spellings = Map<Text, Text>()
   rows.for_each("stock.csv", text, ["ingredient", "product", "first_day", "last_day"], row => {
+    invariant has_no_kosher_shellfish(stocks)
+
     ingredient = row.name("ingredient")
     if recipes.has(ingredient.key) {
       fail row.error("{ingredient} is a recipe, so it can't be bought too")
@@ -127,7 +133,7 @@ fn read_stocks(
     if edit sheets.get(product) is some(filed) { filed.is_stocked = true }
     stocks.get_or_insert(enroll(ingredient, edit spellings), []).push(Stock {
       product: product_spellings.get_or_insert(product, row.text("product")),
-      sheet: sheets.get(product)?.stated.with_implied_claims(),
+      sheet: sheets.get(product)?.stated.as_read(),
       first_day,
       gone_on: last_day?.plus_days(1),
     })

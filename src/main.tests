@@ -434,6 +434,15 @@ test "a claim that vegan would bring gets no warning unless it's typed in" with 
   })
 }
 
+test "one warning names kosher with the sheet's other false claims" with scenarios {
+  with_kitchen(() => {
+    edit_file("sheets.csv", "Arborio,none", "Arborio,{each("crustaceans", "molluscs")}")
+    expect run_command(run_on_3rd).stderr
+      == "meal-notices: warning: sheets.csv: "
+        + "the allergens of Po Arborio rule out vegetarian, vegan, kosher\n"
+  })
+}
+
 fn add_rows(name: Str, added: Str) { write_file("k/{name}", "{contents(name)}{added}\n") }
 
 // No menu has the pudding, which shares its cream with the pie.

@@ -28,9 +28,11 @@ pub type Level = free | traces | present
 pub data Facts {
   milk: Level = :free,
   soya: Level = :free,
+  molluscs: Level = :free,
   is_vegan: Bool = true,
   is_vegetarian: Bool = false,
   is_dairy_free: Bool = false,
+  is_kosher: Bool = true,
 }
 
 pub data Delivery { item: Item, brand: Brand, first: Day, last: Day? }
@@ -67,7 +69,7 @@ pub fn Model.new() -> Model {
     deliveries: Item.all.map(item => Delivery { item, brand: :oat, first: 1, last: none }),
     sheets: Map.of_pairs([
       (Brand.oat, Facts {}),
-      (Brand.lard, Facts { is_vegan: false, is_dairy_free: true }),
+      (Brand.lard, Facts { is_vegan: false, is_dairy_free: true, is_kosher: false }),
       (Brand.traces, Facts { milk: :traces }),
       (Brand.butter, Facts { milk: :present, is_vegan: false, is_vegetarian: true }),
     ]),
@@ -148,18 +150,21 @@ pub fn Model.used(self, dish: Dish, day: Int) -> List<Used> {
 
 // A dish is as bad as its worst product, for each allergen and for each claim that's modeled.
 const allergens: List<Text> = Allergen.all.map(allergen => allergen.name.replace("_", " "))
-const diets: List<Text> = ["vegetarian", "vegan", "dairy free"]
+const diets: List<Text> = ["vegetarian", "vegan", "kosher", "dairy free"]
 const subjects: List<Text> = allergens + diets
 const risk_words: List<Text> = ["absent", "may contain", "unknown", "contains"]
 
 fn Used.risk(self, subject: Str) -> Int {
   facts = @facts else return if diets.has(subject) { 1 } else { 2 }
   match subject {
+    "vegetarian" | "vegan" | "kosher" if facts.molluscs is :present => 1
+    "kosher" => if facts.is_kosher { 0 } else { 1 }
     "vegetarian" => if facts.is_vegetarian or facts.is_vegan { 0 } else { 1 }
     "vegan" => if facts.is_vegan and facts.milk is not :present { 0 } else { 1 }
     "dairy free" if facts.milk is not :free => 1
     "dairy free" => if facts.is_dairy_free or facts.is_vegan { 0 } else { 1 }
     "milk" => [0, 1, 3][Int(facts.milk)]
+    "molluscs" => [0, 1, 3][Int(facts.molluscs)]
     "soya" => [0, 1, 3][Int(facts.soya)]
     else => 0
   }

@@ -26,8 +26,9 @@ type Step =
   | print_all_needed(seed: u8)
 
 fn Facts.cell(self, level: Level) -> Text {
-  if @milk == level and @soya == level { return "milk; soya" }
-  if @milk == level { "milk" } else if @soya == level { "soya" } else { "none" }
+  levels: List<(Text, Level)> = [("milk", @milk), ("soya", @soya), ("molluscs", @molluscs)]
+  listed = levels.filter(pair => pair.1 == level).map(pair => pair.0)
+  if listed.is_empty() { "none" } else { listed.join("; ") }
 }
 
 fn Model.kitchen(self) -> Kitchen {
@@ -40,6 +41,7 @@ fn Model.kitchen(self) -> Kitchen {
   for brand, facts in @sheets {
     var claims = ""
     if facts.is_dairy_free { claims.add("dairy free;") }
+    if facts.is_kosher { claims.add("kosher;") }
     if facts.is_vegan { claims.add("vegan;") }
     if facts.is_vegetarian { claims.add("vegetarian;") }
     sheets.add("{brand.name},{facts.cell(:present)},{facts.cell(:traces)},{claims}\n")

@@ -1,6 +1,8 @@
 // Things in the kitchen's files that don't stop a run, but that someone should look at.
 import time { Date }
 import ./cookbook { Cookbook }
+import ./food
+import ./names { Name }
 import ./unused
 import ./wording
 
@@ -24,8 +26,8 @@ pub fn find(
 
   for _, stocks in cookbook.stocks {
     for stock in stocks {
-      sheet = stock.sheet else continue
-      dropped = sheet.suitable_for.filter(diet => sheet.contradicts(diet))
+      filed = cookbook.sheets.get(Name(stock.product).key) else continue
+      dropped = filed.stated.suitable_for.filter(diet => not food.supports(stock.sheet, diet))
       if dropped.is_empty() { continue }
       _ = found.add(
         "sheets.csv: the allergens of {stock.product} rule out {wording.diet_list(dropped)}"
