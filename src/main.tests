@@ -4,6 +4,7 @@ import server/scenarios {
   CommandResult, check_all_or_nothing, check_concurrent, main_host, read_file, remove_file,
   run_command, write_file,
 }
+import ./samples { march }
 
 const recipes: [u8] = embed "../example/recipes.csv"
 const sheets: [u8] = embed "../example/sheets.csv"
@@ -382,6 +383,40 @@ test "a second delivery of the same product adds nothing to a notice" with scena
     delivery = "vegetable stock,{each("Marlow", "MARLOW")} Bouillon,2025-03-11,2025-03-14\n"
     write_file("k/stock.csv", contents("stock.csv") + delivery)
     expect output("{run_on_3rd} --dry-run") == drafts
+  })
+}
+
+test "weekly deliveries of one product leave a ledger no larger than one row does" with scenarios {
+  with_kitchen(() => {
+    overlap = each(0, 1)
+    weeks = List.filled_by(52, week => {
+      days = [7 * week, 7 * week + 6 + overlap].filter_map(day => march(1).plus_days(day))
+      "rice,Po Arborio,{days[0]},{if week == 51 { "" } else { "{days[1]}" }}"
+    })
+
+    var sizes = List<Int>()
+    for rows in ["rice,Po Arborio,2025-03-01,", weeks.join("\n")] {
+      write_file("k/stock.csv", stock.replace("rice,Po Arborio,,", rows))
+      _ = output(run_on_3rd)
+      sizes.push(contents("ledger.json").size)
+      for notice in first_notices { remove_file("k/notices/{notice}.txt") }
+      for name in ["ledger.json", "attention.csv"] { remove_file("k/{name}") }
+    }
+
+    expect sizes[1] == sizes[0]
+  })
+}
+
+test "a day between two deliveries of one product is still unknown" with scenarios {
+  with_risotto_only(() => {
+    edit_file("stock.csv", "Arborio,,", "Arborio,2025-03-01,2025-03-08")
+    add_rows("stock.csv", "rice,Po Arborio,2025-03-08,2025-03-14")
+    add_rows("stock.csv", "rice,Po Arborio,2025-03-15,2025-03-21\nrice,Po Arborio,2025-03-23,")
+    _ = run_command(run_on_3rd)
+    ran = run_command("labels k --today 2025-03-03")
+    expect ran.stderr == "meal-notices: warning: rice (no stock listed) is needed on 2025-03-22\n"
+    expect ran.stdout.lines()[1..]
+      == ["2025-03-22  NW-0001  risotto  WAIT: allergens unknown", "1 batch to print."]
   })
 }
 
