@@ -49,6 +49,7 @@
 - Notices and batches from before vegan counted that way keep their wording. The notice that adds the claims gives them as "previously due to" each product whose sheet didn't spell them out, even if it's still in use.
 - Notices and batches from before shellfish ruled out kosher keep their wording. So does a batch that's recorded later from such a notice, since it says what was printed, and its flights are `label unsafe`.
 - While a sheet is missing, every allergen that the meal isn't known to contain is unknown, even one that another sheet has as "may contain". So a change in traces gets no notice for those days.
+- An ingredient's rows of one product count as one stock if they overlap, or follow on from the very next day. A notice names it in the place of its first row that hasn't gone.
 - A run ignores stock whose last day has passed, and doesn't warn of its sheet. An unused ingredient whose stock has all gone only gets a warning.
 - A name in unused.csv is excused, and so is everything in a listed recipe, at any depth. Excused names get no warning that they're unused, but their sheets are checked as usual. A sheet with no stock is excused only by its own product's name. A listed name that has no recipe, stock or sheet is ignored.
 - An edit to a sheet applies to every day. For a product that's reformulated on a date, list the new version under another name.

@@ -3,8 +3,9 @@ part proofs/cookbook
 
 import graph
 import time { Date }
+import ./deliveries { are_left_on }
 import ./food { Declaration, Sheet, is_kosher_shellfish }
-import ./meal { Ingredient, Meal, Stock, covers, describes, is_before }
+import ./meal { Ingredient, Meal, Stock, describes }
 import ./names { Name }
 
 // A row of sheets.csv, as it was typed.
@@ -33,30 +34,22 @@ fn Cookbook.components_of(self, name: Str) -> List<Text> { @recipes.get(name) el
 
 fn Cookbook.stocks_of(self, name: Str) -> List<Stock> { @stocks.get(name) else [] }
 
-// Whether `left` has the same recipes, every stock that's in use on some day from today onward, and
-// no stock that has gone.
+// Whether `left` has the same recipes, just the same products in use on each day from today onward,
+// and no stock that has gone.
 pub spec fn is_left_on(today: Date, left: Cookbook, whole: Cookbook) -> Bool {
   identical(left.recipes, whole.recipes) and every name: Text {
     left.has(name) == whole.has(name)
-      and every stock in whole.stocks_of(name) {
-        every day: Date {
-          if today <= day and covers(stock, day) { left.stocks_of(name).has(stock) }
-        }
-      }
-      and every stock in left.stocks_of(name) {
-        whole.stocks_of(name).has(stock) and is_before(today, stock.gone_on)
-      }
+      and are_left_on(today, left.stocks_of(name), whole.stocks_of(name))
   }
 }
 
-// Each notice keeps its meal's stocks for good, so a run leaves out those that no longer matter.
+// Each notice keeps its meal's stocks for good, so a run leaves out those that no longer matter,
+// and joins the deliveries of each product.
 pub fn Cookbook.left_on(take self, today: Date) -> Cookbook {
   claim is_left_on(today, result, old self)
 
   var stocks = @stocks
-  for _, edit listed in stocks {
-    listed.retain(stock => not (stock.gone_on is some(gone) and gone <= today))
-  }
+  for _, edit listed in stocks { listed = deliveries.left_on(today, listed) }
 
   Cookbook { recipes: @recipes, stocks, sheets: @sheets, spellings: @spellings }
 }
