@@ -3,6 +3,7 @@ part proofs/changes
 
 import time { Date }
 import ./account { Notice }
+import ./deliveries
 import ./food { Allergen, Declaration, Diet, Presence, Sheet }
 import ./meal { Meal, Source, describes, has_same_stocks, has_sheet, is_before, is_source }
 import ./schedule { is_right_from, is_right_on }
@@ -118,6 +119,8 @@ pub fn compare(earlier: Notice, later: Notice) -> List<Span> {
     }
   }
 
+  old_meal = deliveries.with_fewer_changeovers(earlier.meal)
+  new_meal = deliveries.with_fewer_changeovers(later.meal)
   var spans = List<Span>(), next: Date? = later.issued
   while next is some(day) {
     invariant if next is some(start) { later.issued <= start }
@@ -142,7 +145,7 @@ pub fn compare(earlier: Notice, later: Notice) -> List<Span> {
     }
 
     // The cause can change on a day when neither declaration does, so this visits every changeover.
-    next = [earlier.meal.next_changeover(day), later.meal.next_changeover(day)]
+    next = [old_meal.next_changeover(day), new_meal.next_changeover(day)]
       .filter_map(found => found)
       .min()
     last_day = next?.plus_days(-1)

@@ -55,3 +55,20 @@ test "each day's changes are reported once, with a cause" (
     expect findings.all(finding => not finding.causes.is_empty())
   }
 }
+
+test "an older notice's deliveries change no span, and no order of causes" (
+  earlier: List<SmallStock>,
+  later: List<SmallStock>,
+) {
+  (before, after) = (notice_of(small_soup(earlier)), notice_of(small_soup(later)))
+  spans = compare(before, after)
+  for day in march(1).through(march(9)) {
+    span = spans.first_where(span => span.first_day <= day <= (span.last_day else day))
+    expect (span?.findings else []) == findings_on(day, before, after)
+  }
+}
+
+test "an older notice's weekly deliveries aren't changeovers" {
+  weekly = soup([1, 8, 15, 22].map(day => product("Old", [], day, day + 7))[..])
+  expect deliveries.with_fewer_changeovers(weekly).next_changeover(march(1)) == march(29)
+}

@@ -1,14 +1,8 @@
 // Reduces an ingredient's rows of stock to the few that a run needs.
 import time { Date }
 import ./food { Sheet }
-import ./meal { Stock, covers, is_before }
-
-spec fn provides(stock: Stock, product: Text, sheet: Sheet?, day: Date) -> Bool {
-  stock.product == product and stock.sheet == sheet and covers(stock, day)
-}
-
-spec fn is_in_use(stocks: [Stock], product: Text, sheet: Sheet?, day: Date) -> Bool {
-  any stock in stocks { provides(stock, product, sheet, day) }
+import ./meal {
+  Ingredient, Meal, Stock, are_in_use_too, covers, has_same_stocks, is_before, is_in_use, provides,
 }
 
 // Whether just the same products are in use on each day from today onward, and no stock has gone.
@@ -32,8 +26,7 @@ pub spec fn are_left_on(today: Date, left: [Stock], rows: [Stock]) -> Bool {
 pub fn left_on(today: Date, rows: [Stock]) -> List<Stock> {
   claim are_left_on(today, result, rows)
 
-  var pieces = List.filled_by(rows.size, index => Stretch { first_row: index, stock: rows[index] })
-  prove every index, row in rows { pieces[index].stock == row }
+  var pieces = numbered(rows)
   pieces.retain(piece => not (piece.stock.gone_on is some(gone) and gone <= today))
   pieces.sort_by(
     piece => (piece.stock.product[..], piece.stock.first_day?.day_number() else Int.min_value())
@@ -43,7 +36,63 @@ pub fn left_on(today: Date, rows: [Stock]) -> List<Stock> {
   stretches.map(stretch => stretch.stock)
 }
 
+// An older notice may have a row for every delivery. This joins only those that are listed one
+// after the other, so that each day's products stay in the order in which that notice named them.
+pub fn with_fewer_changeovers(meal: Meal) -> Meal {
+  claim every one: Date {
+    every other: Date {
+      if has_same_stocks(result, one, other) { has_same_stocks(meal, one, other) }
+    }
+  }
+
+  ingredients = meal.ingredients.map(ingredient => Ingredient {
+    name: ingredient.name,
+    routes: ingredient.routes,
+    stocks: joined_in_order(ingredient.stocks),
+  })
+
+  prove every index, ingredient in meal.ingredients {
+    hides_no_changeover(ingredients[index].stocks, ingredient.stocks)
+  }
+
+  Meal { name: meal.name, ingredients }
+}
+
+spec fn hides_no_changeover(stocks: [Stock], rows: [Stock]) -> Bool {
+  every one: Date {
+    every other: Date {
+      if are_in_use_too(stocks, one, other) { are_in_use_too(rows, one, other) }
+    }
+  }
+}
+
+fn joined_in_order(rows: [Stock]) -> List<Stock> {
+  claim hides_no_changeover(result, rows)
+
+  stocks = joined(numbered(rows)).map(stretch => stretch.stock)
+  prove every day: Date {
+    every row in rows {
+      if covers(row, day) { is_in_use(stocks, row.product, row.sheet, day) }
+    }
+  }
+
+  prove every day: Date {
+    every stock in stocks {
+      if covers(stock, day) { is_in_use(rows, stock.product, stock.sheet, day) }
+    }
+  }
+
+  stocks
+}
+
 data Stretch { first_row: Int, stock: Stock }
+
+fn numbered(rows: [Stock]) -> List<Stretch> {
+  claim result.size == rows.size
+  claim every index, row in rows { result[index].stock == row }
+
+  List.filled_by(rows.size, index => Stretch { first_row: index, stock: rows[index] })
+}
 
 spec fn has_use(stretches: [Stretch], product: Text, sheet: Sheet?, day: Date) -> Bool {
   any stretch in stretches { provides(stretch.stock, product, sheet, day) }

@@ -56,6 +56,14 @@ pub spec fn covers(stock: Stock, day: Date) -> Bool {
     and (stock.gone_on is none or (stock.gone_on is some(gone) and day < gone))
 }
 
+pub spec fn provides(stock: Stock, product: Text, sheet: Sheet?, day: Date) -> Bool {
+  stock.product == product and stock.sheet == sheet and covers(stock, day)
+}
+
+pub spec fn is_in_use(stocks: [Stock], product: Text, sheet: Sheet?, day: Date) -> Bool {
+  any stock in stocks { provides(stock, product, sheet, day) }
+}
+
 pub spec fn is_documented(ingredient: Ingredient, day: Date) -> Bool {
   any stock in ingredient.stocks { covers(stock, day) } and every stock in ingredient.stocks {
     if covers(stock, day) { stock.sheet is not none }
@@ -228,9 +236,17 @@ pub spec fn is_before(day: Date, end: Date?) -> Bool {
   if end is some(limit) { day < limit } else { true }
 }
 
+// Whether the same products are in use on both days, even if they're different deliveries.
 pub spec fn has_same_stocks(meal: Meal, one: Date, other: Date) -> Bool {
   every ingredient in meal.ingredients {
-    every stock in ingredient.stocks { covers(stock, one) == covers(stock, other) }
+    are_in_use_too(ingredient.stocks, one, other) and are_in_use_too(ingredient.stocks, other, one)
+  }
+}
+
+// Whether each product that's in use on one day is in use on the other.
+pub spec fn are_in_use_too(stocks: [Stock], one: Date, other: Date) -> Bool {
+  every stock in stocks {
+    if covers(stock, one) { is_in_use(stocks, stock.product, stock.sheet, other) }
   }
 }
 
