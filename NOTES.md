@@ -1,7 +1,7 @@
 # Notes
 
 ## Open questions
-- Should a sheet that says vegan still count as vegetarian and dairy free when its own allergens rule vegan out, as eggs do? For now it does, just as if they were typed in, since rule 15 would otherwise fail for such sheets. Each of the two is still dropped if the allergens rule it out too, and the warning about vegan stays.
+None.
 
 ## Rules that must always hold
 1. A meal declares every allergen of everything in it, however deeply its recipes nest, and makes only the dietary claims that everything in it supports.
@@ -46,6 +46,7 @@
 - A meal that leaves a menu gets no more notices, but those it has stay outstanding. If it's then on no menu, it has to be listed in unused.csv, or its rows removed.
 - "May contain" rules out gluten free and dairy free, but not vegetarian or vegan. A claim that a sheet's own allergens rule out is dropped, with a warning.
 - A sheet that says vegan counts as vegetarian and dairy free too, unless its allergens rule that claim out. So a vegan product that may contain milk isn't dairy free. Only a claim that's typed in gets a warning.
+- That holds even when the sheet's allergens rule vegan itself out, as eggs do, just as if the two claims were typed in. The warning about vegan stays.
 - Notices and batches from before vegan counted that way keep their wording. The notice that adds the claims gives them as "previously due to" each product whose sheet didn't spell them out, even if it's still in use.
 - Notices and batches from before shellfish ruled out kosher keep their wording. So does a batch that's recorded later from such a notice, since it says what was printed, and its flights are `label unsafe`.
 - While a sheet is missing, every allergen that the meal isn't known to contain is unknown, even one that another sheet has as "may contain". So a change in traces gets no notice for those days.
