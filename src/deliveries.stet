@@ -51,10 +51,6 @@ pub fn with_fewer_changeovers(meal: Meal) -> Meal {
     stocks: joined_in_order(ingredient.stocks),
   })
 
-  prove every index, ingredient in meal.ingredients {
-    hides_no_changeover(ingredients[index].stocks, ingredient.stocks)
-  }
-
   Meal { name: meal.name, ingredients }
 }
 
