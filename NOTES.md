@@ -1,7 +1,7 @@
 # Notes
 
 ## Open questions
-None.
+- Should `printed` refuse an old notice that claims kosher with crustaceans or molluscs? For now it records the batch, in that notice's wording. A batch says what was really printed, and isn't a new declaration under rule 20. `labels` never lists one, and it clears no flight.
 
 ## Rules that must always hold
 1. A meal declares every allergen of everything in it, however deeply its recipes nest, and makes only the dietary claims that everything in it supports.
@@ -48,7 +48,7 @@ None.
 - A sheet that says vegan counts as vegetarian and dairy free too, unless its allergens rule that claim out. So a vegan product that may contain milk isn't dairy free. Only a claim that's typed in gets a warning.
 - That holds even when the sheet's allergens rule vegan itself out, as eggs do, just as if the two claims were typed in. The warning about vegan stays.
 - Notices and batches from before vegan counted that way keep their wording. The notice that adds the claims gives them as "previously due to" each product whose sheet didn't spell them out, even if it's still in use.
-- Notices and batches from before shellfish ruled out kosher keep their wording. So does a batch that's recorded later from such a notice, since it says what was printed, and its flights are `label unsafe`.
+- Notices and batches from before shellfish ruled out kosher keep their wording, and so does a batch that's recorded later from such a notice.
 - While a sheet is missing, every allergen that the meal isn't known to contain is unknown, even one that another sheet has as "may contain". So a change in traces gets no notice for those days.
 - An ingredient's rows of one product count as one stock if they overlap, or follow on from the very next day. A notice names it in the place of its first row that hasn't gone.
 - A run ignores stock whose last day has passed, and doesn't warn of its sheet. An unused ingredient whose stock has all gone only gets a warning.
