@@ -1,61 +1,19 @@
 // These tests run the real main on a simulated machine, whose folder k holds the example kitchen.
-import csv
 import server/scenarios {
   CommandResult, check_all_or_nothing, check_concurrent, main_host, read_file, remove_file,
   run_command, write_file,
 }
+import ./commands/harness {
+  add_rows, attention_rows, contents, csv_files, edit_file, kitchen_files, output, refused,
+  refused_as_unused,
+}
+import ./commands/kitchens { add_winter_pudding, first_notices, substitute_stock, with_kitchen }
 import ./samples { march }
 
-const recipes: [u8] = embed "../example/recipes.csv"
-const sheets: [u8] = embed "../example/sheets.csv"
-const stock: [u8] = embed "../example/stock.csv"
-const menus: [u8] = embed "../example/menus.csv"
-const flights: [u8] = embed "../example/flights.csv"
-
-// The bouillon's sheet has come before its stock.
-const awaiting_stock: [u8] = "name\nMarlow Bouillon\n"
-
-fn with_kitchen(scene: fn()) {
-  scenarios.run(
-    main,
-    autostart: false,
-    files: [
-      ("k/recipes.csv", recipes),
-      ("k/sheets.csv", sheets),
-      ("k/stock.csv", stock),
-      ("k/menus.csv", menus),
-      ("k/flights.csv", flights),
-      ("k/unused.csv", awaiting_stock),
-    ],
-    scene,
-  )
-}
-
-fn contents(name: Str) -> Text { read_file("k/{name}") else panic("the file is missing") }
-
-fn edit_file(name: Str, before: Str, after: Str) {
-  expect contents(name).contains(before)
-  write_file("k/{name}", contents(name).replace(before, after))
-}
-
-// Runs a command that has to succeed, and returns what it prints.
-fn output(arguments: Str) -> Text {
-  ran = run_command(arguments)
-  expect ran.stderr == "" and ran.exit_code == 0
-  ran.stdout
-}
-
-fn refused(message: Str, exit_code: u8 = 1) -> CommandResult {
-  CommandResult { exit_code, stderr: "meal-notices: {message}\n" }
-}
-
-// The old brand of stock lasts until 12 March, and the new one comes in on the 10th.
-fn substitute_stock() {
-  edit_file(
-    "stock.csv",
-    "Goldpot Stock,,",
-    "Goldpot Stock,,2025-03-12\nvegetable stock,Marlow Bouillon,2025-03-10,",
-  )
+// Only this file can see main, so the tests in commands/ start it through here.
+pub fn with_files(files: [(Text, List<u8>)], scene: fn()) {
+  borrowed = files.map(file => (file.0[..], file.1[..]))
+  scenarios.run(main, autostart: false, files: borrowed, scene)
 }
 
 test "show explains a meal during an overlap" with scenarios {
@@ -241,8 +199,6 @@ test "a ledger whose dates don't fit together is refused before a notice is buil
 
 fn ack_on_3rd(notices: Str) -> Text { "ack k {notices} --today 2025-03-03" }
 
-const first_notices: List<Text> = ["NW-0001", "NW-0002", "SK-0001", "SK-0002"]
-
 // Both airlines accept their first declarations, and then the stock is substituted.
 fn with_substitution(scene: fn()) {
   with_kitchen(() => {
@@ -310,10 +266,6 @@ test "a change stays outstanding for each airline until it acknowledges that exa
     expect output("status k --all")
       .contains("SK-0003  risotto      2025-03-03  acknowledged 2025-03-03 by Ann\n")
   })
-}
-
-fn attention_rows() -> List<Text> {
-  csv.rows(contents("attention.csv"), ',')[1..].map(row => row.join("|"))
 }
 
 test "flights are listed until their own airline acknowledges" with scenarios {
@@ -394,6 +346,7 @@ test "weekly deliveries of one product leave a ledger no larger than one row doe
       "rice,Po Arborio,{days[0]},{if week == 51 { "" } else { "{days[1]}" }}"
     })
 
+    stock = contents("stock.csv")
     var sizes = List<Int>()
     for rows in ["rice,Po Arborio,2025-03-01,", weeks.join("\n")] {
       write_file("k/stock.csv", stock.replace("rice,Po Arborio,,", rows))
@@ -478,15 +431,6 @@ test "one warning names kosher with the sheet's other false claims" with scenari
   })
 }
 
-fn add_rows(name: Str, added: Str) { write_file("k/{name}", "{contents(name)}{added}\n") }
-
-// No menu has the pudding, which shares its cream with the pie.
-fn add_winter_pudding() {
-  add_rows("recipes.csv", "winter pudding,brandy sauce\nbrandy sauce,cream\nbrandy sauce,brandy")
-  add_rows("stock.csv", "brandy,Old Oak,,")
-  add_rows("sheets.csv", "Old Oak,sulphites,none,vegetarian")
-}
-
 test "a listed recipe is excused with all that's in it, and is traced once it's on a menu"
     with scenarios {
   with_substitution(() => {
@@ -534,13 +478,6 @@ test "an unused.csv that's damaged or can't be read stops a run" with scenarios 
     expect run_command(run_on_3rd) == refused("k/unused.csv: access is denied", 3)
   })
 }
-
-fn refused_as_unused(names: [(Str, Str)]) -> CommandResult {
-  lines = names.map(((file, name)) => "{file}: no meal on a menu uses {name}\nmeal-notices: ")
-  refused("{lines.join("")}correct the spelling of each unused name, or list it in unused.csv")
-}
-
-fn kitchen_files() -> Map<Text, List<u8>> { main_host().edit_disk(disk => copy disk.files) }
 
 test "a misspelled row stops a run, which changes no file and uses up no number" with scenarios {
   with_substitution(() => {
@@ -665,7 +602,7 @@ test "each file may have empty columns, but nothing may be typed in one" with sc
   with_kitchen(() => {
     run_on_10th = "run k --today 2025-03-10 --dry-run"  // The first flight has left.
     drafts = output(run_on_10th)
-    file = "{each("recipes", "sheets", "stock", "menus", "flights", "unused")}.csv"
+    file = each(csv_files)
     var lines = contents(file).lines().map(line => "{line},,")
     write_file("k/{file}", lines.join("\n"))
     expect output(run_on_10th) == drafts
@@ -699,7 +636,7 @@ test "each command refuses a note of two lines in any file that it reads" with s
   with_kitchen(() => {
     edit_file("stock.csv", "pastry,", "pastry,Hearth Puff,,2025-01-01\npastry,")
     _ = output(run_on_3rd)
-    file = "{each("recipes", "sheets", "stock", "menus", "flights", "unused")}.csv"
+    file = each(csv_files)
     line = each(1, 2)  // That's the heading, or a row whose stock has gone or flight has left.
     var lines = with_notes(file, "note")
     lines[line - 1] = lines[line - 1].replace(",note", ",\"two\nlines\"")
@@ -809,8 +746,7 @@ fn transcript(letters: [Letter]) -> Text {
     add_rows("unused.csv", "winter pudding")
     add_rows("sheets.csv", "Fine Fishcake,fish,none,vegan")
     edit_file("stock.csv", "Sunfield Melon,,", "Sunfield Melon,,2025-03-20")
-    names = ["recipes", "sheets", "stock", "menus", "flights", "unused"]
-    var files = Map.of(names, name => ("{name}.csv", contents("{name}.csv")))
+    var files = Map.of(csv_files, name => (name, contents(name)))
     for command in [
       run_on_3rd,
       ack_on_3rd("NW-1 NW-2 SK-1"),
@@ -1168,9 +1104,7 @@ test "recorded batches are listed as they were printed, from the ledger alone" w
     edit_file("sheets.csv", "Arborio,none", "Arborio,peanuts")
     _ = output(run_on_3rd)
     _ = output(ack_on_3rd("NW-3"))
-    for name in ["recipes", "sheets", "stock", "menus", "flights", "unused"] {
-      write_file("k/{name}.csv", "damaged")
-    }
+    for name in csv_files { write_file("k/{name}", "damaged") }
 
     expect output("labels k --recorded" + each("", " --today 2025-03-03"))
       == lines[1..].join("") + lines[0]
