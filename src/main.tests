@@ -4,8 +4,8 @@ import server/scenarios {
   run_command, write_file,
 }
 import ./commands/harness {
-  add_rows, attention_rows, contents, csv_files, edit_file, kitchen_files, output, refused,
-  refused_as_unused,
+  add_rows, attention_rows, contents, csv_files, edit_file, kitchen_files, on_march, output,
+  refused, refused_as_unused,
 }
 import ./commands/kitchens { add_winter_pudding, first_notices, substitute_stock, with_kitchen }
 import ./samples { march }
@@ -55,28 +55,26 @@ test "each kind of failure has its exit code" with scenarios {
   })
 }
 
-const run_on_3rd = "run k --today 2025-03-03"
-
 test "one substitution reaches every meal that uses it, and no other" with scenarios {
   with_kitchen(() => {
-    expect output(run_on_3rd).starts_with(
+    expect output(on_march(3, "run k")).starts_with(
       "NW-0001  chicken pie\nNW-0002  risotto\nSK-0001  risotto\nSK-0002  fruit plate\n4 new notices"
     )
     substitute_stock()
-    expect output(run_on_3rd)
+    expect output(on_march(3, "run k"))
       .starts_with("NW-0003  chicken pie\nNW-0004  risotto\nSK-0003  risotto\n3 new notices")
     expect contents("notices/NW-0003.txt").contains(
       "due to vegetable stock (Marlow Bouillon) in chicken pie > gravy; chicken pie > pie filling > white sauce"
     )
-    expect output(run_on_3rd).starts_with("0 new notices")
+    expect output(on_march(3, "run k")).starts_with("0 new notices")
   })
 }
 
 test "a run can't be dated in the future, or before the last notice" with scenarios {
   with_kitchen(() => {
     expect run_command("run k --today 2205-03-03") == refused("2205-03-03 is in the future")
-    _ = output(run_on_3rd)
-    expect run_command("run k --today 2025-03-02")
+    _ = output(on_march(3, "run k"))
+    expect run_command(on_march(2, "run k"))
       == refused("2025-03-02 is before the last notice, which was issued on 2025-03-03")
   })
 }
@@ -84,12 +82,12 @@ test "a run can't be dated in the future, or before the last notice" with scenar
 // The simulated clock starts on 1 March 2027.
 test "no command can be dated tomorrow, or before any airline's last notice" with scenarios {
   with_kitchen(() => {
-    _ = output(run_on_3rd)
+    _ = output(on_march(3, "run k"))
     edit_file("sheets.csv", "Melon,none", "Melon,lupin")
-    expect output("run k --today 2025-03-05").starts_with("SK-0003  fruit plate\n1 new notice")
+    expect output(on_march(5, "run k")).starts_with("SK-0003  fruit plate\n1 new notice")
     command = each("run k", "ack k NW-1", "printed k NW-1", "labels k")
     expect run_command("{command} --today 2027-03-02") == refused("2027-03-02 is in the future")
-    expect run_command("{command} --today 2025-03-04")
+    expect run_command(on_march(4, command))
       == refused("2025-03-04 is before the last notice, which was issued on 2025-03-05")
     _ = output("{command} --today {each("2025-03-05", "2027-03-01")}")
   })
@@ -107,10 +105,10 @@ test "with no date given, each command uses today's" with scenarios {
 
 test "a notice's file is never overwritten" with scenarios {
   with_kitchen(() => {
-    _ = output(run_on_3rd)
+    _ = output(on_march(3, "run k"))
     write_file("k/notices/NW-0001.txt", "as it was sent")
     substitute_stock()
-    _ = output(run_on_3rd)
+    _ = output(on_march(3, "run k"))
     expect contents("notices/NW-0001.txt") == "as it was sent"
   })
 }
@@ -119,18 +117,18 @@ test "a ledger or a folder of notices that can't be read isn't taken to be empty
   with_kitchen(() => {
     name = each("k/ledger.json", "k/notices")
     main_host().edit_disk(disk => disk.denied = [name])
-    expect run_command("{run_on_3rd} --dry-run") == refused("{name}: access is denied", 3)
+    expect run_command(on_march(3, "run k --dry-run")) == refused("{name}: access is denied", 3)
   })
 }
 
 test "a ledger that's damaged or out of date is refused, and left as it is" with scenarios {
   with_kitchen(() => {
-    _ = output(run_on_3rd)
+    _ = output(on_march(3, "run k"))
     backup = contents("ledger.json")
     substitute_stock()
-    _ = output(run_on_3rd)
+    _ = output(on_march(3, "run k"))
     write_file("k/ledger.json", backup)
-    expect run_command(run_on_3rd) == refused(
+    expect run_command(on_march(3, "run k")) == refused(
       "ledger.json: it has no record of notices/NW-0003.txt, so restore its latest copy, "
         + "or look at that file, and if it isn't a notice, move it out of notices/"
     )
@@ -142,7 +140,7 @@ test "a ledger that's damaged or out of date is refused, and left as it is" with
       backup.replace(`"acknowledgements"`, `"acknowledgments"`),
     ] {
       write_file("k/ledger.json", damaged)
-      expect run_command(run_on_3rd).stderr.contains("ledger.json: it's damaged")
+      expect run_command(on_march(3, "run k")).stderr.contains("ledger.json: it's damaged")
       expect contents("ledger.json") == damaged
     }
   })
@@ -150,9 +148,9 @@ test "a ledger that's damaged or out of date is refused, and left as it is" with
 
 test "a stray file in notices/ isn't only blamed on the ledger" with scenarios {
   with_kitchen(() => {
-    _ = output(run_on_3rd)
+    _ = output(on_march(3, "run k"))
     write_file("k/notices/sent-2025.txt", "Sent in January.\n")
-    ran = run_command(run_on_3rd)
+    ran = run_command(on_march(3, "run k"))
     expect ran.exit_code == 1 and ran.stderr.contains("restore its latest copy")
     expect ran.stderr.contains("if it isn't a notice, move it out of notices/")
   })
@@ -161,15 +159,15 @@ test "a stray file in notices/ isn't only blamed on the ledger" with scenarios {
 test "any command that a stray file stops names it, with advice that works" with scenarios {
   with_kitchen(() => {
     command = each(
-      run_on_3rd,
-      "{run_on_3rd} --dry-run",
-      ack_on_3rd("NW-1"),
+      on_march(3, "run k"),
+      on_march(3, "run k --dry-run"),
+      on_march(3, "ack k NW-1"),
       "printed k NW-1",
       "labels k",
       "labels k --recorded",
       "status k",
     )
-    _ = output(run_on_3rd)
+    _ = output(on_march(3, "run k"))
     name = "notices/{each("sent-2025", "NW-0099", "nw-7", "2025-03")}.txt"
     write_file("k/{name}", "My own notes.\n")
     ran = run_command(command)
@@ -184,26 +182,24 @@ test "a ledger whose dates don't fit together is refused before a notice is buil
     with scenarios {
   with_kitchen(() => {
     substitute_stock()
-    _ = output(run_on_3rd)
+    _ = output(on_march(3, "run k"))
     (sound, damaged) = each(
       (`"start":"2025-03-03"`, `"start":"2025-03-08"`),  // A notice doesn't cover its first days.
       (`"start":"2025-03-10"`, `"start":"2025-03-20"`),  // Its periods are out of order.
     )
     edit_file("ledger.json", sound, damaged)
     before = contents("ledger.json")
-    ran = run_command(run_on_3rd)
+    ran = run_command(on_march(3, "run k"))
     expect ran.exit_code == 1 and ran.stderr.contains("ledger.json: it's damaged")
     expect contents("ledger.json") == before
   })
 }
 
-fn ack_on_3rd(notices: Str) -> Text { "ack k {notices} --today 2025-03-03" }
-
 // Both airlines accept their first declarations, and then the stock is substituted.
 fn with_substitution(scene: fn()) {
   with_kitchen(() => {
-    _ = output(run_on_3rd)
-    _ = output(ack_on_3rd("NW-1 NW-2 SK-1 SK-2"))
+    _ = output(on_march(3, "run k"))
+    _ = output(on_march(3, "ack k NW-1 NW-2 SK-1 SK-2"))
     substitute_stock()
     scene()
   })
@@ -211,7 +207,7 @@ fn with_substitution(scene: fn()) {
 
 test "a notice says how the meal differs from what was accepted, and why" with scenarios {
   with_substitution(() => {
-    _ = output(run_on_3rd)
+    _ = output(on_march(3, "run k"))
     expect contents("notices/SK-0003.txt") == """
       MEAL NOTICE SK-0003
       Airline: SK
@@ -250,10 +246,10 @@ test "a change stays outstanding for each airline until it acknowledges that exa
     with scenarios {
   with_substitution(() => {
     expect output("status k") == "No notices are outstanding.\n"
-    _ = output(run_on_3rd)
+    _ = output(on_march(3, "run k"))
     edit_file("sheets.csv", "Arborio,none", "Arborio,lupin")
-    _ = output(run_on_3rd)
-    expect output(ack_on_3rd("SK-3 NW-5 NW-1 --by Ann"))
+    _ = output(on_march(3, "run k"))
+    expect output(on_march(3, "ack k SK-3 NW-5 NW-1 --by Ann"))
       == "SK-0003 is acknowledged.\nNW-0005 is acknowledged.\nNW-0001 was already acknowledged.\n"
     expect output("run k --today 2025-06-01").starts_with("0 new notices, 3 outstanding.")
     expect output("status k") == """
@@ -270,7 +266,7 @@ test "a change stays outstanding for each airline until it acknowledges that exa
 
 test "flights are listed until their own airline acknowledges" with scenarios {
   with_substitution(() => {
-    expect output(run_on_3rd).ends_with("3 meals on flights need attention.\n")
+    expect output(on_march(3, "run k")).ends_with("3 meals on flights need attention.\n")
     added = "celery: absent -> contains; gluten: absent -> may contain"
     claims = "May contain gluten. Claims: vegetarian, vegan, halal, dairy free."
     expected: List<Text> = [
@@ -283,10 +279,10 @@ test "flights are listed until their own airline acknowledges" with scenarios {
     ]
     expect attention_rows() == expected
 
-    _ = output(ack_on_3rd("NW-3 NW-4"))
-    _ = output("run k --today 2025-03-11")
+    _ = output(on_march(3, "ack k NW-3 NW-4"))
+    _ = output(on_march(11, "run k"))
     expect attention_rows() == [expected[1]]
-    _ = output("run k --today 2025-03-12")
+    _ = output(on_march(12, "run k"))
     expect attention_rows().is_empty()
   })
 }
@@ -295,7 +291,7 @@ test "a kitchen that has kept only its CSV files doesn't start again from 0001" 
   with_substitution(() => {
     remove_file("k/ledger.json")
     for notice in first_notices { remove_file("k/notices/{notice}.txt") }
-    expect run_command(run_on_3rd) == refused(
+    expect run_command(on_march(3, "run k")) == refused(
       "ledger.json: it's missing, but a run has written attention.csv, so restore its latest copy"
     )
   })
@@ -312,7 +308,7 @@ test "while any file that a run wrote is left, no number goes to another notice"
     }
 
     has_ledger = kept == "ledger.json"
-    expect run_command(run_on_3rd).exit_code == if has_ledger { 0 } else { 1 }
+    expect run_command(on_march(3, "run k")).exit_code == if has_ledger { 0 } else { 1 }
     expect (read_file("k/ledger.json") is not none) == has_ledger
     for index, name in notices {
       expect read_file("k/{name}") == if has_ledger or name == kept { sent[index] } else { none }
@@ -324,17 +320,17 @@ test "stock that has gone isn't copied into new notices" with scenarios {
   with_kitchen(() => {
     substitute_stock()
     (day, is_kept) = each((12, true), (13, false))
-    _ = output("run k --today 2025-03-{day}")
+    _ = output(on_march(day, "run k"))
     expect contents("ledger.json").contains("Goldpot") == is_kept
   })
 }
 
 test "a second delivery of the same product adds nothing to a notice" with scenarios {
   with_substitution(() => {
-    drafts = output("{run_on_3rd} --dry-run")
+    drafts = output(on_march(3, "run k --dry-run"))
     delivery = "vegetable stock,{each("Marlow", "MARLOW")} Bouillon,2025-03-11,2025-03-14\n"
     write_file("k/stock.csv", contents("stock.csv") + delivery)
-    expect output("{run_on_3rd} --dry-run") == drafts
+    expect output(on_march(3, "run k --dry-run")) == drafts
   })
 }
 
@@ -350,7 +346,7 @@ test "weekly deliveries of one product leave a ledger no larger than one row doe
     var sizes = List<Int>()
     for rows in ["rice,Po Arborio,2025-03-01,", weeks.join("\n")] {
       write_file("k/stock.csv", stock.replace("rice,Po Arborio,,", rows))
-      _ = output(run_on_3rd)
+      _ = output(on_march(3, "run k"))
       sizes.push(contents("ledger.json").size)
       for notice in first_notices { remove_file("k/notices/{notice}.txt") }
       for name in ["ledger.json", "attention.csv"] { remove_file("k/{name}") }
@@ -365,8 +361,8 @@ test "a day between two deliveries of one product is still unknown" with scenari
     edit_file("stock.csv", "Arborio,,", "Arborio,2025-03-01,2025-03-08")
     add_rows("stock.csv", "rice,Po Arborio,2025-03-08,2025-03-14")
     add_rows("stock.csv", "rice,Po Arborio,2025-03-15,2025-03-21\nrice,Po Arborio,2025-03-23,")
-    _ = run_command(run_on_3rd)
-    ran = run_command("labels k --today 2025-03-03")
+    _ = run_command(on_march(3, "run k"))
+    ran = run_command(on_march(3, "labels k"))
     expect ran.stderr == "meal-notices: warning: rice (no stock listed) is needed on 2025-03-22\n"
     expect ran.stdout.lines()[1..]
       == ["2025-03-22  NW-0001  risotto  WAIT: allergens unknown", "1 batch to print."]
@@ -376,7 +372,7 @@ test "a day between two deliveries of one product is still unknown" with scenari
 test "a dry run prints drafts with no numbers, and changes nothing" with scenarios {
   with_substitution(() => {
     before = (contents("ledger.json"), contents("attention.csv"))
-    printed = output("{run_on_3rd} --dry-run")
+    printed = output(on_march(3, "run k --dry-run"))
     expect printed.starts_with("DRAFT\nAirline: NW\n")
       and printed.contains("celery: absent -> contains")
     expect printed.ends_with("A run would issue 3 notices, and list 3 meals on flights.\n")
@@ -389,7 +385,7 @@ test "a run warns of contradictory sheets and what's missing" with scenarios {
   with_kitchen(() => {
     edit_file("sheets.csv", "Arborio,none", "Arborio,eggs")
     edit_file("stock.csv", "Sunfield Melon,,", "Market Melon,,2025-03-20")
-    ran = run_command(run_on_3rd)
+    ran = run_command(on_march(3, "run k"))
     expect ran.exit_code == 0
     expect ran.stderr.replace("meal-notices: warning: ", "") == """
       sheets.csv: no stock uses Sunfield Melon
@@ -417,7 +413,7 @@ test "a claim that vegan would bring gets no warning unless it's typed in" with 
     remove_sheets(["Po"])
     add_rows("sheets.csv", "Delta,{sheet}")
     warning = "meal-notices: warning: sheets.csv: the allergens of Delta rule out {ruled_out}\n"
-    ran = run_command(run_on_3rd)
+    ran = run_command(on_march(3, "run k"))
     expect ran.exit_code == 0 and ran.stderr == if ruled_out.is_empty() { "" } else { warning }
   })
 }
@@ -425,7 +421,7 @@ test "a claim that vegan would bring gets no warning unless it's typed in" with 
 test "one warning names kosher with the sheet's other false claims" with scenarios {
   with_kitchen(() => {
     edit_file("sheets.csv", "Arborio,none", "Arborio,{each("crustaceans", "molluscs")}")
-    expect run_command(run_on_3rd).stderr
+    expect run_command(on_march(3, "run k")).stderr
       == "meal-notices: warning: sheets.csv: "
         + "the allergens of Po Arborio rule out vegetarian, vegan, kosher\n"
   })
@@ -434,26 +430,26 @@ test "one warning names kosher with the sheet's other false claims" with scenari
 test "a listed recipe is excused with all that's in it, and is traced once it's on a menu"
     with scenarios {
   with_substitution(() => {
-    _ = output(run_on_3rd)
+    _ = output(on_march(3, "run k"))
     add_winter_pudding()
     write_file("k/unused.csv", "name,why\nWinter  Pudding,seasonal\nsummer tart,dropped\n")
-    expect output(run_on_3rd).starts_with("0 new notices")
+    expect output(on_march(3, "run k")).starts_with("0 new notices")
     add_rows("menus.csv", "NW,winter pudding")
-    expect output(run_on_3rd).starts_with("NW-0005  winter pudding\n1 new notice")
+    expect output(on_march(3, "run k")).starts_with("NW-0005  winter pudding\n1 new notice")
     expect contents("notices/NW-0005.txt").contains("Contains milk, sulphites.")
   })
 }
 
 test "listing a name changes no notice and no flight's row" with scenarios {
   with_substitution(() => {
-    drafts = output("{run_on_3rd} --dry-run")
+    drafts = output(on_march(3, "run k --dry-run"))
     listed = each("risotto", "white sauce", "vegetable stock", "Marlow Bouillon", "summer tart")
     write_file("k/unused.csv", "name\n{listed}\n")
-    expect output("{run_on_3rd} --dry-run") == drafts
-    _ = output(run_on_3rd)
+    expect output(on_march(3, "run k --dry-run")) == drafts
+    _ = output(on_march(3, "run k"))
     with_list = (contents("ledger.json"), contents("attention.csv"))
     remove_file("k/unused.csv")
-    _ = output(run_on_3rd)
+    _ = output(on_march(3, "run k"))
     expect (contents("ledger.json"), contents("attention.csv")) == with_list
   })
 }
@@ -463,7 +459,7 @@ test "an excused product is still warned of if its sheet contradicts itself" wit
     add_rows("stock.csv", "brandy,Old Oak,,")
     add_rows("sheets.csv", "Old Oak,eggs,none,vegan")
     add_rows("unused.csv", "brandy")
-    expect run_command(run_on_3rd).stderr
+    expect run_command(on_march(3, "run k")).stderr
       == "meal-notices: warning: sheets.csv: the allergens of Old Oak rule out vegan\n"
   })
 }
@@ -471,11 +467,11 @@ test "an excused product is still warned of if its sheet contradicts itself" wit
 test "an unused.csv that's damaged or can't be read stops a run" with scenarios {
   with_kitchen(() => {
     write_file("k/unused.csv", "winter pudding\n")
-    expect run_command(run_on_3rd) == refused("unused.csv: the header has no name column")
+    expect run_command(on_march(3, "run k")) == refused("unused.csv: the header has no name column")
     write_file("k/unused.csv", "name,why\n,seasonal\n")
-    expect run_command(run_on_3rd) == refused("unused.csv line 2: name is empty")
+    expect run_command(on_march(3, "run k")) == refused("unused.csv line 2: name is empty")
     main_host().edit_disk(disk => disk.denied = ["k/unused.csv"])
-    expect run_command(run_on_3rd) == refused("k/unused.csv: access is denied", 3)
+    expect run_command(on_march(3, "run k")) == refused("k/unused.csv: access is denied", 3)
   })
 }
 
@@ -488,22 +484,23 @@ test "a misspelled row stops a run, which changes no file and uses up no number"
     sound = contents(file)
     add_rows(file, row)
     before = kitchen_files()
-    expect run_command(run_on_3rd + each("", " --dry-run")) == refused_as_unused([(file, name)])
+    expect run_command(on_march(3, each("run k", "run k --dry-run")))
+      == refused_as_unused([(file, name)])
     expect kitchen_files() == before
     write_file("k/{file}", sound)
-    expect output(run_on_3rd).starts_with("NW-0003  chicken pie\n")
+    expect output(on_march(3, "run k")).starts_with("NW-0003  chicken pie\n")
   })
 }
 
 test "a refusal names everything that's unused and isn't excused" with scenarios {
   with_kitchen(() => {
     edit_file("recipes.csv", "white sauce,cream", "white sause,cream")
-    expect run_command(run_on_3rd)
+    expect run_command(on_march(3, "run k"))
       == refused_as_unused([("recipes.csv", "white sause"), ("stock.csv", "cream")])
 
     add_winter_pudding()
     add_rows("unused.csv", "brandy sauce")
-    expect run_command(run_on_3rd)
+    expect run_command(on_march(3, "run k"))
       == refused_as_unused([("recipes.csv", "white sause"), ("recipes.csv", "winter pudding")])
   })
 }
@@ -511,19 +508,19 @@ test "a refusal names everything that's unused and isn't excused" with scenarios
 test "unused stock stops a run until its last day, and then only gets a warning" with scenarios {
   with_kitchen(() => {
     add_rows("stock.csv", "saffron,Red Gold,,2025-03-01\nsaffron,Red Gold,2025-03-02,2025-03-02")
-    expect run_command("run k --today 2025-03-02") == refused_as_unused([("stock.csv", "saffron")])
-    ran = run_command(run_on_3rd)
+    expect run_command(on_march(2, "run k")) == refused_as_unused([("stock.csv", "saffron")])
+    ran = run_command(on_march(3, "run k"))
     expect ran.exit_code == 0
       and ran.stderr == "meal-notices: warning: stock.csv: no meal on a menu uses saffron\n"
     add_rows("unused.csv", "saffron")
-    _ = output(run_on_3rd)
+    _ = output(on_march(3, "run k"))
   })
 }
 
 test "a refusal keeps the warning that shows where a component is misspelled" with scenarios {
   with_kitchen(() => {
     edit_file("recipes.csv", "risotto,rice", "risotto,rcie")
-    ran = run_command(run_on_3rd)
+    ran = run_command(on_march(3, "run k"))
     expect ran.exit_code == 1
       and ran.stderr
         == "meal-notices: warning: rcie (no stock listed) is needed on 2025-03-03\n"
@@ -534,7 +531,7 @@ test "a refusal keeps the warning that shows where a component is misspelled" wi
 test "a sheet under a misspelled product gets a warning, and doesn't stop the run" with scenarios {
   with_kitchen(() => {
     add_rows("sheets.csv", "Goldpot Stok,soya; peanuts,none,vegan")
-    ran = run_command(run_on_3rd)
+    ran = run_command(on_march(3, "run k"))
     expect ran.exit_code == 0 and ran.stdout.contains("4 new notices")
     expect ran.stderr == "meal-notices: warning: sheets.csv: no stock uses Goldpot Stok\n"
   })
@@ -566,7 +563,7 @@ test "just the sheets that are neither stocked nor excused get a warning" (produ
     }
 
     for command in ["run k --dry-run", "run k", "labels k"] {
-      ran = run_command("{command} --today 2025-03-03")
+      ran = run_command(on_march(3, command))
       expect ran.exit_code == 0 and ran.stderr == expected
     }
 
@@ -576,10 +573,12 @@ test "just the sheets that are neither stocked nor excused get a warning" (produ
 
 test "only run and labels look for unused names, or read unused.csv" with scenarios {
   with_kitchen(() => {
-    _ = output(run_on_3rd)
+    _ = output(on_march(3, "run k"))
     add_winter_pudding()
     write_file("k/unused.csv", each("name\n", "damaged"))
-    _ = output(each(ack_on_3rd("NW-1"), "printed k NW-1", "status k", "show k 'winter pudding'"))
+    _ = output(
+      each(on_march(3, "ack k NW-1"), "printed k NW-1", "status k", "show k 'winter pudding'")
+    )
   })
 }
 
@@ -592,7 +591,7 @@ test "cream or peanuts under a blank heading stop a run, and stop show" with sce
     edit_file(file, "\n", ",\n")
     edit_file(file, row, "{row}{cell}")
     before = kitchen_files()
-    expect run_command(each(run_on_3rd, "show k risotto"))
+    expect run_command(each(on_march(3, "run k"), "show k risotto"))
       == refused("{file} line {line}: column {column} has no heading, so its cell would be ignored")
     expect kitchen_files() == before
   })
@@ -600,15 +599,15 @@ test "cream or peanuts under a blank heading stop a run, and stop show" with sce
 
 test "each file may have empty columns, but nothing may be typed in one" with scenarios {
   with_kitchen(() => {
-    run_on_10th = "run k --today 2025-03-10 --dry-run"  // The first flight has left.
-    drafts = output(run_on_10th)
+    dry_run = on_march(10, "run k --dry-run")  // The first flight has left.
+    drafts = output(dry_run)
     file = each(csv_files)
     var lines = contents(file).lines().map(line => "{line},,")
     write_file("k/{file}", lines.join("\n"))
-    expect output(run_on_10th) == drafts
+    expect output(dry_run) == drafts
     lines[1].add("peanuts")
     write_file("k/{file}", lines.join("\n"))
-    ran = run_command(run_on_10th)
+    ran = run_command(dry_run)
     expect ran.exit_code == 1 and ran.stdout == ""
     expect ran.stderr.starts_with("meal-notices: {file} line 2: ")
   })
@@ -627,7 +626,7 @@ test "ditto marks can't swallow the cream, or a flight" with scenarios {
     write_file("k/{file}", with_notes(file, `"early, gate 4"`).join(""))
     add_rows(file, added)
     before = kitchen_files()
-    expect run_command(run_on_3rd) == refused_for_line_break(file, line)
+    expect run_command(on_march(3, "run k")) == refused_for_line_break(file, line)
     expect kitchen_files() == before
   })
 }
@@ -635,7 +634,7 @@ test "ditto marks can't swallow the cream, or a flight" with scenarios {
 test "each command refuses a note of two lines in any file that it reads" with scenarios {
   with_kitchen(() => {
     edit_file("stock.csv", "pastry,", "pastry,Hearth Puff,,2025-01-01\npastry,")
-    _ = output(run_on_3rd)
+    _ = output(on_march(3, "run k"))
     file = each(csv_files)
     line = each(1, 2)  // That's the heading, or a row whose stock has gone or flight has left.
     var lines = with_notes(file, "note")
@@ -668,7 +667,8 @@ test "a second sheet in Turkish capitals is refused" with scenarios {
   with_kitchen(() => {
     for file in ["sheets.csv", "stock.csv"] { edit_file(file, "Dale Cream", "Pınar Krema") }
     add_rows("sheets.csv", "PINAR KREMA,milk; peanuts,none,vegetarian")
-    expect run_command(run_on_3rd) == refused("sheets.csv line 9: PINAR KREMA already has a sheet")
+    expect run_command(on_march(3, "run k"))
+      == refused("sheets.csv line 9: PINAR KREMA already has a sheet")
   })
 }
 
@@ -681,9 +681,9 @@ test "Turkish names match in capitals, and are printed as they're first spelled"
     add_rows("sheets.csv", "Po Arborio,none,none,vegan\nPINAR KREMA,milk,none,vegetarian")
     write_file("k/menus.csv", "airline,meal\nNW,FIRIN SÜTLAÇ\n")
     write_file("k/flights.csv", "date,flight,airline,meal\n2025-03-11,NW101,NW,Fırın Sütlaç\n")
-    expect output(run_on_3rd)
+    expect output(on_march(3, "run k"))
       == "NW-0001  fırın sütlaç\n1 new notice, 1 outstanding.\n1 meal on a flight needs attention.\n"
-    expect output("labels k --today 2025-03-03")
+    expect output(on_march(3, "labels k"))
       == "2025-03-03  NW-0001  fırın sütlaç  Contains milk. Claims: vegetarian.\n1 batch to print.\n"
   })
 }
@@ -692,19 +692,19 @@ test "Turkish names match in capitals, and are printed as they're first spelled"
 test "a meal keeps its records, in their own spelling, when it's spelled another way"
     with scenarios {
   with_kitchen(() => {
-    _ = output(run_on_3rd)
-    _ = output(ack_on_3rd("NW-1 NW-2 SK-1 SK-2"))
-    _ = output("printed k NW-1 NW-2 --today 2025-03-03")
+    _ = output(on_march(3, "run k"))
+    _ = output(on_march(3, "ack k NW-1 NW-2 SK-1 SK-2"))
+    _ = output(on_march(3, "printed k NW-1 NW-2"))
     earlier = each("chıcken pıe", "chicken\u{a0}pie")
     edit_file("ledger.json", "chicken pie", earlier)
     remove_file("k/notices/NW-0001.txt")
-    expect output(run_on_3rd)
+    expect output(on_march(3, "run k"))
       == "0 new notices, 0 outstanding.\n0 meals on flights need attention.\n"
     expect contents("notices/NW-0001.txt").contains("Meal:    {earlier}\n")
     expect output("labels k --recorded").starts_with("NW-L0001  {earlier}  from")
 
     substitute_stock()
-    expect output(run_on_3rd).starts_with("NW-0003  chicken pie\n")
+    expect output(on_march(3, "run k")).starts_with("NW-0003  chicken pie\n")
     expect contents("notices/NW-0003.txt").contains("CHANGES FROM NW-0001, WHICH YOU LAST ACCEPTED")
     expect attention_rows()[0].starts_with("2025-03-11|NW101|NW|chicken pie|label unsafe|")
     expect attention_rows()[0].ends_with("|NW-L0001")
@@ -748,12 +748,12 @@ fn transcript(letters: [Letter]) -> Text {
     edit_file("stock.csv", "Sunfield Melon,,", "Sunfield Melon,,2025-03-20")
     var files = Map.of(csv_files, name => (name, contents(name)))
     for command in [
-      run_on_3rd,
-      ack_on_3rd("NW-1 NW-2 SK-1"),
-      "printed k NW-1 NW-2 --today 2025-03-03",
-      "labels k --today 2025-03-03",
-      "run k --today 2025-03-04",
-      "labels k --today 2025-03-04",
+      on_march(3, "run k"),
+      on_march(3, "ack k NW-1 NW-2 SK-1"),
+      on_march(3, "printed k NW-1 NW-2"),
+      on_march(3, "labels k"),
+      on_march(4, "run k"),
+      on_march(4, "labels k"),
       "status k --all",
       "show k '{typist.retype("chicken pie")}'",
     ] {
@@ -783,11 +783,11 @@ test "a missing sheet doesn't hide the warning about the next product's" with sc
   with_kitchen(() => {
     edit_file("sheets.csv", "Arborio,none", "Arborio,eggs")
     edit_file("stock.csv", "rice,", "rice,Market Rice,,2025-01-01\nrice,")
-    expect run_command(run_on_3rd).stderr
+    expect run_command(on_march(3, "run k")).stderr
       == "meal-notices: warning: sheets.csv: the allergens of Po Arborio rule out vegan\n"
 
     edit_file("stock.csv", "2025-01-01", "2025-03-03")
-    expect run_command(run_on_3rd).stderr.replace("meal-notices: warning: ", "") == """
+    expect run_command(on_march(3, "run k")).stderr.replace("meal-notices: warning: ", "") == """
       sheets.csv: the allergens of Po Arborio rule out vegan
       rice (Market Rice, no sheet) is needed on 2025-03-03
 
@@ -820,9 +820,9 @@ const first_risotto: Text =
 test "a first run that's refused leaves a folder that can still start from 0001" with scenarios {
   with_risotto_only(() => {
     add_rows("stock.csv", "vegtable stock,Marlow Bouillon,2025-03-10,")
-    expect run_command(run_on_3rd) == refused_as_unused([("stock.csv", "vegtable stock")])
+    expect run_command(on_march(3, "run k")) == refused_as_unused([("stock.csv", "vegtable stock")])
     edit_file("stock.csv", "vegtable", "vegetable")
-    expect output(run_on_3rd) == first_risotto
+    expect output(on_march(3, "run k")) == first_risotto
   })
 }
 
@@ -832,14 +832,14 @@ test "a kitchen keeps a seasonal pudding and old stock, but not a misspelled row
     add_rows("stock.csv", "cream,Dale Cream,,\nsaffron,Red Gold,,2025-03-02")
     write_file("k/unused.csv", "name,why\nWinter  Pudding,seasonal\nsummer tart,dropped\n")
     add_rows("recipes.csv", "risoto,cream")
-    ran = run_command("{run_on_3rd} --dry-run")
+    ran = run_command(on_march(3, "run k --dry-run"))
     expect ran.exit_code == 1 and ran.stdout == ""
     expect ran.stderr.ends_with(refused_as_unused([("recipes.csv", "risoto")]).stderr)
 
     edit_file("recipes.csv", "risoto,cream\n", "")
-    expect run_command(run_on_3rd).stdout == first_risotto
+    expect run_command(on_march(3, "run k")).stdout == first_risotto
     add_rows("menus.csv", "NW,winter pudding")
-    expect run_command(run_on_3rd).stdout
+    expect run_command(on_march(3, "run k")).stdout
       == "NW-0002  winter pudding\n1 new notice, 2 outstanding.\n2 meals on flights need attention.\n"
   })
 }
@@ -847,37 +847,38 @@ test "a kitchen keeps a seasonal pudding and old stock, but not a misspelled row
 test "a first run accepts quantities and empty columns, but no stray cell or file" with scenarios {
   with_risotto_only(() => {
     write_file("k/recipes.csv", "recipe,component,\nrisotto,rice,cream\nrisotto,vegetable stock,\n")
-    expect run_command(run_on_3rd)
+    expect run_command(on_march(3, "run k"))
       == refused("recipes.csv line 2: column 3 has no heading, so its cell would be ignored")
 
     write_file("k/recipes.csv", "recipe,component,grams,,\n")
     add_rows("recipes.csv", "risotto,rice,90,,\nrisotto,vegetable stock,200,,")
     write_file("k/notices/sent-2025.txt", "Sent in January.\n")
-    ran = run_command(run_on_3rd)
+    ran = run_command(on_march(3, "run k"))
     expect ran.exit_code == 1 and ran.stdout == "" and ran.stderr.contains("move it out")
     remove_file("k/notices/sent-2025.txt")
-    expect output(run_on_3rd) == first_risotto
+    expect output(on_march(3, "run k")) == first_risotto
   })
 }
 
 test "one wrong number records no acknowledgement" with scenarios {
   with_kitchen(() => {
-    _ = output(run_on_3rd)
+    _ = output(on_march(3, "run k"))
     before = contents("ledger.json")
     wrong = each("NW-0003", "XX-0001")
-    expect run_command(ack_on_3rd("NW-1 {wrong}"))
+    expect run_command(on_march(3, "ack k NW-1 {wrong}"))
       == refused("there is no notice {wrong}, so nothing was recorded")
-    expect run_command(ack_on_3rd("NW-1 2")) == refused("2 isn't a notice number, such as NW-0001")
+    expect run_command(on_march(3, "ack k NW-1 2"))
+      == refused("2 isn't a notice number, such as NW-0001")
     expect contents("ledger.json") == before
   })
 }
 
 test "whatever fails, no notice, acknowledgement or batch is lost or doubled" with scenarios {
   with_kitchen(() => {
-    _ = output(run_on_3rd)
+    _ = output(on_march(3, "run k"))
     substitute_stock()
     _ = output("printed k NW-1")
-    check_all_or_nothing(each(run_on_3rd, "ack k NW-1 SK-1 --today 2025-03-03"), reads: [
+    check_all_or_nothing(each(on_march(3, "run k"), on_march(3, "ack k NW-1 SK-1")), reads: [
       "status k --all",
       "labels k --recorded",
     ])
@@ -887,9 +888,9 @@ test "whatever fails, no notice, acknowledgement or batch is lost or doubled" wi
 test "the notices of a run that couldn't write attention.csv are named by the next" with scenarios {
   with_substitution(() => {
     main_host().edit_disk(disk => disk.denied = ["k/attention.csv"])
-    expect run_command(run_on_3rd) == refused("k/attention.csv: access is denied", 3)
+    expect run_command(on_march(3, "run k")) == refused("k/attention.csv: access is denied", 3)
     main_host().edit_disk(disk => disk.denied = [])
-    expect output("run k --today 2025-03-04") == """
+    expect output(on_march(4, "run k")) == """
       NW-0003  chicken pie  (issued earlier, written now)
       NW-0004  risotto  (issued earlier, written now)
       SK-0003  risotto  (issued earlier, written now)
@@ -911,11 +912,11 @@ fn named_by(printed: Str) -> List<Text> {
 test "whatever failed before, a run names just the outstanding notices that it writes"
     with scenarios {
   with_substitution(() => {
-    _ = simulate(() => run_command(run_on_3rd))
+    _ = simulate(() => run_command(on_march(3, "run k")))
     remove_file("k/notices/NW-0001.txt")  // It's acknowledged, so it needn't be sent again.
     due: List<Text> = ["NW-0003", "NW-0004", "SK-0003"]
     unwritten = due.filter(notice => not has_file(notice))
-    expect named_by(output(run_on_3rd)) == unwritten
+    expect named_by(output(on_march(3, "run k"))) == unwritten
     expect due.all(notice => has_file(notice)) and has_file("NW-0001")
   })
 }
@@ -951,7 +952,7 @@ fn with_changeovers(scene: fn()) {
 
         """,
     )
-    expect on_2nd("run k").stdout == """
+    expect run_command(on_march(2, "run k")).stdout == """
       NW-0001  risotto
       NW-0002  fruit plate
       SK-0001  risotto
@@ -963,21 +964,17 @@ fn with_changeovers(scene: fn()) {
   })
 }
 
-fn on_2nd(arguments: Str) -> CommandResult { run_command("{arguments} --today 2025-03-02") }
-
-fn print_labels(arguments: Str) -> Text { output("printed k {arguments} --today 2025-03-02") }
-
 test "batches are numbered for each airline, and change no notice" with scenarios {
   with_changeovers(() => {
     notices = output("status k --all")
-    expect print_labels("NW-0001")
+    expect output(on_march(2, "printed k NW-0001"))
       == "NW-L0001  risotto  from 2025-03-02  Contains soya. Claims: vegetarian, vegan, dairy free.\n"
-    expect print_labels("SK-0001 NW-0001 --from 2025-03-13") == """
+    expect output(on_march(2, "printed k SK-0001 NW-0001 --from 2025-03-13")) == """
       SK-L0001  risotto  from 2025-03-13  Contains celery. Claims: vegetarian, vegan, dairy free.
       NW-L0002  risotto  from 2025-03-13  Contains celery. Claims: vegetarian, vegan, dairy free.
 
       """
-    expect print_labels("nw-2 NW-2 --from 2025-03-19") == """
+    expect output(on_march(2, "printed k nw-2 NW-2 --from 2025-03-19")) == """
       NW-L0003  fruit plate  from 2025-03-19  No declarable allergens. Claims: vegetarian, vegan, dairy free.
       NW-L0004  fruit plate  from 2025-03-19  No declarable allergens. Claims: vegetarian, vegan, dairy free.
 
@@ -991,8 +988,8 @@ test "a batch takes its wording from its notice, whatever the kitchen's files sa
     with scenarios {
   with_changeovers(() => {
     edit_file("sheets.csv", "Arborio,none", "Arborio,{each("peanuts", "damaged")}")
-    _ = on_2nd("run k")
-    expect print_labels("NW-1")
+    _ = run_command(on_march(2, "run k"))
+    expect output(on_march(2, "printed k NW-1"))
       .ends_with("  Contains soya. Claims: vegetarian, vegan, dairy free.\n")
   })
 }
@@ -1000,7 +997,7 @@ test "a batch takes its wording from its notice, whatever the kitchen's files sa
 test "a past day or one refused notice records no batch, and each is named" with scenarios {
   with_changeovers(() => {
     before = kitchen_files()
-    expect on_2nd("printed k NW-1 --from 2025-03-01")
+    expect run_command(on_march(2, "printed k NW-1 --from 2025-03-01"))
       == refused("2025-03-01 is in the past, so nothing was recorded")
     (wrong, problem) = each(
       ("NW-0002", "the allergens of NW-0002 are unknown on 2025-03-20"),
@@ -1008,19 +1005,19 @@ test "a past day or one refused notice records no batch, and each is named" with
       ("NW-L0001", "NW-L0001 isn't a notice number, such as NW-0001"),
       ("XX-1 SK-1 SK-0", "there is no notice XX-0001\nmeal-notices: there is no notice SK-0000"),
     )
-    expect on_2nd("printed k NW-0001 {wrong} --from 2025-03-20")
+    expect run_command(on_march(2, "printed k NW-0001 {wrong} --from 2025-03-20"))
       == refused("{problem}\nmeal-notices: nothing was recorded")
-    expect on_2nd("printed k").exit_code == 2
+    expect run_command(on_march(2, "printed k")).exit_code == 2
     expect kitchen_files() == before
   })
 }
 
 test "a row names the batch in use, and compares it with the meal" with scenarios {
   with_changeovers(() => {
-    _ = print_labels("NW-0001")
-    expect on_2nd("ack k NW-0001 NW-0002 SK-0001").stdout
+    _ = output(on_march(2, "printed k NW-0001"))
+    expect run_command(on_march(2, "ack k NW-0001 NW-0002 SK-0001")).stdout
       == "NW-0001 is acknowledged.\nNW-0002 is acknowledged.\nSK-0001 is acknowledged.\n"
-    expect on_2nd("run k").stdout
+    expect run_command(on_march(2, "run k")).stdout
       == "0 new notices, 0 outstanding.\n3 meals on flights need attention.\n"
     expect attention_rows() == [
       "2025-03-09|NW101|NW|fruit plate|no label|||No declarable allergens. Claims: vegetarian, vegan, dairy free.|",
@@ -1034,12 +1031,15 @@ test "a row names the batch in use, and compares it with the meal" with scenario
 
 test "labels lists what's still to print, until it's recorded or a notice is due" with scenarios {
   with_changeovers(() => {
-    _ = print_labels("NW-0001")
-    if each(true, false) { _ = on_2nd("ack k NW-0001 NW-0002 SK-0001") }
-    _ = print_labels("SK-0001 NW-0001 --from 2025-03-13")
+    _ = output(on_march(2, "printed k NW-0001"))
+    if each(true, false) {
+      _ = run_command(on_march(2, "ack k NW-0001 NW-0002 SK-0001"))
+    }
+
+    _ = output(on_march(2, "printed k SK-0001 NW-0001 --from 2025-03-13"))
     before = kitchen_files()
     wait = "2025-03-20  NW-0002  fruit plate  WAIT: allergens unknown"
-    ran = on_2nd("labels k")
+    ran = run_command(on_march(2, "labels k"))
     expect ran.exit_code == 0 and ran.stdout == """
       2025-03-02  NW-0002  fruit plate  No declarable allergens. Claims: vegetarian, vegan, dairy free.
       2025-03-02  SK-0001  risotto  Contains soya. Claims: vegetarian, vegan, dairy free.
@@ -1052,15 +1052,16 @@ test "labels lists what's still to print, until it's recorded or a notice is due
     expect ran.stderr.contains("melon (Harbor Melon, no sheet) is needed on 2025-03-20")
     expect kitchen_files() == before
 
-    _ = print_labels("SK-1 NW-1 --from 2025-03-10")
-    _ = print_labels("SK-1")
-    expect on_2nd("labels k").stdout.ends_with("\n1 batch to print.\n")
-    _ = print_labels("NW-2")
-    expect on_2nd("labels k").stdout == "{wait}\n0 batches to print.\n"
+    _ = output(on_march(2, "printed k SK-1 NW-1 --from 2025-03-10"))
+    _ = output(on_march(2, "printed k SK-1"))
+    expect run_command(on_march(2, "labels k")).stdout.ends_with("\n1 batch to print.\n")
+    _ = output(on_march(2, "printed k NW-2"))
+    expect run_command(on_march(2, "labels k")).stdout == "{wait}\n0 batches to print.\n"
 
     edit_file("stock.csv", "2025-03-12", "2025-03-15")
     due = refused("notices are due, so run first")
-    expect on_2nd("labels k") == CommandResult { ..due, stderr: ran.stderr + due.stderr }
+    expect run_command(on_march(2, "labels k"))
+      == CommandResult { ..due, stderr: ran.stderr + due.stderr }
   })
 }
 
@@ -1068,7 +1069,7 @@ test "a first notice is due for a new kitchen, airline or meal, and labels doesn
     with scenarios {
   with_kitchen(() => {
     expect run_command("labels k") == refused("notices are due, so run first")
-    _ = output(run_on_3rd)
+    _ = output(on_march(3, "run k"))
     add_rows("menus.csv", each("BA,risotto", "NW,fruit plate"))
     before = kitchen_files()
     expect run_command("labels k") == refused("notices are due, so run first")
@@ -1088,8 +1089,8 @@ test "labels refuses whatever run does, in the same words" with scenarios {
       ("ledger.json", "damage"),
     )
     add_rows(file, row)
-    ran = run_command("labels k --today 2025-03-03")
-    expect ran.exit_code == 1 and ran == run_command(run_on_3rd)
+    ran = run_command(on_march(3, "labels k"))
+    expect ran.exit_code == 1 and ran == run_command(on_march(3, "run k"))
   })
 }
 
@@ -1097,16 +1098,17 @@ test "recorded batches are listed as they were printed, from the ledger alone" w
   with_kitchen(() => {
     // SK's account is first.
     edit_file("menus.csv", "airline,meal\n", "airline,meal\nSK,risotto\n")
-    _ = on_2nd("run k")
+    _ = run_command(on_march(2, "run k"))
     expect output("labels k --recorded") == "No batches are recorded.\n"
-    lines =
-      ["SK-1", "NW-2 --from 2025-04-01", "NW-1", "NW-1"].map(arguments => print_labels(arguments))
+    lines = ["SK-1", "NW-2 --from 2025-04-01", "NW-1", "NW-1"].map(
+      arguments => output(on_march(2, "printed k {arguments}"))
+    )
     edit_file("sheets.csv", "Arborio,none", "Arborio,peanuts")
-    _ = output(run_on_3rd)
-    _ = output(ack_on_3rd("NW-3"))
+    _ = output(on_march(3, "run k"))
+    _ = output(on_march(3, "ack k NW-3"))
     for name in csv_files { write_file("k/{name}", "damaged") }
 
-    expect output("labels k --recorded" + each("", " --today 2025-03-03"))
+    expect output(each("labels k --recorded", on_march(3, "labels k --recorded")))
       == lines[1..].join("") + lines[0]
   })
 }
@@ -1115,7 +1117,7 @@ test "the recorded list is refused in the wrong folder, or with a date that's ou
     with scenarios {
   with_kitchen(() => {
     expect run_command("labels k --recorded") == refused("no notice has been issued in that folder")
-    _ = output(run_on_3rd)
+    _ = output(on_march(3, "run k"))
     today = each("2025-03-02", "2027-03-02")
     ran = run_command("labels k --recorded --today {today}")
     expect ran.exit_code == 1 and ran == run_command("run k --today {today}")
@@ -1128,8 +1130,8 @@ test "the recorded list is refused in the wrong folder, or with a date that's ou
 
 test "whatever fails, all of a command's batches are recorded or none" with scenarios {
   with_changeovers(() => {
-    _ = print_labels("NW-1")
-    check_all_or_nothing("printed k NW-1 SK-1 --from 2025-03-10 --today 2025-03-02")
+    _ = output(on_march(2, "printed k NW-1"))
+    check_all_or_nothing(on_march(2, "printed k NW-1 SK-1 --from 2025-03-10"))
   })
 }
 
@@ -1184,7 +1186,7 @@ fn with_vegan_sheets(scene: fn()) {
     add_rows("menus.csv", "NW,risotto\nNW,creamy risotto\nNW,chicken rice\nNW,honey rice")
     write_file("k/flights.csv", "date,flight,airline,meal\n")
     add_rows("flights.csv", "2025-03-11,NW101,NW,risotto\n2025-03-21,NW305,NW,creamy risotto")
-    expect on_2nd("run k").stdout == """
+    expect run_command(on_march(2, "run k")).stdout == """
       NW-0001  risotto
       NW-0002  creamy risotto
       NW-0003  chicken rice
@@ -1199,7 +1201,7 @@ fn with_vegan_sheets(scene: fn()) {
 
 test "vegan counts product by product, and only one way" with scenarios {
   with_vegan_sheets(() => {
-    expect output("labels k --today 2025-03-02") == """
+    expect output(on_march(2, "labels k")) == """
       2025-03-02  NW-0001  risotto  Contains soya. Claims: vegetarian, vegan, gluten free, dairy free.
       2025-03-02  NW-0002  creamy risotto  Contains milk, soya. Claims: vegetarian, gluten free.
       2025-03-02  NW-0003  chicken rice  No declarable allergens. Claims: dairy free.
@@ -1213,10 +1215,10 @@ test "vegan counts product by product, and only one way" with scenarios {
 test "a swap to a stock that says only vegan gets no notice, but one that isn't vegan does"
     with scenarios {
   with_vegan_sheets(() => {
-    _ = output("ack k NW-0001 NW-0002 NW-0003 NW-0004 --today 2025-03-02")
+    _ = output(on_march(2, "ack k NW-0001 NW-0002 NW-0003 NW-0004"))
     edit_file("stock.csv", "Goldpot Stock,,", "Goldpot Stock,,2025-03-12")
     add_rows("stock.csv", "vegetable stock,Fenwick Stock,2025-03-10,")
-    expect output(run_on_3rd)
+    expect output(on_march(3, "run k"))
       == "0 new notices, 0 outstanding.\n0 meals on flights need attention.\n"
     claims = "Claims: vegetarian, vegan, gluten free, dairy free."
     expect output("show k risotto --on 2025-03-13") == """
@@ -1230,7 +1232,7 @@ test "a swap to a stock that says only vegan gets no notice, but one that isn't 
 
     edit_file("stock.csv", "2025-03-10,", "2025-03-10,2025-03-22")
     add_rows("stock.csv", "vegetable stock,Tarn Stock,2025-03-20,")
-    expect output("run k --today 2025-03-04") == """
+    expect output(on_march(4, "run k")) == """
       NW-0005  risotto
       NW-0006  creamy risotto
       2 new notices, 2 outstanding.
@@ -1246,12 +1248,12 @@ test "a swap to a stock that says only vegan gets no notice, but one that isn't 
 
       FULL DECLARATION
       """)
-    expect output("printed k NW-0005 NW-0001 --from 2025-03-20 --today 2025-03-04") == """
+    expect output(on_march(4, "printed k NW-0005 NW-0001 --from 2025-03-20")) == """
       NW-L0001  risotto  from 2025-03-20  Contains soya. Claims: gluten free.
       NW-L0002  risotto  from 2025-03-20  Contains soya. {claims}
 
       """
-    expect run_command("labels k --recorded --today 2025-03-03")
+    expect run_command(on_march(3, "labels k --recorded"))
       == refused("2025-03-03 is before the last notice, which was issued on 2025-03-04")
   })
 }
@@ -1274,19 +1276,19 @@ fn with_old_vegan_swap(scene: fn()) {
 
 test "a notice or a batch from when vegan stood alone still says the same" with scenarios {
   with_old_vegan_swap(() => {
-    _ = output(run_on_3rd)
+    _ = output(on_march(3, "run k"))
     expect contents("notices/NW-0002.txt").bytes == swap_notice
     batch = "risotto  from 2025-03-10  Contains soya. Claims: vegan, halal, gluten free.\n"
     expect output("labels k --recorded").ends_with("NW-L0002  {batch}")
-    expect output("printed k NW-2 --from 2025-03-10 --today 2025-03-03") == "NW-L0003  {batch}"
+    expect output(on_march(3, "printed k NW-2 --from 2025-03-10")) == "NW-L0003  {batch}"
   })
 }
 
 test "in a running kitchen, a meal that gains claims gets a notice, and then new labels"
     with scenarios {
   with_old_vegan_swap(() => {
-    expect run_command("labels k --today 2025-03-03") == refused("notices are due, so run first")
-    expect output(run_on_3rd)
+    expect run_command(on_march(3, "labels k")) == refused("notices are due, so run first")
+    expect output(on_march(3, "run k"))
       == "NW-0003  risotto\n1 new notice, 1 outstanding.\n2 meals on flights need attention.\n"
     gained = "vegetarian, dairy free: now claimed"
     label = "Contains soya. Claims: vegetarian, vegan, halal, gluten free, dairy free."
@@ -1303,12 +1305,12 @@ test "in a running kitchen, a meal that gains claims gets a notice, and then new
     expect attention_rows() == [11, 12].map(
       day => "2025-03-{day}|NW101|NW|risotto|change not approved|NW-0003|{gained}|{label}|NW-L0002"
     )
-    expect output("labels k --today 2025-03-03")
+    expect output(on_march(3, "labels k"))
       == "2025-03-10  NW-0003  risotto  {label}\n1 batch to print.\n"
 
-    _ = output(ack_on_3rd("NW-3"))
-    _ = output("printed k NW-3 --from 2025-03-10 --today 2025-03-03")
-    expect output(run_on_3rd)
+    _ = output(on_march(3, "ack k NW-3"))
+    _ = output(on_march(3, "printed k NW-3 --from 2025-03-10"))
+    expect output(on_march(3, "run k"))
       == "0 new notices, 0 outstanding.\n0 meals on flights need attention.\n"
   })
 }
@@ -1343,8 +1345,8 @@ test "prawns lose kosher with a warning, but fish and traces don't" with scenari
     add_rows("sheets.csv", "Kelp House Nori,none,molluscs,halal; kosher")
     add_rows("menus.csv", "NW,salmon nori")
     warning = "meal-notices: warning: sheets.csv: the allergens of Bay Prawn rule out kosher\n"
-    expect run_command(run_on_3rd).stderr == warning
-    ran = run_command("labels k --today 2025-03-03")
+    expect run_command(on_march(3, "run k")).stderr == warning
+    ran = run_command(on_march(3, "labels k"))
     expect ran.stderr == warning and ran.stdout == """
       2025-03-03  NW-0001  prawn rice  Contains crustaceans. Claims: halal.
       2025-03-03  NW-0002  salmon nori  Contains fish. May contain molluscs. Claims: halal, kosher.
@@ -1362,7 +1364,7 @@ const prawn_notice: [u8] = embed "../golden/kosher_prawns/NW-0002.txt"
 test "a notice or a batch from when prawns could be kosher still says the same" with scenarios {
   with_prawn_rice(() => {
     write_file("k/ledger.json", prawn_ledger)
-    expect run_command(run_on_3rd).exit_code == 0
+    expect run_command(on_march(3, "run k")).exit_code == 0
     expect contents("notices/NW-0002.txt").bytes == prawn_notice
     expect output("labels k --recorded").starts_with(
       "NW-L0001  prawn rice  from 2025-03-02  Contains crustaceans. Claims: halal, kosher.\n"
@@ -1373,7 +1375,7 @@ test "a notice or a batch from when prawns could be kosher still says the same" 
 test "in a running kitchen, a meal that loses kosher has changed like any other" with scenarios {
   with_prawn_rice(() => {
     write_file("k/ledger.json", prawn_ledger)
-    expect run_command(run_on_3rd).stdout
+    expect run_command(on_march(3, "run k")).stdout
       == "NW-0003  prawn rice\n1 new notice, 1 outstanding.\n1 meal on a flight needs attention.\n"
     expect contents("notices/NW-0003.txt").contains("""
       CHANGES FROM NW-0002, WHICH YOU LAST ACCEPTED
@@ -1386,18 +1388,22 @@ test "in a running kitchen, a meal that loses kosher has changed like any other"
     expect attention_rows() == [
       "2025-03-11|NW101|NW|prawn rice|label unsafe|NW-0003|kosher: no longer claimed|{label}|NW-L0001",
     ]
-    expect run_command("labels k --today 2025-03-03").stdout
+    expect run_command(on_march(3, "labels k")).stdout
       == "2025-03-03  NW-0003  prawn rice  {label}\n1 batch to print.\n"
   })
 }
 
 table Concurrent | arguments: Str {
-  run            | run_on_3rd
-  ack            | "ack k NW-1 --today 2025-03-03"
-  other_ack      | "ack k SK-1 --today 2025-03-03"
-  printed        | "printed k NW-1 SK-1 --today 2025-03-03"
-  labels         | "labels k --today 2025-03-03"
+  run            | "run k"
+  ack            | "ack k NW-1"
+  other_ack      | "ack k SK-1"
+  printed        | "printed k NW-1 SK-1"
+  labels         | "labels k"
   status         | "status k"
+}
+
+fn Concurrent.command(self) -> Text {
+  if self is :status { @arguments } else { on_march(3, @arguments) }
 }
 
 test "two commands at once act as if one ran after the other" (
@@ -1405,8 +1411,8 @@ test "two commands at once act as if one ran after the other" (
   second: Concurrent,
 ) with scenarios {
   with_kitchen(() => {
-    _ = output(run_on_3rd)
+    _ = output(on_march(3, "run k"))
     substitute_stock()
-    check_concurrent(first.arguments, second.arguments)
+    check_concurrent(first.command(), second.command())
   })
 }

@@ -1,6 +1,7 @@
 // Runs the real main on a simulated machine, and reads and edits the kitchen in its folder k.
 import csv
 import server/scenarios { CommandResult, main_host, read_file, run_command, write_file }
+import ../samples { march }
 
 // The files that a kitchen keeps, and their headings.
 pub const headings: Map<Text, Text> = Map.of_pairs([
@@ -28,6 +29,9 @@ pub fn kitchen_files() -> Map<Text, List<u8>> { main_host().edit_disk(disk => co
 pub fn attention_rows() -> List<Text> {
   csv.rows(contents("attention.csv"), ',')[1..].map(row => row.join("|"))
 }
+
+// Dates a command on a day of March 2025. With no date, it's 1 March 2027 on the simulated clock.
+pub fn on_march(day: Int, command: Str) -> Text { "{command} --today {march(day)}" }
 
 // Runs a command that has to succeed, and returns what it prints.
 pub fn output(arguments: Str) -> Text {
