@@ -7,7 +7,10 @@ import ./commands/harness {
   add_rows, attention_rows, contents, csv_files, edit_file, kitchen_files, on_march, output,
   refused, refused_as_unused,
 }
-import ./commands/kitchens { add_winter_pudding, first_notices, substitute_stock, with_kitchen }
+import ./commands/kitchens {
+  add_winter_pudding, first_notices, first_risotto, substitute_stock, with_empty_kitchen,
+  with_kitchen, with_risotto_only, with_substitution,
+}
 import ./samples { march }
 
 // Only this file can see main, so the tests in commands/ start it through here.
@@ -192,16 +195,6 @@ test "a ledger whose dates don't fit together is refused before a notice is buil
     ran = run_command(on_march(3, "run k"))
     expect ran.exit_code == 1 and ran.stderr.contains("ledger.json: it's damaged")
     expect contents("ledger.json") == before
-  })
-}
-
-// Both airlines accept their first declarations, and then the stock is substituted.
-fn with_substitution(scene: fn()) {
-  with_kitchen(() => {
-    _ = output(on_march(3, "run k"))
-    _ = output(on_march(3, "ack k NW-1 NW-2 SK-1 SK-2"))
-    substitute_stock()
-    scene()
   })
 }
 
@@ -410,7 +403,8 @@ test "a claim that vegan would bring gets no warning unless it's typed in" with 
       ("none,milk,vegan; dairy free", "dairy free"),
     )
     edit_file("stock.csv", "Po Arborio", "Delta")
-    remove_sheets(["Po"])
+    kept = contents("sheets.csv").lines().filter(line => not line.starts_with("Po Arborio"))
+    write_file("k/sheets.csv", "{kept.join("\n")}\n")
     add_rows("sheets.csv", "Delta,{sheet}")
     warning = "meal-notices: warning: sheets.csv: the allergens of Delta rule out {ruled_out}\n"
     ran = run_command(on_march(3, "run k"))
@@ -673,14 +667,12 @@ test "a second sheet in Turkish capitals is refused" with scenarios {
 }
 
 test "Turkish names match in capitals, and are printed as they're first spelled" with scenarios {
-  with_kitchen(() => {
-    write_file("k/recipes.csv", "recipe,component\nfırın sütlaç,pirinç\nFIRIN SÜTLAÇ,krema\n")
-    write_file("k/stock.csv", "ingredient,product,first_day,last_day\n")
+  with_empty_kitchen(() => {
+    add_rows("recipes.csv", "fırın sütlaç,pirinç\nFIRIN SÜTLAÇ,krema")
     add_rows("stock.csv", "PİRİNÇ,Po Arborio,,\nkrema,Pınar Krema,,")
-    write_file("k/sheets.csv", "product,contains,may_contain,suitable_for\n")
     add_rows("sheets.csv", "Po Arborio,none,none,vegan\nPINAR KREMA,milk,none,vegetarian")
-    write_file("k/menus.csv", "airline,meal\nNW,FIRIN SÜTLAÇ\n")
-    write_file("k/flights.csv", "date,flight,airline,meal\n2025-03-11,NW101,NW,Fırın Sütlaç\n")
+    add_rows("menus.csv", "NW,FIRIN SÜTLAÇ")
+    add_rows("flights.csv", "2025-03-11,NW101,NW,Fırın Sütlaç")
     expect output(on_march(3, "run k"))
       == "NW-0001  fırın sütlaç\n1 new notice, 1 outstanding.\n1 meal on a flight needs attention.\n"
     expect output(on_march(3, "labels k"))
@@ -795,28 +787,6 @@ test "a missing sheet doesn't hide the warning about the next product's" with sc
   })
 }
 
-fn remove_sheets(brands: [Str]) {
-  kept = contents("sheets.csv").lines().filter(line => not brands.has(line.cut(' ').0))
-  write_file("k/sheets.csv", "{kept.join("\n")}\n")
-}
-
-// A kitchen that has had no run, and serves one airline one meal on two flights.
-fn with_risotto_only(scene: fn()) {
-  with_kitchen(() => {
-    write_file("k/recipes.csv", "recipe,component\nrisotto,rice\nrisotto,vegetable stock\n")
-    write_file("k/stock.csv", "ingredient,product,first_day,last_day\n")
-    add_rows("stock.csv", "rice,Po Arborio,,\nvegetable stock,Goldpot Stock,,")
-    remove_sheets(["Hearth", "Ashby", "Dale", "Sunfield"])
-    write_file("k/menus.csv", "airline,meal\nNW,risotto\n")
-    write_file("k/flights.csv", "date,flight,airline,meal\n")
-    add_rows("flights.csv", "2025-03-11,NW101,NW,risotto\n2025-03-12,NW101,NW,risotto")
-    scene()
-  })
-}
-
-const first_risotto: Text =
-  "NW-0001  risotto\n1 new notice, 1 outstanding.\n2 meals on flights need attention.\n"
-
 test "a first run that's refused leaves a folder that can still start from 0001" with scenarios {
   with_risotto_only(() => {
     add_rows("stock.csv", "vegtable stock,Marlow Bouillon,2025-03-10,")
@@ -924,32 +894,36 @@ test "whatever failed before, a run names just the outstanding notices that it w
 // The stock changes over from 10 to 12 March, and melon with no sheet comes in on the 20th. A run
 // on the 2nd has issued the first notices.
 fn with_changeovers(scene: fn()) {
-  with_risotto_only(() => {
-    add_rows("recipes.csv", "fruit plate,melon")
-    substitute_stock()
-    add_rows("stock.csv", "melon,Sunfield Melon,,2025-03-21\nmelon,Harbor Melon,2025-03-20,")
-    write_file(
-      "k/sheets.csv",
+  with_empty_kitchen(() => {
+    add_rows("recipes.csv", "risotto,rice\nrisotto,vegetable stock\nfruit plate,melon")
+    add_rows(
+      "sheets.csv",
       """
-        product,contains,may_contain,suitable_for
         Po Arborio,none,none,vegan
         Goldpot Stock,soya,none,vegan
         Marlow Bouillon,celery,none,vegan
         Sunfield Melon,none,none,vegan
-
         """,
     )
-    add_rows("menus.csv", "NW,fruit plate\nSK,risotto")
-    write_file(
-      "k/flights.csv",
+    add_rows(
+      "stock.csv",
       """
-        date,flight,airline,meal
+        rice,Po Arborio,,
+        vegetable stock,Goldpot Stock,,2025-03-12
+        vegetable stock,Marlow Bouillon,2025-03-10,
+        melon,Sunfield Melon,,2025-03-21
+        melon,Harbor Melon,2025-03-20,
+        """,
+    )
+    add_rows("menus.csv", "NW,risotto\nNW,fruit plate\nSK,risotto")
+    add_rows(
+      "flights.csv",
+      """
         2025-03-09,NW101,NW,risotto
         2025-03-09,NW101,NW,fruit plate
         2025-03-11,NW101,NW,risotto
         2025-03-11,SK22,SK,risotto
         2025-03-14,NW305,NW,risotto
-
         """,
     )
     expect run_command(on_march(2, "run k")).stdout == """
@@ -1137,11 +1111,10 @@ test "whatever fails, all of a command's batches are recorded or none" with scen
 
 // Only the arborio and the Goldpot Stock spell out what vegan brings. The first notices are issued.
 fn with_vegan_sheets(scene: fn()) {
-  with_kitchen(() => {
-    write_file(
-      "k/recipes.csv",
+  with_empty_kitchen(() => {
+    add_rows(
+      "recipes.csv",
       """
-        recipe,component
         risotto,arborio
         risotto,vegetable stock
         creamy risotto,risotto
@@ -1150,26 +1123,11 @@ fn with_vegan_sheets(scene: fn()) {
         chicken rice,rice
         honey rice,honey
         honey rice,rice
-
         """,
     )
-    write_file(
-      "k/stock.csv",
+    add_rows(
+      "sheets.csv",
       """
-        ingredient,product,first_day,last_day
-        arborio,Po Arborio,,
-        rice,Delta Basmati,,
-        cream,Dale Cream,,
-        chicken,Ashby Chicken,,
-        honey,Hill Honey,,
-        vegetable stock,Goldpot Stock,,
-
-        """,
-    )
-    write_file(
-      "k/sheets.csv",
-      """
-        product,contains,may_contain,suitable_for
         Po Arborio,none,none,vegetarian; vegan; gluten free; dairy free
         Delta Basmati,none,none,vegan; gluten free
         Goldpot Stock,soya,none,vegetarian; vegan; gluten free; dairy free
@@ -1178,14 +1136,22 @@ fn with_vegan_sheets(scene: fn()) {
         Dale Cream,milk,none,vegetarian; gluten free
         Ashby Chicken,none,none,halal; dairy free
         Hill Honey,none,none,vegetarian; dairy free
-
         """,
     )
-    add_rows("unused.csv", "Fenwick Stock\nTarn Stock")
-    write_file("k/menus.csv", "airline,meal\n")
+    add_rows(
+      "stock.csv",
+      """
+        arborio,Po Arborio,,
+        rice,Delta Basmati,,
+        cream,Dale Cream,,
+        chicken,Ashby Chicken,,
+        honey,Hill Honey,,
+        vegetable stock,Goldpot Stock,,
+        """,
+    )
     add_rows("menus.csv", "NW,risotto\nNW,creamy risotto\nNW,chicken rice\nNW,honey rice")
-    write_file("k/flights.csv", "date,flight,airline,meal\n")
     add_rows("flights.csv", "2025-03-11,NW101,NW,risotto\n2025-03-21,NW305,NW,creamy risotto")
+    add_rows("unused.csv", "Fenwick Stock\nTarn Stock")
     expect run_command(on_march(2, "run k")).stdout == """
       NW-0001  risotto
       NW-0002  creamy risotto
@@ -1317,22 +1283,26 @@ test "in a running kitchen, a meal that gains claims gets a notice, and then new
 
 // The rice gives way on 20 March to one that isn't kosher.
 fn with_prawn_rice(scene: fn()) {
-  with_kitchen(() => {
-    write_file("k/recipes.csv", "recipe,component\nprawn rice,prawn\nprawn rice,rice\n")
-    write_file("k/stock.csv", "ingredient,product,first_day,last_day\nprawn,Bay Prawn,,\n")
-    add_rows("stock.csv", "rice,Po Arborio,,2025-03-19\nrice,Delta Basmati,2025-03-20,")
-    write_file(
-      "k/sheets.csv",
+  with_empty_kitchen(() => {
+    add_rows("recipes.csv", "prawn rice,prawn\nprawn rice,rice")
+    add_rows(
+      "sheets.csv",
       """
-        product,contains,may_contain,suitable_for
         Bay Prawn,crustaceans,none,halal; kosher
         Po Arborio,none,none,halal; kosher
         Delta Basmati,none,none,halal
-
         """,
     )
-    write_file("k/menus.csv", "airline,meal\nNW,prawn rice\n")
-    write_file("k/flights.csv", "date,flight,airline,meal\n2025-03-11,NW101,NW,prawn rice\n")
+    add_rows(
+      "stock.csv",
+      """
+        prawn,Bay Prawn,,
+        rice,Po Arborio,,2025-03-19
+        rice,Delta Basmati,2025-03-20,
+        """,
+    )
+    add_rows("menus.csv", "NW,prawn rice")
+    add_rows("flights.csv", "2025-03-11,NW101,NW,prawn rice")
     scene()
   })
 }
