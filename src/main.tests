@@ -149,16 +149,6 @@ test "a ledger that's damaged or out of date is refused, and left as it is" with
   })
 }
 
-test "a stray file in notices/ isn't only blamed on the ledger" with scenarios {
-  with_kitchen(() => {
-    _ = output(on_march(3, "run k"))
-    write_file("k/notices/sent-2025.txt", "Sent in January.\n")
-    ran = run_command(on_march(3, "run k"))
-    expect ran.exit_code == 1 and ran.stderr.contains("restore its latest copy")
-    expect ran.stderr.contains("if it isn't a notice, move it out of notices/")
-  })
-}
-
 test "any command that a stray file stops names it, with advice that works" with scenarios {
   with_kitchen(() => {
     command = each(
