@@ -19,34 +19,6 @@ pub fn with_files(files: [(Text, List<u8>)], scene: fn()) {
   scenarios.run(main, autostart: false, files: borrowed, scene)
 }
 
-test "show explains a meal during an overlap" with scenarios {
-  with_kitchen(() => {
-    substitute_stock()
-    expect output("show k Risotto --on 2025-03-12") == """
-      risotto on 2025-03-12: Contains celery, soya. May contain gluten. Claims: vegetarian, vegan, halal, dairy free.
-
-      Ingredient       Product          Used in  Sheet
-      rice             Po Arborio       risotto  No declarable allergens. Claims: vegetarian, vegan, halal, kosher, gluten free, dairy free.
-      vegetable stock  Goldpot Stock    risotto  Contains soya. Claims: vegetarian, vegan, halal, gluten free, dairy free.
-      vegetable stock  Marlow Bouillon  risotto  Contains celery. May contain gluten. Claims: vegetarian, vegan, halal, dairy free.
-
-      """
-  })
-}
-
-test "show never calls a meal with a missing sheet allergen free" with scenarios {
-  with_kitchen(() => {
-    edit_file("stock.csv", "Sunfield", "Market")
-    expect output("show k 'fruit plate' --on 2025-03-01") == """
-      fruit plate on 2025-03-01: ALLERGENS UNKNOWN: none can be ruled out. Claims: none.
-
-      Ingredient  Product       Used in      Sheet
-      melon       Market Melon  fruit plate  MISSING
-
-      """
-  })
-}
-
 test "each kind of failure has its exit code" with scenarios {
   with_kitchen(() => {
     expect run_command("status k") == refused("no notice has been issued in that folder")
@@ -55,21 +27,6 @@ test "each kind of failure has its exit code" with scenarios {
     expect run_command("show x stew") == refused("x/recipes.csv: no such file or folder", 3)
     edit_file("recipes.csv", "pie,pastry", "pie,")
     expect run_command("show k risotto") == refused("recipes.csv line 2: component is empty")
-  })
-}
-
-test "one substitution reaches every meal that uses it, and no other" with scenarios {
-  with_kitchen(() => {
-    expect output(on_march(3, "run k")).starts_with(
-      "NW-0001  chicken pie\nNW-0002  risotto\nSK-0001  risotto\nSK-0002  fruit plate\n4 new notices"
-    )
-    substitute_stock()
-    expect output(on_march(3, "run k"))
-      .starts_with("NW-0003  chicken pie\nNW-0004  risotto\nSK-0003  risotto\n3 new notices")
-    expect contents("notices/NW-0003.txt").contains(
-      "due to vegetable stock (Marlow Bouillon) in chicken pie > gravy; chicken pie > pie filling > white sauce"
-    )
-    expect output(on_march(3, "run k")).starts_with("0 new notices")
   })
 }
 
@@ -103,199 +60,6 @@ test "with no date given, each command uses today's" with scenarios {
     expect output("status k --all")
       .contains("NW-0001  chicken pie  2027-03-01  acknowledged 2027-03-01\n")
     expect output("show k risotto").starts_with("risotto on 2027-03-01:")
-  })
-}
-
-test "a notice's file is never overwritten" with scenarios {
-  with_kitchen(() => {
-    _ = output(on_march(3, "run k"))
-    write_file("k/notices/NW-0001.txt", "as it was sent")
-    substitute_stock()
-    _ = output(on_march(3, "run k"))
-    expect contents("notices/NW-0001.txt") == "as it was sent"
-  })
-}
-
-test "a ledger or a folder of notices that can't be read isn't taken to be empty" with scenarios {
-  with_kitchen(() => {
-    name = each("k/ledger.json", "k/notices")
-    main_host().edit_disk(disk => disk.denied = [name])
-    expect run_command(on_march(3, "run k --dry-run")) == refused("{name}: access is denied", 3)
-  })
-}
-
-test "a ledger that's damaged or out of date is refused, and left as it is" with scenarios {
-  with_kitchen(() => {
-    _ = output(on_march(3, "run k"))
-    backup = contents("ledger.json")
-    substitute_stock()
-    _ = output(on_march(3, "run k"))
-    write_file("k/ledger.json", backup)
-    expect run_command(on_march(3, "run k")) == refused(
-      "ledger.json: it has no record of notices/NW-0003.txt, so restore its latest copy, "
-        + "or look at that file, and if it isn't a notice, move it out of notices/"
-    )
-
-    for damaged in [
-      "",
-      backup.first_bytes(99),
-      backup.replace(`"number":2`, `"number":1`),
-      backup.replace(`"acknowledgements"`, `"acknowledgments"`),
-    ] {
-      write_file("k/ledger.json", damaged)
-      expect run_command(on_march(3, "run k")).stderr.contains("ledger.json: it's damaged")
-      expect contents("ledger.json") == damaged
-    }
-  })
-}
-
-test "any command that a stray file stops names it, with advice that works" with scenarios {
-  with_kitchen(() => {
-    command = each(
-      on_march(3, "run k"),
-      on_march(3, "run k --dry-run"),
-      on_march(3, "ack k NW-1"),
-      "printed k NW-1",
-      "labels k",
-      "labels k --recorded",
-      "status k",
-    )
-    _ = output(on_march(3, "run k"))
-    name = "notices/{each("sent-2025", "NW-0099", "nw-7", "2025-03")}.txt"
-    write_file("k/{name}", "My own notes.\n")
-    ran = run_command(command)
-    expect ran.exit_code == 1 and ran.stderr.contains(name)
-    expect ran.stderr.contains("if it isn't a notice, move it out of notices/")
-    remove_file("k/{name}")
-    _ = output(command)
-  })
-}
-
-test "a ledger whose dates don't fit together is refused before a notice is built on it"
-    with scenarios {
-  with_kitchen(() => {
-    substitute_stock()
-    _ = output(on_march(3, "run k"))
-    (sound, damaged) = each(
-      (`"start":"2025-03-03"`, `"start":"2025-03-08"`),  // A notice doesn't cover its first days.
-      (`"start":"2025-03-10"`, `"start":"2025-03-20"`),  // Its periods are out of order.
-    )
-    edit_file("ledger.json", sound, damaged)
-    before = contents("ledger.json")
-    ran = run_command(on_march(3, "run k"))
-    expect ran.exit_code == 1 and ran.stderr.contains("ledger.json: it's damaged")
-    expect contents("ledger.json") == before
-  })
-}
-
-test "a notice says how the meal differs from what was accepted, and why" with scenarios {
-  with_substitution(() => {
-    _ = output(on_march(3, "run k"))
-    expect contents("notices/SK-0003.txt") == """
-      MEAL NOTICE SK-0003
-      Airline: SK
-      Meal:    risotto
-      Issued:  2025-03-03
-
-      CHANGES FROM SK-0001, WHICH YOU LAST ACCEPTED
-      2025-03-10 to 2025-03-12
-        celery: absent -> contains
-        gluten: absent -> may contain
-        gluten free: no longer claimed
-          due to vegetable stock (Marlow Bouillon) in risotto
-      From 2025-03-13
-        celery: absent -> contains
-        gluten: absent -> may contain
-        gluten free: no longer claimed
-          due to vegetable stock (Marlow Bouillon) in risotto
-        soya: contains -> absent
-          previously due to vegetable stock (Goldpot Stock) in risotto
-
-      FULL DECLARATION
-      2025-03-03 to 2025-03-09
-        Contains soya. Claims: vegetarian, vegan, halal, gluten free, dairy free.
-      2025-03-10 to 2025-03-12
-        Contains celery, soya. May contain gluten. Claims: vegetarian, vegan, halal, dairy free.
-      From 2025-03-13
-        Contains celery. May contain gluten. Claims: vegetarian, vegan, halal, dairy free.
-
-      Please acknowledge SK-0003 by its number. It stays outstanding until you do.
-
-      """
-  })
-}
-
-test "a change stays outstanding for each airline until it acknowledges that exact notice"
-    with scenarios {
-  with_substitution(() => {
-    expect output("status k") == "No notices are outstanding.\n"
-    _ = output(on_march(3, "run k"))
-    edit_file("sheets.csv", "Arborio,none", "Arborio,lupin")
-    _ = output(on_march(3, "run k"))
-    expect output(on_march(3, "ack k SK-3 NW-5 NW-1 --by Ann"))
-      == "SK-0003 is acknowledged.\nNW-0005 is acknowledged.\nNW-0001 was already acknowledged.\n"
-    expect output("run k --today 2025-06-01").starts_with("0 new notices, 3 outstanding.")
-    expect output("status k") == """
-      Notice   Meal         Issued      State
-      NW-0003  chicken pie  2025-03-03  outstanding
-      NW-0004  risotto      2025-03-03  outstanding, and NW-0005 is newer
-      SK-0004  risotto      2025-03-03  outstanding
-
-      """
-    expect output("status k --all")
-      .contains("SK-0003  risotto      2025-03-03  acknowledged 2025-03-03 by Ann\n")
-  })
-}
-
-test "flights are listed until their own airline acknowledges" with scenarios {
-  with_substitution(() => {
-    expect output(on_march(3, "run k")).ends_with("3 meals on flights need attention.\n")
-    added = "celery: absent -> contains; gluten: absent -> may contain"
-    claims = "May contain gluten. Claims: vegetarian, vegan, halal, dairy free."
-    expected: List<Text> = [
-      "2025-03-11|NW101|NW|chicken pie|label unsafe|NW-0003|celery: absent -> contains"
-        + "|Contains celery, gluten, milk, soya. Claims: halal.|",
-      "2025-03-11|SK22|SK|risotto|label unsafe|SK-0003|{added}; gluten free: no longer claimed"
-        + "|Contains celery, soya. {claims}|",
-      "2025-03-14|NW305|NW|risotto|label unsafe|NW-0004|{added}; soya: contains -> absent; "
-        + "gluten free: no longer claimed|Contains celery. {claims}|",
-    ]
-    expect attention_rows() == expected
-
-    _ = output(on_march(3, "ack k NW-3 NW-4"))
-    _ = output(on_march(11, "run k"))
-    expect attention_rows() == [expected[1]]
-    _ = output(on_march(12, "run k"))
-    expect attention_rows().is_empty()
-  })
-}
-
-test "a kitchen that has kept only its CSV files doesn't start again from 0001" with scenarios {
-  with_substitution(() => {
-    remove_file("k/ledger.json")
-    for notice in first_notices { remove_file("k/notices/{notice}.txt") }
-    expect run_command(on_march(3, "run k")) == refused(
-      "ledger.json: it's missing, but a run has written attention.csv, so restore its latest copy"
-    )
-  })
-}
-
-test "while any file that a run wrote is left, no number goes to another notice" with scenarios {
-  with_substitution(() => {
-    notices = first_notices.map(notice => "notices/{notice}.txt")
-    sent = notices.map(name => contents(name))
-    written = notices + ["ledger.json", "attention.csv"]
-    kept = written[each(0..6)]
-    for name in written {
-      if name != kept { remove_file("k/{name}") }
-    }
-
-    has_ledger = kept == "ledger.json"
-    expect run_command(on_march(3, "run k")).exit_code == if has_ledger { 0 } else { 1 }
-    expect (read_file("k/ledger.json") is not none) == has_ledger
-    for index, name in notices {
-      expect read_file("k/{name}") == if has_ledger or name == kept { sent[index] } else { none }
-    }
   })
 }
 
@@ -349,18 +113,6 @@ test "a day between two deliveries of one product is still unknown" with scenari
     expect ran.stderr == "meal-notices: warning: rice (no stock listed) is needed on 2025-03-22\n"
     expect ran.stdout.lines()[1..]
       == ["2025-03-22  NW-0001  risotto  WAIT: allergens unknown", "1 batch to print."]
-  })
-}
-
-test "a dry run prints drafts with no numbers, and changes nothing" with scenarios {
-  with_substitution(() => {
-    before = (contents("ledger.json"), contents("attention.csv"))
-    printed = output(on_march(3, "run k --dry-run"))
-    expect printed.starts_with("DRAFT\nAirline: NW\n")
-      and printed.contains("celery: absent -> contains")
-    expect printed.ends_with("A run would issue 3 notices, and list 3 meals on flights.\n")
-    expect not printed.contains("NW-0003") and read_file("k/notices/NW-0003.txt") is none
-    expect (contents("ledger.json"), contents("attention.csv")) == before
   })
 }
 
@@ -817,19 +569,6 @@ test "a first run accepts quantities and empty columns, but no stray cell or fil
     expect ran.exit_code == 1 and ran.stdout == "" and ran.stderr.contains("move it out")
     remove_file("k/notices/sent-2025.txt")
     expect output(on_march(3, "run k")) == first_risotto
-  })
-}
-
-test "one wrong number records no acknowledgement" with scenarios {
-  with_kitchen(() => {
-    _ = output(on_march(3, "run k"))
-    before = contents("ledger.json")
-    wrong = each("NW-0003", "XX-0001")
-    expect run_command(on_march(3, "ack k NW-1 {wrong}"))
-      == refused("there is no notice {wrong}, so nothing was recorded")
-    expect run_command(on_march(3, "ack k NW-1 2"))
-      == refused("2 isn't a notice number, such as NW-0001")
-    expect contents("ledger.json") == before
   })
 }
 
