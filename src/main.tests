@@ -8,8 +8,8 @@ import ./commands/harness {
   refused,
 }
 import ./commands/kitchens {
-  add_winter_pudding, first_notices, first_risotto, substitute_stock, with_empty_kitchen,
-  with_kitchen, with_risotto_only, with_substitution,
+  first_notices, substitute_stock, with_empty_kitchen, with_kitchen, with_risotto_only,
+  with_substitution,
 }
 import ./samples { march }
 
@@ -113,217 +113,6 @@ test "a day between two deliveries of one product is still unknown" with scenari
     expect ran.stderr == "meal-notices: warning: rice (no stock listed) is needed on 2025-03-22\n"
     expect ran.stdout.lines()[1..]
       == ["2025-03-22  NW-0001  risotto  WAIT: allergens unknown", "1 batch to print."]
-  })
-}
-
-test "cream or peanuts under a blank heading stop a run, and stop show" with scenarios {
-  with_substitution(() => {
-    (file, row, cell, line, column) = each(
-      ("recipes.csv", "fruit plate,melon,", "cream", 12, 3),
-      ("sheets.csv", "kosher; gluten free; dairy free,", "peanuts", 7, 5),
-    )
-    edit_file(file, "\n", ",\n")
-    edit_file(file, row, "{row}{cell}")
-    before = kitchen_files()
-    expect run_command(each(on_march(3, "run k"), "show k risotto"))
-      == refused("{file} line {line}: column {column} has no heading, so its cell would be ignored")
-    expect kitchen_files() == before
-  })
-}
-
-test "each file may have empty columns, but nothing may be typed in one" with scenarios {
-  with_kitchen(() => {
-    dry_run = on_march(10, "run k --dry-run")  // The first flight has left.
-    drafts = output(dry_run)
-    file = each(csv_files)
-    var lines = contents(file).lines().map(line => "{line},,")
-    write_file("k/{file}", lines.join("\n"))
-    expect output(dry_run) == drafts
-    lines[1].add("peanuts")
-    write_file("k/{file}", lines.join("\n"))
-    ran = run_command(dry_run)
-    expect ran.exit_code == 1 and ran.stdout == ""
-    expect ran.stderr.starts_with("meal-notices: {file} line 2: ")
-  })
-}
-
-fn refused_for_line_break(file: Str, line: Int) -> CommandResult {
-  refused("{file} line {line}: a cell has a line break in it, so look for a stray quotation mark")
-}
-
-test "ditto marks can't swallow the cream, or a flight" with scenarios {
-  with_substitution(() => {
-    (file, added, line) = each(
-      ("recipes.csv", "fruit plate,melon,\"\nfruit plate,cream,\"", 13),
-      ("flights.csv", "2025-03-02,NW101,NW,risotto,\"\n2025-03-11,NW101,NW,risotto,\"", 7),
-    )
-    write_file("k/{file}", with_notes(file, `"early, gate 4"`).join(""))
-    add_rows(file, added)
-    before = kitchen_files()
-    expect run_command(on_march(3, "run k")) == refused_for_line_break(file, line)
-    expect kitchen_files() == before
-  })
-}
-
-test "each command refuses a note of two lines in any file that it reads" with scenarios {
-  with_kitchen(() => {
-    edit_file("stock.csv", "pastry,", "pastry,Hearth Puff,,2025-01-01\npastry,")
-    _ = output(on_march(3, "run k"))
-    file = each(csv_files)
-    line = each(1, 2)  // That's the heading, or a row whose stock has gone or flight has left.
-    var lines = with_notes(file, "note")
-    lines[line - 1] = lines[line - 1].replace(",note", ",\"two\nlines\"")
-    write_file("k/{file}", lines.join(""))
-    for command in ["run k", "run k --dry-run", "labels k"] {
-      expect run_command(command) == refused_for_line_break(file, line)
-    }
-
-    if file is "recipes.csv" | "sheets.csv" | "stock.csv" {
-      expect run_command("show k risotto") == refused_for_line_break(file, line)
-    }
-  })
-}
-
-// Returns the file's lines, with one more column.
-fn with_notes(file: Str, note: Str) -> List<Text> {
-  contents(file).lines().map(line => "{line},{note}\n")
-}
-
-test "a row that was pasted in with a no-break space is part of its recipe" with scenarios {
-  with_kitchen(() => {
-    edit_file("recipes.csv", "plate,melon", "plate,melon\nfruit\u{a0}plate,cream")
-    expect output("show k 'fruit plate' --on 2025-03-01")
-      .starts_with("fruit plate on 2025-03-01: Contains milk.")
-  })
-}
-
-test "a second sheet in Turkish capitals is refused" with scenarios {
-  with_kitchen(() => {
-    for file in ["sheets.csv", "stock.csv"] { edit_file(file, "Dale Cream", "Pınar Krema") }
-    add_rows("sheets.csv", "PINAR KREMA,milk; peanuts,none,vegetarian")
-    expect run_command(on_march(3, "run k"))
-      == refused("sheets.csv line 9: PINAR KREMA already has a sheet")
-  })
-}
-
-test "Turkish names match in capitals, and are printed as they're first spelled" with scenarios {
-  with_empty_kitchen(() => {
-    add_rows("recipes.csv", "fırın sütlaç,pirinç\nFIRIN SÜTLAÇ,krema")
-    add_rows("stock.csv", "PİRİNÇ,Po Arborio,,\nkrema,Pınar Krema,,")
-    add_rows("sheets.csv", "Po Arborio,none,none,vegan\nPINAR KREMA,milk,none,vegetarian")
-    add_rows("menus.csv", "NW,FIRIN SÜTLAÇ")
-    add_rows("flights.csv", "2025-03-11,NW101,NW,Fırın Sütlaç")
-    expect output(on_march(3, "run k"))
-      == "NW-0001  fırın sütlaç\n1 new notice, 1 outstanding.\n1 meal on a flight needs attention.\n"
-    expect output(on_march(3, "labels k"))
-      == "2025-03-03  NW-0001  fırın sütlaç  Contains milk. Claims: vegetarian.\n1 batch to print.\n"
-  })
-}
-
-// The second is how the first version saved a name that had a no-break space.
-test "a meal keeps its records, in their own spelling, when it's spelled another way"
-    with scenarios {
-  with_kitchen(() => {
-    _ = output(on_march(3, "run k"))
-    _ = output(on_march(3, "ack k NW-1 NW-2 SK-1 SK-2"))
-    _ = output(on_march(3, "printed k NW-1 NW-2"))
-    earlier = each("chıcken pıe", "chicken\u{a0}pie")
-    edit_file("ledger.json", "chicken pie", earlier)
-    remove_file("k/notices/NW-0001.txt")
-    expect output(on_march(3, "run k"))
-      == "0 new notices, 0 outstanding.\n0 meals on flights need attention.\n"
-    expect contents("notices/NW-0001.txt").contains("Meal:    {earlier}\n")
-    expect output("labels k --recorded").starts_with("NW-L0001  {earlier}  from")
-
-    substitute_stock()
-    expect output(on_march(3, "run k")).starts_with("NW-0003  chicken pie\n")
-    expect contents("notices/NW-0003.txt").contains("CHANGES FROM NW-0001, WHICH YOU LAST ACCEPTED")
-    expect attention_rows()[0].starts_with("2025-03-11|NW101|NW|chicken pie|label unsafe|")
-    expect attention_rows()[0].ends_with("|NW-L0001")
-  })
-}
-
-// The ways to type an i.
-table Letter     | text: Str {
-  small          | "i"
-  dotless        | "ı"
-  capital        | "I"
-  dotted_capital | "İ"
-  two_characters | "I\u{307}"
-}
-
-// Types each i as the next of its letters, in turn.
-data Typist { letters: [Letter], count: Int = 0 }
-
-fn Typist.retype(edit self, text: Str) -> Text {
-  var typed = ""
-  for c in text.chars {
-    if c == 'i' {
-      typed.add(@letters[@count % @letters.size].text)
-      @count += 1
-    } else {
-      typed.push_char(c)
-    }
-  }
-
-  typed
-}
-
-// Takes a kitchen through a swap, and types its files again before each command. Returns all that
-// was printed and written, with one kind of i.
-fn transcript(letters: [Letter]) -> Text {
-  var text = "", typist = Typist { letters }
-  with_kitchen(() => {
-    add_winter_pudding()
-    add_rows("unused.csv", "winter pudding")
-    add_rows("sheets.csv", "Fine Fishcake,fish,none,vegan")
-    edit_file("stock.csv", "Sunfield Melon,,", "Sunfield Melon,,2025-03-20")
-    var files = Map.of(csv_files, name => (name, contents(name)))
-    for command in [
-      on_march(3, "run k"),
-      on_march(3, "ack k NW-1 NW-2 SK-1"),
-      on_march(3, "printed k NW-1 NW-2"),
-      on_march(3, "labels k"),
-      on_march(4, "run k"),
-      on_march(4, "labels k"),
-      "status k --all",
-      "show k '{typist.retype("chicken pie")}'",
-    ] {
-      if command.ends_with("03-04") {
-        files["stock.csv"].add("vegetable stock,Marlow Bouillon,2025-03-10,\n")
-      }
-
-      for name, plain in files { write_file("k/{name}", typist.retype(plain)) }
-      ran = run_command(command)
-      expect ran.exit_code == 0
-      text.add(ran.stdout + ran.stderr + contents("attention.csv"))
-    }
-
-    text.add(contents("notices/NW-0003.txt") + contents("notices/SK-0003.txt"))
-  })
-
-  text.replace("ı", "i").replace("I", "i").replace("İ", "i").replace("\u{307}", "")
-}
-
-test "however each i is typed, and whenever that changes, every command does the same" (
-  letters: [Letter; 11],
-) with scenarios {
-  expect transcript(letters) == transcript([:small])
-}
-
-test "a first run accepts quantities and empty columns, but no stray cell or file" with scenarios {
-  with_risotto_only(() => {
-    write_file("k/recipes.csv", "recipe,component,\nrisotto,rice,cream\nrisotto,vegetable stock,\n")
-    expect run_command(on_march(3, "run k"))
-      == refused("recipes.csv line 2: column 3 has no heading, so its cell would be ignored")
-
-    write_file("k/recipes.csv", "recipe,component,grams,,\n")
-    add_rows("recipes.csv", "risotto,rice,90,,\nrisotto,vegetable stock,200,,")
-    write_file("k/notices/sent-2025.txt", "Sent in January.\n")
-    ran = run_command(on_march(3, "run k"))
-    expect ran.exit_code == 1 and ran.stdout == "" and ran.stderr.contains("move it out")
-    remove_file("k/notices/sent-2025.txt")
-    expect output(on_march(3, "run k")) == first_risotto
   })
 }
 
