@@ -2,7 +2,7 @@ import ./meal { Ingredient, Meal }
 import ./samples { SmallStock, march, product, small_soup, soup, soup_with }
 import ./schedule { Schedule }
 
-fn notice_of(meal: Meal) -> Notice {
+pub fn notice_of(meal: Meal) -> Notice {
   Notice {
     number: 1,
     issued: march(1),
@@ -11,6 +11,11 @@ fn notice_of(meal: Meal) -> Notice {
     baseline: none,
     replaces: none,
   }
+}
+
+// What `compare` should find for this day, worked out with no deliveries joined.
+pub fn findings_of_day(day: Date, earlier: Notice, later: Notice) -> List<Finding> {
+  findings_on(day, earlier, later)
 }
 
 // Returns each span's first day, with the products that it blames.
@@ -54,21 +59,4 @@ test "each day's changes are reported once, with a cause" (
     expect reported.size == expected.size and expected.all(change => reported.has(change))
     expect findings.all(finding => not finding.causes.is_empty())
   }
-}
-
-test "an older notice's deliveries change no span, and no order of causes" (
-  earlier: List<SmallStock>,
-  later: List<SmallStock>,
-) {
-  (before, after) = (notice_of(small_soup(earlier)), notice_of(small_soup(later)))
-  spans = compare(before, after)
-  for day in march(1).through(march(9)) {
-    span = spans.first_where(span => span.first_day <= day <= (span.last_day else day))
-    expect (span?.findings else []) == findings_on(day, before, after)
-  }
-}
-
-test "an older notice's weekly deliveries aren't changeovers" {
-  weekly = soup([1, 8, 15, 22].map(day => product("Old", [], day, day + 7))[..])
-  expect deliveries.with_fewer_changeovers(weekly).next_changeover(march(1)) == march(29)
 }

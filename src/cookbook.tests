@@ -41,18 +41,6 @@ test "a cycle is found, and doesn't hang the tracing" {
   expect cookbook_of([("pie", "pie")]).cycle() == ["pie"]
 }
 
-test "joined deliveries keep the place of their first row" {
-  var cookbook = cookbook_of([])
-  cookbook.stocks["broth"] = [
-    product("Z", [], 8, 15),
-    product("A", [], 1, 9),
-    product("Z", [], 20),
-    product("Z", [], 1, 8),
-  ]
-  expect cookbook.left_on(march(1)).stocks["broth"]
-    == [product("Z", [], 1, 15), product("A", [], 1, 9), product("Z", [], 20)]
-}
-
 type Recipe = Int where 0 <= it <= 4
 
 // Returns every route from the last of these steps down to a recipe.

@@ -3,7 +3,7 @@ import ./samples { march }
 import ./unused
 import ./wording
 
-fn cookbook_of(
+pub fn cookbook_of(
   recipes: Str = "soup,broth",
   sheets: Str = "B1,soya,none,",
   stock: Str = "broth,B1,,",
@@ -136,41 +136,6 @@ test "stock is in use on its first and last days" {
   soup = cookbook_of(stock: "broth,B1,2025-03-05,2025-03-05").meal("soup")
   expect soup.declaration_on(march(5)).contains == [:soya]
   expect not soup.declaration_on(march(each(4, 6))).is_complete
-}
-
-type Day = Int where 2 <= it <= 12
-type Brand = b1 | b2 | unsheeted
-data Delivery { brand: Brand, is_in_capitals: Bool, first: Day?, extra_days: Extra? }
-type Extra = Int where 0 <= it <= 3
-
-fn Delivery.last(self) -> Int? { @extra_days.map(days => (@first else 1) + days) }
-
-test "a run has one stock for each unbroken stretch of a product, on just its days" (
-  deliveries: List<Delivery>,
-  today: Day,
-) {
-  lines = deliveries.map(row => {
-    brand: Text = if row.is_in_capitals { row.brand.name.upper_ascii() } else { row.brand.name }
-    days = [row.first, row.last()].map(day => day.map(number => "{march(number)}") else "")
-    "broth,{brand},{days.join(",")}"
-  })
-
-  whole = cookbook_of(sheets: "B1,soya,none,\nB2,soya,none,", stock: lines.join("\n"))
-  left = whole.left_on(march(today)).stocks.get("broth") else []
-  for brand in Brand.all {
-    stocks = left.filter(stock => stock.product.lower_ascii() == brand.name)
-    var stretches = 0, was_used = false
-    for day in today..=20 {
-      is_used = deliveries.any(
-        row => row.brand == brand and (row.first else day) <= day <= (row.last() else day)
-      )
-      expect stocks.any(stock => stock.is_used_on(march(day))) == is_used
-      if is_used and not was_used { stretches += 1 }
-      was_used = is_used
-    }
-
-    expect stocks.size == stretches
-  }
 }
 
 test "a product with no row has no sheet" {
