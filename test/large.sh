@@ -2,38 +2,24 @@
 # Runs each command of the built program, $PROGRAM, on a large kitchen: 20 airlines, 500 meals of
 # about 40 ingredients, 100,000 meals on flights, and a recipe that nests 20,000 deep.
 set -e
+. "$(dirname "$0")/large_kitchen.sh"
 
-mkdir k
+make_large_kitchen k
+awk 'BEGIN { for (i = 0; i < 3000; i++) print "item " i ",product " i ",," }' >> k/stock.csv
 awk 'BEGIN {
-  recipes = "k/recipes.csv"; sheets = "k/sheets.csv"; stock = "k/stock.csv"
-  menus = "k/menus.csv"; flights = "k/flights.csv"
-  print "recipe,component" > recipes
-  print "product,contains,may_contain,suitable_for" > sheets
-  print "ingredient,product,first_day,last_day" > stock
-  print "airline,meal" > menus
-  print "date,flight,airline,meal" > flights
-
-  for (i = 0; i < 3000; i++) {
-    print "product " i ",none,none,vegan;halal" > sheets
-    print "item " i ",product " i ",," > stock
-    print "sauce " int(i / 10) ",item " i > recipes
-  }
-  for (i = 0; i < 300; i++) print "sauce " i ",item 0" > recipes
-  for (i = 0; i < 2000; i++) {
-    print "meal " int(i / 4) ",sauce " i % 300 > recipes
-    print "A" int(i / 100) ",meal " i % 500 > menus
-  }
   for (i = 0; i < 100000; i++) {
-    printf "2025-03-%02d,F%d,A%d,meal %d\n", 1 + int(i / 4000), i, int(i % 2000 / 100), i % 500 > flights
+    printf "2025-03-%02d,F%d,A%d,meal %d\n", 1 + int(i / 4000), i, int(i % 2000 / 100), i % 500
   }
+}' >> k/flights.csv
 
-  # Each level reaches the next in two ways, so the routes to the bottom double each time.
+# Each level reaches the next in two ways, so the routes to the bottom double each time.
+awk 'BEGIN {
   for (i = 0; i < 20000; i++) {
-    print "level " i ",level " i + 1 "\nlevel " i ",side " i "\nside " i ",level " i + 1 > recipes
+    print "level " i ",level " i + 1 "\nlevel " i ",side " i "\nside " i ",level " i + 1
   }
-  print "level 20000,item 0" > recipes
-  print "DEEP,level 0" > menus
-}'
+  print "level 20000,item 0"
+}' >> k/recipes.csv
+echo 'DEEP,level 0' >> k/menus.csv
 
 "$PROGRAM" run k --today 2025-03-01 > out
 grep -qx '2,001 new notices, 2,001 outstanding.' out
