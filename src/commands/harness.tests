@@ -24,6 +24,8 @@ pub fn edit_file(name: Str, before: Str, after: Str) {
 
 pub fn add_rows(name: Str, added: Str) { write_file("k/{name}", "{contents(name)}{added}\n") }
 
+pub fn replace_rows(name: Str, rows: Str) { write_file("k/{name}", "{headings[name]}\n{rows}\n") }
+
 pub fn kitchen_files() -> Map<Text, List<u8>> { main_host().edit_disk(disk => copy disk.files) }
 
 pub fn attention_rows() -> List<Text> {

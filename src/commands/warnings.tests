@@ -1,7 +1,7 @@
 // Warnings of claims that a sheet rules out, and of missing sheets and stock.
 import server/scenarios { run_command, write_file }
 import ./harness { add_rows, attention_rows, contents, edit_file, on_march }
-import ./kitchens { with_kitchen }
+import ./kitchens { with_empty_kitchen, with_kitchen }
 
 test "a run warns of contradictory sheets and what's missing" with scenarios {
   with_kitchen(() => {
@@ -71,6 +71,27 @@ test "a missing sheet doesn't hide the warning about the next product's" with sc
     expect run_command(on_march(3, "run k")).stderr.replace("meal-notices: warning: ", "") == """
       sheets.csv: the allergens of Po Arborio rule out vegan
       rice (Market Rice, no sheet) is needed on 2025-03-03
+
+      """
+  })
+}
+
+test "warnings come by kind, in a fixed order, and spell each name as its file does"
+    with scenarios {
+  with_empty_kitchen(() => {
+    add_rows("recipes.csv", "pilav,Pirinç\npilav,sos\nsos,Kıyma\nçorba,Şalgam\nçorba,sos")
+    add_rows("sheets.csv", "PINAR,eggs,none,vegan\nKIRMIZI,none,none,\nAYDIN,fish,none,vegan")
+    add_rows("stock.csv", "Sarımsak,Aydın,,2025-03-01\nKIYMA,AYDIN,,2025-03-09")
+    add_rows("stock.csv", "PİRİNÇ,Pınar,,2025-03-19\nkıyma,pinar,,2025-03-09")
+    add_rows("menus.csv", "NW,çorba\nNW,pilav\nSK,çorba")
+    expect run_command(on_march(3, "run k")).stderr.replace("meal-notices: warning: ", "") == """
+      stock.csv: no meal on a menu uses sarımsak
+      sheets.csv: no stock uses KIRMIZI
+      sheets.csv: the allergens of Aydın rule out vegan
+      sheets.csv: the allergens of Pınar rule out vegan
+      şalgam (no stock listed) is needed on 2025-03-03
+      kıyma (no stock listed) is needed on 2025-03-10
+      pirinç (no stock listed) is needed on 2025-03-20
 
       """
   })
