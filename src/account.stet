@@ -4,6 +4,7 @@ import json { Json }
 import time { Date }
 import ./batch { Batch }
 import ./meal { Meal }
+import ./names { NameKey }
 import ./schedule { Schedule, agree }
 
 // A notice declares one meal in full, so accepting it doesn't depend on any other notice.
@@ -73,7 +74,7 @@ pub fn Account.is_outstanding(self, number: Int) -> Bool {
   1 <= number <= @notices.size and not @acknowledgements.has(number)
 }
 
-pub fn Account.latest(self, meal: Str) -> read Notice? {
+pub fn Account.latest(self, meal: NameKey) -> read Notice? {
   claim if result is some(found) { @notices.has(found) and found.meal.name.key == meal }
   claim every notice in @notices {
     if notice.meal.name.key == meal { result is some(found) and notice.number <= found.number }
@@ -83,7 +84,7 @@ pub fn Account.latest(self, meal: Str) -> read Notice? {
 }
 
 // Returns the newest acknowledged notice, so a late reply to an older one turns nothing back.
-pub fn Account.accepted(self, meal: Str) -> read Notice? {
+pub fn Account.accepted(self, meal: NameKey) -> read Notice? {
   claim if result is some(found) {
     @notices.has(found) and found.meal.name.key == meal and @acknowledgements.has(found.number)
   }
@@ -103,7 +104,7 @@ pub fn Account.accepted(self, meal: Str) -> read Notice? {
 
 // The airline's latest notice is still true. And either what it accepted is true too, or that
 // latest notice is outstanding, and was compared with what it accepted.
-pub spec fn is_informed(account: Account, meal: Str, current: Schedule, today: Date) -> Bool {
+pub spec fn is_informed(account: Account, meal: NameKey, current: Schedule, today: Date) -> Bool {
   opaque
   latest = account.latest(meal) else return false
   if not agree(latest.schedule, current, today) { return false }
@@ -113,7 +114,7 @@ pub spec fn is_informed(account: Account, meal: Str, current: Schedule, today: D
       and (latest.baseline == accepted.number or latest.replaces == accepted.number))
 }
 
-pub fn Account.needs_notice(self, meal: Str, current: Schedule, today: Date) -> Bool {
+pub fn Account.needs_notice(self, meal: NameKey, current: Schedule, today: Date) -> Bool {
   claim result == not is_informed(self, meal, current, today)
 
   latest = @latest(meal) else return true
@@ -165,7 +166,7 @@ pub proof fn other_meals_stand(
   meal: Meal,
   current: Schedule,
   today: Date,
-  other: Text,
+  other: NameKey,
 ) {
   require only_adds(before, after, meal, current, today), other != meal.name.key
   claim after.latest(other) == before.latest(other)
@@ -188,7 +189,7 @@ pub fn Account.notify(edit self, meal: Meal, current: Schedule, today: Date) {
   }
 
   // The airline's other meals stand as they did.
-  claim every other: Text {
+  claim every other: NameKey {
     other == meal.name.key
       or (@latest(other) == (old self).latest(other)
         and @accepted(other) == (old self).accepted(other))
@@ -233,7 +234,7 @@ pub fn Account.acknowledge(edit self, number: Int, acknowledgement: Acknowledgem
   :recorded
 }
 
-pub fn Account.batches_of(self, meal: Str) -> List<Batch> {
+pub fn Account.batches_of(self, meal: NameKey) -> List<Batch> {
   claim every batch: Batch {
     result.has(batch) == (@batches.has(batch) and batch.meal.key == meal)
   }

@@ -1,7 +1,7 @@
 import json
 import ./batch { in_use }
 import ./food { Allergen }
-import ./samples { accept, march, notify, product, soup, soup_with }
+import ./samples { accept, key, march, notify, product, soup, soup_with }
 
 // An airline that accepted a soup with soya in notice 1, and was then told of these changes.
 fn told_of(changes: [Allergen]) -> Account {
@@ -36,7 +36,7 @@ test "an acknowledgement settles neither a later notice nor an earlier one" {
   accept(edit airline, 3)
   expect airline.outstanding_numbers() == [2, 4]
   accept(edit airline, 2)
-  expect airline.accepted("soup")?.number == 3
+  expect airline.accepted(key("soup"))?.number == 3
 }
 
 test "a change that's taken back gets its own notice, and both stay outstanding" {
@@ -92,10 +92,10 @@ test "a batch needs a notice whose allergens are known on its first day" {
 test "the batch with the latest first day is in use, and in a tie, the one recorded last" {
   var airline = told_of([])
   for day in [6, 2, 4, 2] { _ = airline.record_batch(1, march(day)) }
-  batches = airline.batches_of("soup")
+  batches = airline.batches_of(key("soup"))
   expect [1, 2, 3, 4, 5, 6, 31].map(day => in_use(batches, march(day))?.number)
     == [none, 4, 4, 3, 3, 1, 1]
-  expect airline.batches_of("pie").is_empty()
+  expect airline.batches_of(key("pie")).is_empty()
 }
 
 test "a saved batch that doesn't fit its number or its notice is refused" {

@@ -9,6 +9,7 @@ import ./changes { Change }
 import ./food { Allergen, Declaration, Diet }
 import ./kitchen { Flight }
 import ./meal { Meal, Source }
+import ./names { NameKey }
 import ./schedule { Schedule }
 import ./wording
 
@@ -132,7 +133,7 @@ pub fn review(flights: [Flight], account: Account, meal: Meal, current: Schedule
 
 // The meal is approved, and if the airline has any batch, the one in use says just what the meal
 // is.
-pub spec fn is_cleared(day: Date, current: Schedule, account: Account, meal: Str) -> Bool {
+pub spec fn is_cleared(day: Date, current: Schedule, account: Account, meal: NameKey) -> Bool {
   opaque
   is_approved(day, current, account, meal)
     and (account.batches.is_empty()
@@ -141,7 +142,7 @@ pub spec fn is_cleared(day: Date, current: Schedule, account: Account, meal: Str
 
 // The meal is fully known that day and is what the airline accepted, and no later notice has told
 // the airline otherwise.
-spec fn is_approved(day: Date, current: Schedule, account: Account, meal: Str) -> Bool {
+spec fn is_approved(day: Date, current: Schedule, account: Account, meal: NameKey) -> Bool {
   actual = current.on(day) else return false
   accepted = account.accepted(meal) else return false
   actual.is_complete and accepted.schedule.on(day) == actual and every notice in account.notices {
@@ -153,7 +154,7 @@ spec fn is_approved(day: Date, current: Schedule, account: Account, meal: Str) -
 
 // Whether a listed flight has the correct label, the right concern, the batch that's in use and the
 // notice that's awaited.
-pub spec fn is_accurate(entry: Entry, current: Schedule, account: Account, meal: Str) -> Bool {
+pub spec fn is_accurate(entry: Entry, current: Schedule, account: Account, meal: NameKey) -> Bool {
   opaque
   day = entry.flight.date
   latest = account.latest(meal)?.number
@@ -204,7 +205,7 @@ pub proof fn other_meals_stand(
   meal: Meal,
   current: Schedule,
   today: Date,
-  other: Text,
+  other: NameKey,
   schedule: Schedule,
 ) {
   require only_adds(before, after, meal, current, today), other != meal.name.key
@@ -234,7 +235,7 @@ pub fn to_csv(entries: [Entry]) -> Text {
       "{flight.date}",
       flight.number,
       flight.airline,
-      flight.meal.spelling,
+      Text(flight.meal.spelling),
       entry.concern.words,
       awaited else "",
       details.join("; "),

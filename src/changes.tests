@@ -1,4 +1,5 @@
 import ./meal { Ingredient, Meal }
+import ./names { Spelling }
 import ./samples { SmallStock, march, product, small_soup, soup, soup_with }
 import ./schedule { Schedule }
 
@@ -19,7 +20,7 @@ pub fn findings_of_day(day: Date, earlier: Notice, later: Notice) -> List<Findin
 }
 
 // Returns each span's first day, with the products that it blames.
-fn blamed(before: Meal, after: Meal) -> List<(Int, List<Text>)> {
+fn blamed(before: Meal, after: Meal) -> List<(Int, List<Spelling>)> {
   compare(notice_of(before), notice_of(after)).map(span => {
     causes = span.findings.flat_map(finding => finding.causes)
     (Int(span.first_day.day), causes.filter_map(cause => cause.product))

@@ -6,40 +6,37 @@ import time { Date }
 import ./deliveries { are_left_on }
 import ./food { Declaration, Sheet, is_kosher_shellfish }
 import ./meal { Ingredient, Meal, Stock, describes }
-import ./names { Name }
+import ./names { Name, NameKey, Spellings }
 
 // A row of sheets.csv, as it was typed.
 pub data FiledSheet {
-  product: Text,
+  product: Name,
   stated: Sheet,
   // Whether any row of stock.csv has the product, even one that has gone.
   is_stocked: Bool = false,
 }
 
-// Every name here is a key, and so is each that the methods take.
 pub data Cookbook {
-  recipes: Map<Text, List<Text>>,  // Each recipe's components, which may be recipes themselves.
-  stocks: Map<Text, List<Stock>>,  // The products for each bought ingredient.
-  sheets: Map<Text, FiledSheet> = Map(),  // By product. Only warnings use these.
-  spellings: Map<Text, Text> = Map(),  // How each recipe and ingredient was first spelled.
+  recipes: Map<NameKey, List<NameKey>>,      // Each recipe's components, which may be recipes too.
+  stocks: Map<NameKey, List<Stock>>,         // The products for each bought ingredient.
+  sheets: Map<NameKey, FiledSheet> = Map(),  // By product. Only warnings use these.
+  spellings: Spellings = Spellings(),        // Of the recipes and the ingredients.
 }
 
-pub fn Cookbook.has(self, name: Str) -> Bool { @recipes.has(name) or @stocks.has(name) }
+pub fn Cookbook.has(self, key: NameKey) -> Bool { @recipes.has(key) or @stocks.has(key) }
 
-pub fn Cookbook.spelling(self, key: Str) -> Text { @spellings.get(key) else key }
+pub fn Cookbook.name(self, key: NameKey) -> Name { @spellings.name(key) }
 
-pub fn Cookbook.name(self, key: Str) -> Name { Name { spelling: @spelling(key), key } }
+fn Cookbook.components_of(self, key: NameKey) -> List<NameKey> { @recipes.get(key) else [] }
 
-fn Cookbook.components_of(self, name: Str) -> List<Text> { @recipes.get(name) else [] }
-
-fn Cookbook.stocks_of(self, name: Str) -> List<Stock> { @stocks.get(name) else [] }
+fn Cookbook.stocks_of(self, key: NameKey) -> List<Stock> { @stocks.get(key) else [] }
 
 // Whether `left` has the same recipes, just the same products in use on each day from today onward,
 // and no stock that has gone.
 pub spec fn is_left_on(today: Date, left: Cookbook, whole: Cookbook) -> Bool {
-  identical(left.recipes, whole.recipes) and every name: Text {
-    left.has(name) == whole.has(name)
-      and are_left_on(today, left.stocks_of(name), whole.stocks_of(name))
+  identical(left.recipes, whole.recipes) and every key: NameKey {
+    left.has(key) == whole.has(key)
+      and are_left_on(today, left.stocks_of(key), whole.stocks_of(key))
   }
 }
 
@@ -55,14 +52,14 @@ pub fn Cookbook.left_on(take self, today: Date) -> Cookbook {
 }
 
 // Whether the chain starts at the meal, and each later name is a component of the one before it.
-spec fn is_chain(cookbook: Cookbook, meal: Text, chain: [Text]) -> Bool {
+spec fn is_chain(cookbook: Cookbook, meal: NameKey, chain: [NameKey]) -> Bool {
   chain.size > 0 and chain[0] == meal and every i in 1..chain.size {
     cookbook.recipes.get(chain[i - 1]) is some(components) and components.has(chain[i])
   }
 }
 
 // Returns the meal and all that's in it, nearest first.
-pub fn Cookbook.parts_of(self, meal: Text) -> List<Text> {
+pub fn Cookbook.parts_of(self, meal: NameKey) -> List<NameKey> {
   claim result.has(meal)
   claim is_closed(self, result)
   claim every part in result { is_in(part, self, meal) }
@@ -71,18 +68,18 @@ pub fn Cookbook.parts_of(self, meal: Text) -> List<Text> {
 }
 
 // Returns the meals and all that's in them, nearest first.
-pub fn Cookbook.parts_of_any(self, meals: [Text]) -> Set<Text> {
+pub fn Cookbook.parts_of_any(self, meals: [NameKey]) -> Set<NameKey> {
   claim is_closed(self, result.keys())
-  claim every part: Text {
+  claim every part: NameKey {
     result.has(part) == any meal in meals { is_in(part, self, meal) }
   }
 
-  parts = graph.reachable(meals, name => @components_of(name))
+  parts = graph.reachable(meals, key => @components_of(key))
   proof search_stays_in_meals(self, meals, parts.keys(), parts.size)
   parts
 }
 
-spec fn is_closed(cookbook: Cookbook, parts: [Text]) -> Bool {
+spec fn is_closed(cookbook: Cookbook, parts: [NameKey]) -> Bool {
   every part in parts {
     if cookbook.recipes.get(part) is some(components) {
       every component in components { parts.has(component) }
@@ -91,9 +88,9 @@ spec fn is_closed(cookbook: Cookbook, parts: [Text]) -> Bool {
 }
 
 // Whether there's no way to list the meal and all that's in it without this part.
-pub spec fn is_in(part: Text, cookbook: Cookbook, meal: Text) -> Bool {
+pub spec fn is_in(part: NameKey, cookbook: Cookbook, meal: NameKey) -> Bool {
   opaque
-  every parts: List<Text> {
+  every parts: List<NameKey> {
     if parts.has(meal) and is_closed(cookbook, parts) { parts.has(part) }
   }
 }
@@ -102,14 +99,14 @@ pub spec fn is_in(part: Text, cookbook: Cookbook, meal: Text) -> Bool {
 // is.
 pub spec fn is_traced(meal: Meal, cookbook: Cookbook) -> Bool {
   opaque
-  every chain: List<Text> {
+  every chain: List<NameKey> {
     if is_chain(cookbook, meal.name.key, chain)
         and not cookbook.recipes.has(chain[chain.size - 1]) {
       any ingredient in meal.ingredients { stands_for(ingredient, chain[chain.size - 1], cookbook) }
     }
   }
     and every ingredient in meal.ingredients {
-      any part: Text {
+      any part: NameKey {
         stands_for(ingredient, part, cookbook)
           and is_in(part, cookbook, meal.name.key)
           and not cookbook.recipes.has(part)
@@ -117,33 +114,33 @@ pub spec fn is_traced(meal: Meal, cookbook: Cookbook) -> Bool {
     }
 }
 
-spec fn stands_for(ingredient: Ingredient, part: Text, cookbook: Cookbook) -> Bool {
-  ingredient.name == cookbook.spelling(part)
+spec fn stands_for(ingredient: Ingredient, part: NameKey, cookbook: Cookbook) -> Bool {
+  ingredient.name == cookbook.name(part).spelling
     and ingredient.stocks == (cookbook.stocks.get(part) else [])
 }
 
 // A component that has neither a recipe nor stock stays in the meal, as an unknown ingredient.
-pub fn Cookbook.meal(self, name: Text) -> Meal {
-  claim result.name.key == name and is_traced(result, self)
+pub fn Cookbook.meal(self, key: NameKey) -> Meal {
+  claim result.name.key == key and is_traced(result, self)
 
-  parts = @parts_of(name)
-  prove every chain: List<Text> {
-    if is_chain(self, name, chain) { parts.has(chain[chain.size - 1]) }
+  parts = @parts_of(key)
+  prove every chain: List<NameKey> {
+    if is_chain(self, key, chain) { parts.has(chain[chain.size - 1]) }
   }
 
   users = @users_among(parts)
   bought = parts.filter(part => not @recipes.has(part))
   Meal {
-    name: @name(name),
+    name: @name(key),
     ingredients: bought.map(part => Ingredient {
-      name: @spelling(part),
+      name: @name(part).spelling,
       routes: @routes_to(part, users),
       stocks: @stocks_of(part),
     }),
   }
 }
 
-pub spec fn has_no_kosher_shellfish(stocks: Map<Text, List<Stock>>) -> Bool {
+pub spec fn has_no_kosher_shellfish(stocks: Map<NameKey, List<Stock>>) -> Bool {
   every _, listed in stocks {
     every stock in listed {
       if stock.sheet is some(sheet) { not is_kosher_shellfish(sheet.contains, sheet.suitable_for) }
@@ -164,8 +161,8 @@ pub proof fn shellfish_is_never_kosher(
 }
 
 // Returns the recipes that directly use each part, in the order of `parts`.
-fn Cookbook.users_among(self, parts: [Text]) -> Map<Text, List<Text>> {
-  var users = Map<Text, List<Text>>()
+fn Cookbook.users_among(self, parts: [NameKey]) -> Map<NameKey, List<NameKey>> {
+  var users = Map<NameKey, List<NameKey>>()
   for part in parts {
     for component in @components_of(part) { users.get_or_insert(component, []).push(part) }
   }
@@ -177,18 +174,18 @@ fn Cookbook.users_among(self, parts: [Text]) -> Map<Text, List<Text>> {
 
 // Returns one shortest route from the meal to each recipe that uses the ingredient. There can be
 // exponentially many routes in all.
-fn Cookbook.routes_to(self, ingredient: Str, users: Map<Text, List<Text>>) -> List<Text> {
+fn Cookbook.routes_to(self, ingredient: NameKey, users: Map<NameKey, List<NameKey>>) -> List<Text> {
   recipes = users.get(ingredient) else return []
   recipes.map(recipe => {
-    var steps: List<Text> = [recipe]
+    var steps: List<NameKey> = [recipe]
     while users.get(steps[steps.size - 1]) is some(outer) { steps.push(outer[0]) }
-    steps.reversed().map(step => @spelling(step)).join(" > ")
+    steps.reversed().map(step => Text(@name(step).spelling)).join(" > ")
   })
 }
 
 // Returns recipes that each contain the next, where the last contains the first, if there are any.
-pub fn Cookbook.cycle(self) -> List<Text>? {
-  var edges = List<(Text, Text)>()
+pub fn Cookbook.cycle(self) -> List<NameKey>? {
+  var edges = List<(NameKey, NameKey)>()
   for recipe, components in @recipes {
     for component in components {
       if @recipes.has(component) { edges.push((recipe, component)) }

@@ -1,9 +1,12 @@
-import ./samples { march, product }
+import ./samples { key, march, product }
 
 fn cookbook_of(rows: [(Text, Text)]) -> Cookbook {
   var cookbook = Cookbook { recipes: Map(), stocks: Map() }
-  for (recipe, component) in rows { cookbook.recipes.get_or_insert(recipe, []).push(component) }
-  cookbook.stocks["broth"] = [product("B1", [:celery])]
+  for (recipe, component) in rows {
+    cookbook.recipes.get_or_insert(key(recipe), []).push(key(component))
+  }
+
+  cookbook.stocks[key("broth")] = [product("B1", [:celery])]
   cookbook
 }
 
@@ -15,7 +18,7 @@ test "an ingredient is traced through each sauce that uses it" {
     ("veloute", "broth"),
     ("gravy", "broth"),
   ])
-  expect cookbook.meal("pie").ingredients == [
+  expect cookbook.meal(key("pie")).ingredients == [
     Ingredient {
       name: "broth",
       routes: ["pie > gravy", "pie > filling > veloute"],
@@ -26,19 +29,20 @@ test "an ingredient is traced through each sauce that uses it" {
 }
 
 test "a misspelled component makes the meal unknown" {
-  declared = cookbook_of([("pie", "broth"), ("pie", "gravey")]).meal("pie").declaration_on(march(1))
+  declared =
+    cookbook_of([("pie", "broth"), ("pie", "gravey")]).meal(key("pie")).declaration_on(march(1))
   expect declared.contains == [:celery] and not declared.is_complete
 }
 
 test "a meal that's bought whole is its own ingredient" {
-  expect cookbook_of([]).meal("broth").declaration_on(march(1)).contains == [:celery]
+  expect cookbook_of([]).meal(key("broth")).declaration_on(march(1)).contains == [:celery]
 }
 
 test "a cycle is found, and doesn't hang the tracing" {
   cookbook = cookbook_of([("pie", "gravy"), ("gravy", "pie"), ("gravy", "broth")])
-  expect cookbook.cycle()?.sorted() == ["gravy", "pie"]
-  expect cookbook.meal("pie").ingredients[0].routes == ["pie > gravy"]
-  expect cookbook_of([("pie", "pie")]).cycle() == ["pie"]
+  expect cookbook.cycle()?.sorted() == [key("gravy"), key("pie")]
+  expect cookbook.meal(key("pie")).ingredients[0].routes == ["pie > gravy"]
+  expect cookbook_of([("pie", "pie")]).cycle() == [key("pie")]
 }
 
 type Recipe = Int where 0 <= it <= 4
@@ -47,8 +51,10 @@ type Recipe = Int where 0 <= it <= 4
 fn all_routes(cookbook: Cookbook, steps: List<Text>, recipe: Text) -> List<List<Text>> {
   last = steps[steps.size - 1]
   if last == recipe { return [steps] }
-  components = cookbook.recipes.get(last) else return []
-  components.flat_map(component => all_routes(cookbook, steps + [component], recipe))
+  components = cookbook.recipes.get(key(last)) else return []
+  components.flat_map(
+    component => all_routes(cookbook, steps + ["{cookbook.name(component)}"], recipe)
+  )
 }
 
 test "each recipe that uses an ingredient is named once, by a shortest route" (
@@ -64,7 +70,7 @@ test "each recipe that uses an ingredient is named once, by a shortest route" (
 
   for user in users { rows.push_unique(("r{user}", "broth")) }
   cookbook = cookbook_of(rows)
-  broth = cookbook.meal("r0").ingredients.filter(ingredient => ingredient.name == "broth")
+  broth = cookbook.meal(key("r0")).ingredients.filter(ingredient => ingredient.name == "broth")
   named = broth.flat_map(ingredient => ingredient.routes)
   var count = 0
   for user in Set.of(users) {

@@ -4,11 +4,12 @@ import ./food { Sheet }
 import ./meal {
   Ingredient, Meal, Stock, are_in_use_too, covers, has_same_stocks, is_before, is_in_use, provides,
 }
+import ./names { Spelling }
 
 // Whether just the same products are in use on each day from today onward, and no stock has gone.
 pub spec fn are_left_on(today: Date, left: [Stock], rows: [Stock]) -> Bool {
   every day: Date {
-    every product: Text {
+    every product: Spelling {
       every sheet: Sheet? {
         if today <= day {
           is_in_use(left, product, sheet, day) == is_in_use(rows, product, sheet, day)
@@ -29,7 +30,7 @@ pub fn left_on(today: Date, rows: [Stock]) -> List<Stock> {
   var pieces = numbered(rows)
   pieces.retain(piece => not (piece.stock.gone_on is some(gone) and gone <= today))
   pieces.sort_by(
-    piece => (piece.stock.product[..], piece.stock.first_day?.day_number() else Int.min_value())
+    piece => (Str(piece.stock.product), piece.stock.first_day?.day_number() else Int.min_value())
   )
   var stretches = joined(pieces)
   stretches.sort_by(stretch => stretch.first_row)
@@ -90,14 +91,14 @@ fn numbered(rows: [Stock]) -> List<Stretch> {
   List.filled_by(rows.size, index => Stretch { first_row: index, stock: rows[index] })
 }
 
-spec fn has_use(stretches: [Stretch], product: Text, sheet: Sheet?, day: Date) -> Bool {
+spec fn has_use(stretches: [Stretch], product: Spelling, sheet: Sheet?, day: Date) -> Bool {
   any stretch in stretches { provides(stretch.stock, product, sheet, day) }
 }
 
 // Joins each piece to the one before it, if it carries that on.
 fn joined(pieces: [Stretch]) -> List<Stretch> {
   claim every day: Date {
-    every product: Text {
+    every product: Spelling {
       every sheet: Sheet? {
         has_use(result, product, sheet, day) == has_use(pieces, product, sheet, day)
       }
@@ -113,7 +114,7 @@ fn joined(pieces: [Stretch]) -> List<Stretch> {
   var stretches = List<Stretch>()
   for index, piece in pieces {
     invariant every day: Date {
-      every product: Text {
+      every product: Spelling {
         every sheet: Sheet? {
           has_use(stretches, product, sheet, day) == has_use(pieces[..index], product, sheet, day)
         }

@@ -5,17 +5,17 @@ import ./commands/kitchens {
   first_notices, substitute_stock, with_kitchen, with_risotto_only, with_substitution,
 }
 import ./kitchen { cookbook_of }
-import ./samples { SmallStock, march, product, small_soup, soup }
+import ./samples { SmallStock, key, march, product, small_soup, soup }
 
 test "joined deliveries keep the place of their first row" {
   var cookbook = cookbook_of()
-  cookbook.stocks["broth"] = [
+  cookbook.stocks[key("broth")] = [
     product("Z", [], 8, 15),
     product("A", [], 1, 9),
     product("Z", [], 20),
     product("Z", [], 1, 8),
   ]
-  expect cookbook.left_on(march(1)).stocks["broth"]
+  expect cookbook.left_on(march(1)).stocks[key("broth")]
     == [product("Z", [], 1, 15), product("A", [], 1, 9), product("Z", [], 20)]
 }
 
@@ -37,9 +37,9 @@ test "a run has one stock for each unbroken stretch of a product, on just its da
   })
 
   whole = cookbook_of(sheets: "B1,soya,none,\nB2,soya,none,", stock: lines.join("\n"))
-  left = whole.left_on(march(today)).stocks.get("broth") else []
+  left = whole.left_on(march(today)).stocks.get(key("broth")) else []
   for brand in Brand.all {
-    stocks = left.filter(stock => stock.product.lower_ascii() == brand.name)
+    stocks = left.filter(stock => Str(stock.product).lower_ascii() == brand.name)
     var stretches = 0, was_used = false
     for day in today..=20 {
       is_used = deliveries.any(

@@ -9,6 +9,7 @@ import ./cookbook { Cookbook, has_no_kosher_shellfish, is_left_on }
 import ./kitchen { Kitchen }
 import ./ledger { Ledger }
 import ./letter
+import ./names { NameKey }
 import ./rows { InputError }
 
 pub fn read_cookbook(folder: Path) -> Cookbook {
@@ -35,7 +36,7 @@ pub fn read_kitchen(folder: Path, today: Date) -> Kitchen {
 }
 
 // These names are kept out of the Kitchen, so that no declaration can depend on them.
-pub fn read_unused(folder: Path) -> List<Text> {
+pub fn read_unused(folder: Path) -> List<NameKey> {
   text = io.read_text("{folder}/unused.csv") catch io.Error { reason: :missing, .. } { return [] }
   kitchen.read_unused(text)
 }

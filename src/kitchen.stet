@@ -4,13 +4,10 @@ import ./airline { Airline }
 import ./cookbook { Cookbook, FiledSheet, has_no_kosher_shellfish }
 import ./food { Allergen, Diet, Sheet }
 import ./meal { Stock }
-import ./names { Name }
+import ./names { Name, NameKey, Spelling, Spellings }
 import ./rows { InputError, Row }
 
-pub data MenuItem {
-  airline: Airline,
-  meal: Text,  // The key of its name.
-}
+pub data MenuItem { airline: Airline, meal: NameKey }
 
 // One meal on one flight.
 pub data Flight { date: Date, number: Text, airline: Airline, meal: Name }
@@ -26,13 +23,13 @@ const list_separators = ascii_set(";,")
 pub fn read_cookbook(recipes_csv: Str, sheets_csv: Str, stock_csv: Str) -> Cookbook {
   claim if succeeds { has_no_kosher_shellfish(result.stocks) }
 
-  var spellings = Map<Text, Text>()
+  var spellings = Spellings()
   recipes = read_recipes(recipes_csv, edit spellings)
   var sheets = read_sheets(sheets_csv)
   stocks = read_stocks(stock_csv, recipes, edit sheets, edit spellings)
   cookbook = Cookbook { recipes, stocks, sheets, spellings }
   if cookbook.cycle() is some(keys) {
-    cycle = keys.map(key => cookbook.spelling(key))
+    cycle = keys.map(key => "{cookbook.name(key)}")
     fail InputError {
       file: "recipes.csv",
       message: "a recipe contains itself: {cycle.join(" > ")} > {cycle[0]}",
@@ -43,13 +40,13 @@ pub fn read_cookbook(recipes_csv: Str, sheets_csv: Str, stock_csv: Str) -> Cookb
 }
 
 // Returns the name's key, and keeps its spelling if it's the first.
-fn enroll(name: Name, edit spellings: Map<Text, Text>) -> Text {
-  if not spellings.has(name.key) { spellings[name.key] = name.spelling }
+fn enroll(name: Name, edit spellings: Spellings) -> NameKey {
+  spellings.add(name)
   name.key
 }
 
-fn read_recipes(text: Str, edit spellings: Map<Text, Text>) -> Map<Text, List<Text>> {
-  var recipes = Map<Text, List<Text>>()
+fn read_recipes(text: Str, edit spellings: Spellings) -> Map<NameKey, List<NameKey>> {
+  var recipes = Map<NameKey, List<NameKey>>()
   rows.for_each("recipes.csv", text, ["recipe", "component"], row => {
     recipe = enroll(row.name("recipe"), edit spellings)
     recipes.get_or_insert(recipe, []).push_unique(enroll(row.name("component"), edit spellings))
@@ -58,8 +55,8 @@ fn read_recipes(text: Str, edit spellings: Map<Text, Text>) -> Map<Text, List<Te
   recipes
 }
 
-fn read_sheets(text: Str) -> Map<Text, FiledSheet> {
-  var sheets = Map<Text, FiledSheet>()
+fn read_sheets(text: Str) -> Map<NameKey, FiledSheet> {
+  var sheets = Map<NameKey, FiledSheet>()
   rows.for_each("sheets.csv", text, ["product", "contains", "may_contain", "suitable_for"], row => {
     product = row.name("product").key
     if sheets.has(product) { fail row.error("{row.cell("product")} already has a sheet") }
@@ -69,7 +66,7 @@ fn read_sheets(text: Str) -> Map<Text, FiledSheet> {
       suitable_for: read_diets(row),
     }
 
-    sheets[product] = FiledSheet { product: row.text("product"), stated }
+    sheets[product] = FiledSheet { product: Name.as_typed(row.text("product")), stated }
   })
 
   sheets
@@ -103,18 +100,18 @@ fn read_diets(row: Row) -> List<Diet> {
 // Turns "Tree nuts; gluten-free" into tree_nuts and gluten_free.
 fn split_terms(cell: Str) -> List<Text> {
   terms = cell.split_in(list_separators).filter(term => not term.is_blank())
-  terms.map(term => Name(term).spelling.replace(" ", "_").replace("-", "_"))
+  terms.map(term => Str(Name(term).spelling).replace(" ", "_").replace("-", "_"))
 }
 
 fn read_stocks(
   text: Str,
-  recipes: Map<Text, List<Text>>,
-  edit sheets: Map<Text, FiledSheet>,
-  edit spellings: Map<Text, Text>,
-) -> Map<Text, List<Stock>> {
+  recipes: Map<NameKey, List<NameKey>>,
+  edit sheets: Map<NameKey, FiledSheet>,
+  edit spellings: Spellings,
+) -> Map<NameKey, List<Stock>> {
   claim if succeeds { has_no_kosher_shellfish(result) }
 
-  var stocks = Map<Text, List<Stock>>(), product_spellings = Map<Text, Text>()
+  var stocks = Map<NameKey, List<Stock>>(), product_spellings = Map<NameKey, Spelling>()
   rows.for_each("stock.csv", text, ["ingredient", "product", "first_day", "last_day"], row => {
     invariant has_no_kosher_shellfish(stocks)
 
@@ -132,7 +129,7 @@ fn read_stocks(
     product = row.name("product").key
     if edit sheets.get(product) is some(filed) { filed.is_stocked = true }
     stocks.get_or_insert(enroll(ingredient, edit spellings), []).push(Stock {
-      product: product_spellings.get_or_insert(product, row.text("product")),
+      product: product_spellings.get_or_insert(product, Spelling(row.text("product"))),
       sheet: sheets.get(product)?.stated.as_read(),
       first_day,
       gone_on: last_day?.plus_days(1),
@@ -183,8 +180,8 @@ pub fn read_flights(
   flights.keys()
 }
 
-pub fn read_unused(text: Str) -> List<Text> {
-  var keys = List<Text>()
+pub fn read_unused(text: Str) -> List<NameKey> {
+  var keys = List<NameKey>()
   rows.for_each("unused.csv", text, ["name"], row => keys.push(row.name("name").key))
   keys
 }

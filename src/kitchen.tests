@@ -1,5 +1,5 @@
 import unicode
-import ./samples { march }
+import ./samples { key, march }
 import ./unused
 import ./wording
 
@@ -16,7 +16,7 @@ pub fn cookbook_of(
 }
 
 fn label_of(sheets: Str) -> Text {
-  wording.label(cookbook_of(sheets: sheets).meal("soup").declaration_on(march(1)))
+  wording.label(cookbook_of(sheets: sheets).meal(key("soup")).declaration_on(march(1)))
 }
 
 fn refusal<T>(read: fn() -> T fails InputError) -> Text {
@@ -30,7 +30,7 @@ test "a spreadsheet's export is read, whatever its case, spacing and extra colum
     "product,contains,may_contain,suitable_for\nb1,\"Soya, celery\",None,Gluten-free\nN,Tree nuts;,peanuts,gluten free",
     "ingredient,product,first_day,last_day\nveg broth,B1,,\nnuts,n,,9999-12-31",
   )
-  expect cookbook.meal("soup").declaration_on(march(1)) == food.Declaration {
+  expect cookbook.meal(key("soup")).declaration_on(march(1)) == food.Declaration {
     is_complete: true,
     contains: [:celery, :soya, :tree_nuts],
     may_contain: [:peanuts],
@@ -40,7 +40,7 @@ test "a spreadsheet's export is read, whatever its case, spacing and extra colum
 
 test "a recipe stays whole, however its accents and capitals are typed" {
   cookbook = cookbook_of(recipes: "crème,broth\n{each("CRÈME", "cre\u{300}me")},egg")
-  expect cookbook.recipes.values() == [["broth", "egg"]]
+  expect cookbook.recipes.values() == [[key("broth"), key("egg")]]
 }
 
 test "each name is printed in lower case, as recipes.csv or else stock.csv first spells it" {
@@ -48,9 +48,9 @@ test "each name is printed in lower case, as recipes.csv or else stock.csv first
     recipes: "Tepsi,Fırın\nFIRIN,Kıyma\nTEPSİ,KIYMA",
     stock: "KIYMA,B1,,\nSarımsak,B1,,\nSARIMSAK,B1,,",
   )
-  [mince] = cookbook.meal("tepsi").ingredients else panic("it has one ingredient")
+  [mince] = cookbook.meal(key("tepsi")).ingredients else panic("it has one ingredient")
   expect mince.name == "kıyma" and mince.routes == ["tepsi", "tepsi > fırın"]
-  expect unused.describe("sarimsak", cookbook) == "stock.csv: no meal on a menu uses sarımsak"
+  expect unused.describe(key("sarimsak"), cookbook) == "stock.csv: no meal on a menu uses sarımsak"
   expect refusal(() => cookbook_of(recipes: "fırın,FIRIN"))
     == "recipes.csv: a recipe contains itself: fırın > fırın"
 }
@@ -69,7 +69,7 @@ fn chars_with(property: Str) -> List<Char> {
 }
 
 fn is_one_recipe(name: Str, other: Str) -> Bool {
-  cookbook_of(recipes: "{name},broth\n{other},egg").recipes.values() == [["broth", "egg"]]
+  cookbook_of(recipes: "{name},broth\n{other},egg").recipes.values() == [[key("broth"), key("egg")]]
 }
 
 test "no kind of space or invisible character splits a recipe in two" {
@@ -133,13 +133,13 @@ test "a sheet's halal always stands, and its kosher unless it contains crustacea
 }
 
 test "stock is in use on its first and last days" {
-  soup = cookbook_of(stock: "broth,B1,2025-03-05,2025-03-05").meal("soup")
+  soup = cookbook_of(stock: "broth,B1,2025-03-05,2025-03-05").meal(key("soup"))
   expect soup.declaration_on(march(5)).contains == [:soya]
   expect not soup.declaration_on(march(each(4, 6))).is_complete
 }
 
 test "a product with no row has no sheet" {
-  expect not cookbook_of(sheets: "").meal("soup").declaration_on(march(1)).is_complete
+  expect not cookbook_of(sheets: "").meal(key("soup")).declaration_on(march(1)).is_complete
 }
 
 test "a sheet that's blank, misspelled or repeated is refused" {
@@ -177,7 +177,7 @@ test "damaged recipes are refused" {
 
 test "a menu needs a plain airline code and a known meal" {
   expect read_menus("airline,meal\nnw,Soup\nNW,soup", cookbook_of()).keys()
-    == [MenuItem { airline: "NW", meal: "soup" }]
+    == [MenuItem { airline: "NW", meal: key("soup") }]
   expect refusal(() => read_menus("airline,meal\n../x,soup", cookbook_of()))
     .contains("airline must be")
   expect refusal(() => read_menus("airline,meal\nNW,stew", cookbook_of()))

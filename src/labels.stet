@@ -4,18 +4,19 @@ import ./airline { Reference }
 import ./food { Declaration }
 import ./kitchen { Kitchen }
 import ./ledger { Ledger }
+import ./names { Name }
 import ./reprints
 import ./schedule { Schedule }
 import ./wording
 
 pub type Need = print(Declaration) | wait
-pub data Line { day: Date, notice: Reference, meal: Text, need: Need }
+pub data Line { day: Date, notice: Reference, meal: Name, need: Need }
 
 // Returns none if a notice is due. Batches are recorded from notices, so those have to come first.
 pub fn needed(kitchen: Kitchen, ledger: Ledger, today: Date) -> List<Line>? {
   var lines = List<Line>()
   for key, items in kitchen.menus.keys().group_by(item => item.meal) {
-    meal = kitchen.cookbook.spelling(key)
+    meal = kitchen.cookbook.name(key)
     current = Schedule.of(kitchen.cookbook.meal(key), today)
     for item in items {
       account = try ledger.accounts.get(item.airline)

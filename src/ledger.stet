@@ -7,6 +7,7 @@ import ./account {
 import ./airline { Airline, Reference }
 import ./batch { Batch }
 import ./meal { Meal }
+import ./names { NameKey }
 import ./schedule { Schedule }
 
 pub type Ledger { pub readonly accounts: Map<Airline, Account> }
@@ -62,7 +63,7 @@ pub fn Ledger.notify(
   }
 
   // The airline stays informed of its other meals, and no other airline is touched.
-  claim every other: Text {
+  claim every other: NameKey {
     every schedule: Schedule {
       if other != meal.name.key and is_informed(before, other, schedule, today) {
         is_informed(@account_of(airline), other, schedule, today)

@@ -1,18 +1,18 @@
 // A meal broken down to its bought ingredients, and what it declares on a given day.
 import time { Date }
 import ./food { Allergen, Declaration, Diet, Sheet }
-import ./names { Name }
+import ./names { Name, Spelling }
 
 // A product, and the days on which it's used for an ingredient.
 pub data Stock {
-  product: Text,
+  product: Spelling,
   sheet: Sheet?,
   first_day: Date?,  // None if it has always been in use.
   gone_on: Date?,    // The day after its last, or none if no end is planned.
 }
 
 pub data Ingredient {
-  name: Text,
+  name: Spelling,
   routes: List<Text>,  // The recipes that bring it into the meal, such as "pie > gravy".
   stocks: List<Stock>,
 }
@@ -56,11 +56,11 @@ pub spec fn covers(stock: Stock, day: Date) -> Bool {
     and (stock.gone_on is none or (stock.gone_on is some(gone) and day < gone))
 }
 
-pub spec fn provides(stock: Stock, product: Text, sheet: Sheet?, day: Date) -> Bool {
+pub spec fn provides(stock: Stock, product: Spelling, sheet: Sheet?, day: Date) -> Bool {
   stock.product == product and stock.sheet == sheet and covers(stock, day)
 }
 
-pub spec fn is_in_use(stocks: [Stock], product: Text, sheet: Sheet?, day: Date) -> Bool {
+pub spec fn is_in_use(stocks: [Stock], product: Spelling, sheet: Sheet?, day: Date) -> Bool {
   any stock in stocks { provides(stock, product, sheet, day) }
 }
 
@@ -146,7 +146,7 @@ pub fn Meal.declaration_on(self, day: Date) -> Declaration {
 }
 
 // One product's part in a meal on some day. It has no product if the ingredient has no stock then.
-pub data Source { ingredient: Text, routes: List<Text>, product: Text?, sheet: Sheet? }
+pub data Source { ingredient: Spelling, routes: List<Text>, product: Spelling?, sheet: Sheet? }
 
 // Whether the source is a product that the meal uses that day, or an ingredient that has none.
 pub spec fn is_source(source: Source, meal: Meal, day: Date) -> Bool {
@@ -263,7 +263,7 @@ pub data Gap { first_day: Date, source: Source }
 pub fn Meal.gaps_from(self, today: Date) -> List<Gap> {
   var gaps = List<Gap>()
   for ingredient in @ingredients {
-    var next: Date? = today, products = Set<Text?>()
+    var next: Date? = today, products = Set<Spelling?>()
     while next is some(day) {
       for source in ingredient.sources_on(day) {
         if source.sheet is none and products.add(source.product) {

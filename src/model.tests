@@ -13,7 +13,7 @@ pub type Item = broth | crust
 pub type Brand = oat | lard | traces | butter | mystery
 
 // What unused.csv can list. The kitchen has no tart.
-pub type Name = soup | pie | sauce | broth | crust | tart
+pub type Listable = soup | pie | sauce | broth | crust | tart
 
 pub table Link   | recipe: Str | component: Str {
   soup_in_pie    | "pie"       | "soup"
@@ -58,7 +58,7 @@ pub data Model {
   sheets: Map<Brand, Facts>,
   links: Set<Link>,
   off_menu: Set<(Carrier, Dish)> = Set(),
-  listed: Set<Name> = Set(),
+  listed: Set<Listable> = Set(),
   sent: List<Sent> = [],
   printed: List<Printed> = [],
   today: Int = 1,

@@ -3,20 +3,48 @@
 import unicode
 
 // A name is printed by its spelling, and matched by its key.
-pub data Name { spelling: Text, key: Text }
+pub data Name { spelling: Spelling, key: NameKey }
+
+// Only a meal's ingredients and their products have this without a key. The ledger holds them by
+// the hundred thousand, and working out their keys would slow every command that loads it.
+pub type Spelling = distinct Text
+
+// What all spellings of a name have in common. It can't be printed, or made from a plain text,
+// since either mistake would go unnoticed with English names.
+pub type NameKey { text: Text }
 
 pub Name is Ordered
+pub NameKey is Ordered
 
 // Only the spelling is saved, so a name in an older ledger is matched by today's rules.
 pub Name is Shown, FromText {
-  fn text(self) -> Text { @spelling }
-  fn read(text: Str) -> Name? { Name { ..Name(text), spelling: text } }
+  fn text(self) -> Text { Text(@spelling) }
+  fn read(text: Str) -> Name? { Name.as_typed(text) }
 }
 
+// A recipe or an ingredient is spelled in lower case, with single spaces.
 pub fn Name.new(typed: Str) -> Name {
   visible = unicode.split_where(typed, unicode.is_default_ignorable).join("")
-  spelling = unicode.words(unicode.name_key(visible)).join(" ")
-  Name { spelling, key: with_plain_i(spelling) }
+  folded = unicode.words(unicode.name_key(visible)).join(" ")
+  Name { spelling: Spelling(folded), key: NameKey { text: with_plain_i(folded) } }
+}
+
+// A product keeps its capitals and its spacing.
+pub fn Name.as_typed(typed: Str) -> Name { Name { ..Name(typed), spelling: Spelling(typed) } }
+
+// How each of some names was first spelled.
+pub type Spellings { by_key: Map<NameKey, Spelling> }
+
+pub fn Spellings.new() -> Spellings { Spellings { by_key: Map() } }
+
+pub fn Spellings.add(edit self, name: Name) {
+  if not @by_key.has(name.key) { @by_key[name.key] = name.spelling }
+}
+
+pub fn Spellings.name(self, key: NameKey) -> Name {
+  claim result.key == key
+
+  Name { spelling: @by_key.get(key) else Spelling(key.text), key }
 }
 
 const dot_above = '\u{307}'

@@ -10,9 +10,10 @@ import ./kitchen { Flight, Kitchen, MenuItem }
 import ./ledger { Ledger, keeps_records }
 import ./letter
 import ./meal { Meal }
+import ./names { Name, NameKey }
 import ./schedule { Schedule, is_right_from }
 
-pub data Review { issued: List<(Reference, Text)> = [], flights: List<Entry> = [] }
+pub data Review { issued: List<(Reference, Name)> = [], flights: List<Entry> = [] }
 
 pub fn Review.of(kitchen: Kitchen, edit ledger: Ledger, today: Date) -> Review {
   claim keeps_records(old ledger, ledger) and adds_true_notices(old ledger, ledger, kitchen, today)
@@ -21,7 +22,7 @@ pub fn Review.of(kitchen: Kitchen, edit ledger: Ledger, today: Date) -> Review {
   flights_by_item = group_by_item(kitchen.flights)
   items_by_meal = kitchen.menus.keys().group_by(item => item.meal)
   var review = Review {}
-  for name, items in items_by_meal {
+  for key, items in items_by_meal {
     invariant keeps_records(old ledger, ledger)
     invariant adds_true_notices(old ledger, ledger, kitchen, today)
     invariant every item in kitchen.menus {
@@ -32,18 +33,18 @@ pub fn Review.of(kitchen: Kitchen, edit ledger: Ledger, today: Date) -> Review {
       not _rest.has(entry.flight.meal.key) and belongs_on_list(entry, kitchen, ledger, today)
     }
 
-    meal = kitchen.cookbook.meal(name)
+    meal = kitchen.cookbook.meal(key)
     current = Schedule.of(meal, today)
     spec before = ledger
     review.issued.append(notify_each(items, edit ledger, meal, current, today))
     proof other_meals_stand(before, ledger, meal, current, today, review.flights)
     prove every item in kitchen.menus {
-      if item.meal == name { items.has(item) }
+      if item.meal == key { items.has(item) }
     }
 
     entries = review_flights(items, flights_by_item, ledger, meal, current)
     prove every flight in kitchen.flights {
-      if flight.meal.key == name and kitchen.menus.has(flight.item()) {
+      if flight.meal.key == key and kitchen.menus.has(flight.item()) {
         is_seen_to(flight, entries, ledger, current)
       }
     }
@@ -110,7 +111,7 @@ spec fn belongs_on_list(entry: Entry, kitchen: Kitchen, ledger: Ledger, today: D
   }
 }
 
-fn schedule_of(kitchen: Kitchen, meal: Text, today: Date) -> Schedule {
+fn schedule_of(kitchen: Kitchen, meal: NameKey, today: Date) -> Schedule {
   Schedule.of(kitchen.cookbook.meal(meal), today)
 }
 
@@ -144,7 +145,7 @@ fn notify_each(
   meal: Meal,
   current: Schedule,
   today: Date,
-) -> List<(Reference, Text)> {
+) -> List<(Reference, Name)> {
   claim every item in items {
     is_informed(ledger.account_of(item.airline), meal.name.key, current, today)
   }
@@ -154,7 +155,7 @@ fn notify_each(
     only_adds((old ledger).account_of(airline), ledger.account_of(airline), meal, current, today)
   }
 
-  var issued = List<(Reference, Text)>()
+  var issued = List<(Reference, Name)>()
   for index, item in items {
     invariant every done in items[..index] {
       is_informed(ledger.account_of(done.airline), meal.name.key, current, today)
@@ -166,7 +167,7 @@ fn notify_each(
     }
 
     if ledger.notify(item.airline, meal, current, today) is some(reference) {
-      issued.push((reference, meal.name.spelling))
+      issued.push((reference, meal.name))
     }
   }
 

@@ -5,7 +5,7 @@ import random
 import ./account { Acknowledgement }
 import ./labels
 import ./model {
-  Brand, Carrier, Day, Delivery, Dish, Facts, Item, Level, Link, Model, Name, Sent, horizon,
+  Brand, Carrier, Day, Delivery, Dish, Facts, Item, Level, Link, Model, Listable, Sent, horizon,
 }
 import ./reading
 import ./samples { march }
@@ -18,7 +18,7 @@ type Step =
   | lose_sheet(Brand)
   | toggle_link(Link)
   | toggle_menu(Carrier, Dish)
-  | toggle_listed(Name)
+  | toggle_listed(Listable)
   | next_day
   | reply(Carrier, u8)
   | reply_to_all(Carrier)
@@ -245,7 +245,7 @@ test "any history of changes and replies matches the model" (rounds: List<(Step,
 test "with any recipes, menus and list, just what the model leaves out is refused" (
   links: List<Link>,
   on_menu: List<Dish>,
-  listed: List<Name>,
+  listed: List<Listable>,
   crust_lasts: Day?,
 ) {
   var plain = Model { ..Model(), links: Set.of(links), listed: Set.of(listed), today: 3 }

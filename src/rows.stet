@@ -111,7 +111,7 @@ pub fn Row.text(self, column: Str) -> Text {
 
 pub fn Row.name(self, column: Str) -> Name {
   name = Name(@text(column))
-  if name.key.is_empty() { fail @error("{column} is empty") }
+  if name.spelling == "" { fail @error("{column} is empty") }
   name
 }
 

@@ -16,7 +16,7 @@ fn line_of(cells: [Text], name: Str, position: Int) -> Text {
 // Returns the names that were read, or where the file was refused.
 fn outcome(text: Str) -> Text {
   var found = List<Text>()
-  for_each("x.csv", text, ["name"], row => found.push(row.name("name").key)) catch e {
+  for_each("x.csv", text, ["name"], row => found.push(Text(row.name("name").spelling))) catch e {
     return e.describe().cut(':').0
   }
 

@@ -3,10 +3,12 @@ import time { Date }
 import ./account { Account, Acknowledgement }
 import ./food { Allergen, Sheet }
 import ./meal { Ingredient, Meal, Stock }
-import ./names { Name }
+import ./names { Name, NameKey, Spelling }
 import ./schedule { Schedule }
 
 pub fn march(day: Int) -> Date { Date.of(2025, 3, day) else panic("March has no such day") }
+
+pub fn key(name: Str) -> NameKey { Name(name).key }
 
 // A product that's in use from one day of March until the day before another.
 pub fn product(
@@ -16,7 +18,7 @@ pub fn product(
   gone_on: Int? = none,
 ) -> Stock {
   Stock {
-    product: name,
+    product: Spelling(name),
     sheet: Sheet { contains },
     first_day: first_day.map(day => march(day)),
     gone_on: gone_on.map(day => march(day)),

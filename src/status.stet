@@ -13,7 +13,7 @@ pub fn report(ledger: Ledger, includes_acknowledged: Bool) -> Text {
       reference = Reference { airline, number: notice.number }
       lines.push([
         "{reference}",
-        notice.meal.name.spelling,
+        "{notice.meal.name}",
         "{notice.issued}",
         state(airline, account, notice),
       ])

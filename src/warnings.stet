@@ -2,19 +2,19 @@
 import time { Date }
 import ./cookbook { Cookbook }
 import ./food
-import ./names { Name }
+import ./names { Name, NameKey }
 import ./unused
 import ./wording
 
 pub fn find(
   cookbook: Cookbook,
-  meals: [Text],
-  gone_unused: [Text],
-  listed: [Text],
+  meals: [NameKey],
+  gone_unused: [NameKey],
+  listed: [NameKey],
   today: Date,
 ) -> List<Text> {
   served = Set.of(meals.flat_map(meal => cookbook.parts_of(meal)))
-  var found = Set.of(gone_unused.map(name => unused.describe(name, cookbook)))
+  var found = Set.of(gone_unused.map(key => unused.describe(key, cookbook)))
 
   // The sheet may have come before its stock, or its product may be misspelled.
   excused = Set.of(listed)
@@ -26,7 +26,7 @@ pub fn find(
 
   for _, stocks in cookbook.stocks {
     for stock in stocks {
-      filed = cookbook.sheets.get(Name(stock.product).key) else continue
+      filed = cookbook.sheets.get(Name(Str(stock.product)).key) else continue
       dropped = filed.stated.suitable_for.filter(diet => not food.supports(stock.sheet, diet))
       if dropped.is_empty() { continue }
       _ = found.add(
@@ -35,9 +35,9 @@ pub fn find(
     }
   }
 
-  for name in served {
-    if cookbook.recipes.has(name) { continue }
-    for gap in cookbook.meal(name).gaps_from(today) {
+  for key in served {
+    if cookbook.recipes.has(key) { continue }
+    for gap in cookbook.meal(key).gaps_from(today) {
       _ = found.add("{wording.source_name(gap.source)} is needed on {gap.first_day}")
     }
   }

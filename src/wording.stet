@@ -37,8 +37,8 @@ pub fn breakdown(meal: Meal, day: Date) -> Text {
   var lines: List<List<Text>> = [["Ingredient", "Product", "Used in", "Sheet"]]
   for source in meal.sources_on(day) {
     lines.push([
-      source.ingredient,
-      source.product else "NO STOCK",
+      Text(source.ingredient),
+      Text(source.product else "NO STOCK"),
       source.routes.join("; "),
       sheet_summary(source),
     ])

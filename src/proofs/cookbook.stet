@@ -1,7 +1,7 @@
 part of cookbook
 
 // A search that only follows components finds nothing that's outside the meals.
-proof fn search_stays_in_meals(cookbook: Cookbook, meals: [Text], found: [Text], count: Int) {
+proof fn search_stays_in_meals(cookbook: Cookbook, meals: [NameKey], found: [NameKey], count: Int) {
   require 0 <= count <= found.size
   require every at, part in found {
     meals.has(part) or any earlier in 0..at {
