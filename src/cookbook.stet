@@ -4,23 +4,25 @@ part proofs/cookbook
 import graph
 import time { Date }
 import ./deliveries { are_left_on }
-import ./food { Declaration, Sheet, is_kosher_shellfish }
+import ./food { Declaration, is_kosher_shellfish }
 import ./meal { Ingredient, Meal, Stock, describes }
 import ./names { Name, NameKey, Spellings }
 
-// A row of sheets.csv, as it was typed.
-pub data FiledSheet {
-  product: Name,
-  stated: Sheet,
-  // Whether any row of stock.csv has the product, even one that has gone.
-  is_stocked: Bool = false,
+pub data Cookbook {
+  recipes: Map<NameKey, List<NameKey>> = Map(),  // Each recipe's components, bought or made.
+  stocks: Map<NameKey, List<Stock>> = Map(),     // The products for each bought ingredient.
+  spellings: Spellings = Spellings(),            // Of every recipe and ingredient.
 }
 
-pub data Cookbook {
-  recipes: Map<NameKey, List<NameKey>>,      // Each recipe's components, which may be recipes too.
-  stocks: Map<NameKey, List<Stock>>,         // The products for each bought ingredient.
-  sheets: Map<NameKey, FiledSheet> = Map(),  // By product. Only warnings use these.
-  spellings: Spellings = Spellings(),        // Of the recipes and the ingredients.
+pub fn Cookbook.add_component(edit self, recipe: Name, component: Name) {
+  @spellings.add(recipe)
+  @spellings.add(component)
+  @recipes.get_or_insert(recipe.key, []).push_unique(component.key)
+}
+
+pub fn Cookbook.add_stock(edit self, ingredient: Name, take stock: Stock) {
+  @spellings.add(ingredient)
+  @stocks.get_or_insert(ingredient.key, []).push(stock)
 }
 
 pub fn Cookbook.has(self, key: NameKey) -> Bool { @recipes.has(key) or @stocks.has(key) }
@@ -48,7 +50,7 @@ pub fn Cookbook.left_on(take self, today: Date) -> Cookbook {
   var stocks = @stocks
   for _, edit listed in stocks { listed = deliveries.left_on(today, listed) }
 
-  Cookbook { recipes: @recipes, stocks, sheets: @sheets, spellings: @spellings }
+  Cookbook { recipes: @recipes, stocks, spellings: @spellings }
 }
 
 // Whether the chain starts at the meal, and each later name is a component of the one before it.

@@ -1,12 +1,9 @@
 import ./samples { key, march, product }
 
 fn cookbook_of(rows: [(Text, Text)]) -> Cookbook {
-  var cookbook = Cookbook { recipes: Map(), stocks: Map() }
-  for (recipe, component) in rows {
-    cookbook.recipes.get_or_insert(key(recipe), []).push(key(component))
-  }
-
-  cookbook.stocks[key("broth")] = [product("B1", [:celery])]
+  var cookbook = Cookbook {}
+  for (recipe, component) in rows { cookbook.add_component(Name(recipe), Name(component)) }
+  cookbook.add_stock(Name("broth"), product("B1", [:celery]))
   cookbook
 }
 

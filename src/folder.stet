@@ -10,10 +10,11 @@ import ./kitchen { Kitchen }
 import ./ledger { Ledger }
 import ./letter
 import ./names { NameKey }
+import ./products { Products }
 import ./rows { InputError }
 
-pub fn read_cookbook(folder: Path) -> Cookbook {
-  claim if succeeds { has_no_kosher_shellfish(result.stocks) }
+pub fn read_cookbook(folder: Path) -> (Cookbook, Products) {
+  claim if succeeds { has_no_kosher_shellfish(result.0.stocks) }
 
   kitchen.read_cookbook(
     io.read_text("{folder}/recipes.csv"),
@@ -24,15 +25,16 @@ pub fn read_cookbook(folder: Path) -> Cookbook {
 
 pub fn read_kitchen(folder: Path, today: Date) -> Kitchen {
   claim if succeeds {
-    last read_cookbook returned whole and is_left_on(today, result.cookbook, whole)
+    last read_cookbook returned (whole, _) and is_left_on(today, result.cookbook, whole)
   }
 
   claim if succeeds { has_no_kosher_shellfish(result.cookbook.stocks) }
 
-  cookbook = read_cookbook(folder).left_on(today)
+  (whole, products) = read_cookbook(folder)
+  cookbook = whole.left_on(today)
   menus = kitchen.read_menus(io.read_text("{folder}/menus.csv"), cookbook)
   flights = kitchen.read_flights(io.read_text("{folder}/flights.csv"), cookbook, menus, today)
-  Kitchen { cookbook, menus, flights }
+  Kitchen { cookbook, products, menus, flights }
 }
 
 // These names are kept out of the Kitchen, so that no declaration can depend on them.

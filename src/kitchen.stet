@@ -1,10 +1,10 @@
 // Reads and checks the files that the kitchen keeps.
 import time { Date }
 import ./airline { Airline }
-import ./cookbook { Cookbook, FiledSheet, has_no_kosher_shellfish }
+import ./cookbook { Cookbook, has_no_kosher_shellfish }
 import ./food { Allergen, Diet, Sheet }
-import ./meal { Stock }
-import ./names { Name, NameKey, Spelling, Spellings }
+import ./names { Name, NameKey }
+import ./products { Products, SheetRow, StockRow }
 import ./rows { InputError, Row }
 
 pub data MenuItem { airline: Airline, meal: NameKey }
@@ -16,18 +16,28 @@ pub Flight is Ordered
 
 pub fn Flight.item(self) -> MenuItem { MenuItem { airline: @airline, meal: @meal.key } }
 
-pub data Kitchen { cookbook: Cookbook, menus: Set<MenuItem>, flights: List<Flight> }
+pub data Kitchen {
+  cookbook: Cookbook,
+  products: Products,
+  menus: Set<MenuItem>,
+  flights: List<Flight>,
+}
 
 const list_separators = ascii_set(";,")
 
-pub fn read_cookbook(recipes_csv: Str, sheets_csv: Str, stock_csv: Str) -> Cookbook {
-  claim if succeeds { has_no_kosher_shellfish(result.stocks) }
+pub fn read_cookbook(recipes_csv: Str, sheets_csv: Str, stock_csv: Str) -> (Cookbook, Products) {
+  claim if succeeds { has_no_kosher_shellfish(result.0.stocks) }
 
-  var spellings = Spellings()
-  recipes = read_recipes(recipes_csv, edit spellings)
-  var sheets = read_sheets(sheets_csv)
-  stocks = read_stocks(stock_csv, recipes, edit sheets, edit spellings)
-  cookbook = Cookbook { recipes, stocks, sheets, spellings }
+  var cookbook = read_recipes(recipes_csv)
+  sheets = read_sheets(sheets_csv)
+  stock_rows = read_stock_rows(stock_csv, cookbook)
+  products = Products(sheets, stock_rows)
+  for row in stock_rows {
+    invariant has_no_kosher_shellfish(cookbook.stocks)
+
+    cookbook.add_stock(row.ingredient, products.stock_of(row))
+  }
+
   if cookbook.cycle() is some(keys) {
     cycle = keys.map(key => "{cookbook.name(key)}")
     fail InputError {
@@ -36,37 +46,30 @@ pub fn read_cookbook(recipes_csv: Str, sheets_csv: Str, stock_csv: Str) -> Cookb
     }
   }
 
+  (cookbook, products)
+}
+
+fn read_recipes(text: Str) -> Cookbook {
+  var cookbook = Cookbook {}
+  rows.for_each("recipes.csv", text, ["recipe", "component"], row => {
+    cookbook.add_component(row.name("recipe"), row.name("component"))
+  })
+
   cookbook
 }
 
-// Returns the name's key, and keeps its spelling if it's the first.
-fn enroll(name: Name, edit spellings: Spellings) -> NameKey {
-  spellings.add(name)
-  name.key
-}
-
-fn read_recipes(text: Str, edit spellings: Spellings) -> Map<NameKey, List<NameKey>> {
-  var recipes = Map<NameKey, List<NameKey>>()
-  rows.for_each("recipes.csv", text, ["recipe", "component"], row => {
-    recipe = enroll(row.name("recipe"), edit spellings)
-    recipes.get_or_insert(recipe, []).push_unique(enroll(row.name("component"), edit spellings))
-  })
-
-  recipes
-}
-
-fn read_sheets(text: Str) -> Map<NameKey, FiledSheet> {
-  var sheets = Map<NameKey, FiledSheet>()
+fn read_sheets(text: Str) -> Map<NameKey, SheetRow> {
+  var sheets = Map<NameKey, SheetRow>()
   rows.for_each("sheets.csv", text, ["product", "contains", "may_contain", "suitable_for"], row => {
-    product = row.name("product").key
-    if sheets.has(product) { fail row.error("{row.cell("product")} already has a sheet") }
-    stated = Sheet {
+    product = row.name_as_typed("product")
+    if sheets.has(product.key) { fail row.error("{product} already has a sheet") }
+    typed = Sheet {
       contains: read_allergens(row, "contains"),
       may_contain: read_allergens(row, "may_contain"),
       suitable_for: read_diets(row),
     }
 
-    sheets[product] = FiledSheet { product: Name.as_typed(row.text("product")), stated }
+    sheets[product.key] = SheetRow { product, typed }
   })
 
   sheets
@@ -103,20 +106,11 @@ fn split_terms(cell: Str) -> List<Text> {
   terms.map(term => Str(Name(term).spelling).replace(" ", "_").replace("-", "_"))
 }
 
-fn read_stocks(
-  text: Str,
-  recipes: Map<NameKey, List<NameKey>>,
-  edit sheets: Map<NameKey, FiledSheet>,
-  edit spellings: Spellings,
-) -> Map<NameKey, List<Stock>> {
-  claim if succeeds { has_no_kosher_shellfish(result) }
-
-  var stocks = Map<NameKey, List<Stock>>(), product_spellings = Map<NameKey, Spelling>()
+fn read_stock_rows(text: Str, cookbook: Cookbook) -> List<StockRow> {
+  var stock_rows = List<StockRow>()
   rows.for_each("stock.csv", text, ["ingredient", "product", "first_day", "last_day"], row => {
-    invariant has_no_kosher_shellfish(stocks)
-
     ingredient = row.name("ingredient")
-    if recipes.has(ingredient.key) {
+    if cookbook.recipes.has(ingredient.key) {
       fail row.error("{ingredient} is a recipe, so it can't be bought too")
     }
 
@@ -126,17 +120,11 @@ fn read_stocks(
       fail row.error("last_day is before first_day")
     }
 
-    product = row.name("product").key
-    if edit sheets.get(product) is some(filed) { filed.is_stocked = true }
-    stocks.get_or_insert(enroll(ingredient, edit spellings), []).push(Stock {
-      product: product_spellings.get_or_insert(product, Spelling(row.text("product"))),
-      sheet: sheets.get(product)?.stated.as_read(),
-      first_day,
-      gone_on: last_day?.plus_days(1),
-    })
+    product = row.name_as_typed("product")
+    stock_rows.push(StockRow { ingredient, product, first_day, gone_on: last_day?.plus_days(1) })
   })
 
-  stocks
+  stock_rows
 }
 
 pub fn read_menus(text: Str, cookbook: Cookbook) -> Set<MenuItem> {

@@ -12,7 +12,7 @@ pub fn cookbook_of(
     "recipe,component\n{recipes}",
     "product,contains,may_contain,suitable_for\n{sheets}",
     "ingredient,product,first_day,last_day\n{stock}",
-  )
+  ).0
 }
 
 fn label_of(sheets: Str) -> Text {
@@ -25,7 +25,7 @@ fn refusal<T>(read: fn() -> T fails InputError) -> Text {
 }
 
 test "a spreadsheet's export is read, whatever its case, spacing and extra columns" {
-  cookbook = read_cookbook(
+  (cookbook, _) = read_cookbook(
     "\u{feff}Grams, Component ,Recipe\r\n5,Veg  Broth,Soup\r\n,,\r\n9,nuts, SOUP \r\n",
     "product,contains,may_contain,suitable_for\nb1,\"Soya, celery\",None,Gluten-free\nN,Tree nuts;,peanuts,gluten free",
     "ingredient,product,first_day,last_day\nveg broth,B1,,\nnuts,n,,9999-12-31",

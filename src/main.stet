@@ -113,7 +113,7 @@ fn check_kitchen(path: Path, kitchen: Kitchen, today: Date) {
   listed = folder.read_unused(path)
   unused_names = unused.find(kitchen, listed)
   meals = kitchen.menus.map(item => item.meal)
-  for warning in warnings.find(kitchen.cookbook, meals, unused_names.gone, listed, today) {
+  for warning in warnings.find(kitchen, meals, unused_names.gone, listed, today) {
     io.print_error("meal-notices: warning: {warning}")
   }
 
@@ -323,7 +323,7 @@ fn check_has_notices(ledger: Ledger) {
 }
 
 fn show(path: Path, typed_name: Str, options: ShowOptions) -> Text {
-  cookbook = folder.read_cookbook(path)
+  (cookbook, _) = folder.read_cookbook(path)
   name = Name(typed_name)
   if not cookbook.has(name.key) {
     fail Refusal { message: "{name} has no recipe and no stock" }

@@ -32,6 +32,8 @@ pub fn Name.new(typed: Str) -> Name {
 // A product keeps its capitals and its spacing.
 pub fn Name.as_typed(typed: Str) -> Name { Name { ..Name(typed), spelling: Spelling(typed) } }
 
+pub fn NameKey.is_empty(self) -> Bool { @text.is_empty() }
+
 // How each of some names was first spelled.
 pub type Spellings { by_key: Map<NameKey, Spelling> }
 
@@ -40,6 +42,8 @@ pub fn Spellings.new() -> Spellings { Spellings { by_key: Map() } }
 pub fn Spellings.add(edit self, name: Name) {
   if not @by_key.has(name.key) { @by_key[name.key] = name.spelling }
 }
+
+pub fn Spellings.has(self, key: NameKey) -> Bool { @by_key.has(key) }
 
 pub fn Spellings.name(self, key: NameKey) -> Name {
   claim result.key == key

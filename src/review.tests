@@ -63,10 +63,11 @@ fn Model.kitchen(self) -> Kitchen {
     for day in 1..=horizon { flights.add("{march(day)},F1,{carrier.name},{dish.name}\n") }
   }
 
-  cookbook = kitchen.read_cookbook(recipes, sheets, stock).left_on(march(@today))
+  (whole, products) = kitchen.read_cookbook(recipes, sheets, stock)
+  cookbook = whole.left_on(march(@today))
   items = kitchen.read_menus(menus, cookbook)
   coming = kitchen.read_flights(flights, cookbook, items, march(@today))
-  Kitchen { cookbook, menus: items, flights: coming }
+  Kitchen { cookbook, products, menus: items, flights: coming }
 }
 
 fn Sent.reference(self) -> Reference {

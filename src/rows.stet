@@ -109,9 +109,14 @@ pub fn Row.text(self, column: Str) -> Text {
   cell
 }
 
-pub fn Row.name(self, column: Str) -> Name {
-  name = Name(@text(column))
-  if name.spelling == "" { fail @error("{column} is empty") }
+pub fn Row.name(self, column: Str) -> Name { @visible(column, Name(@text(column))) }
+
+pub fn Row.name_as_typed(self, column: Str) -> Name {
+  @visible(column, Name.as_typed(@text(column)))
+}
+
+fn Row.visible(self, column: Str, take name: Name) -> Name {
+  if name.key.is_empty() { fail @error("{column} is empty") }
   name
 }
 

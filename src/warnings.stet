@@ -1,34 +1,31 @@
 // Things in the kitchen's files that don't stop a run, but that someone should look at.
 import time { Date }
-import ./cookbook { Cookbook }
-import ./food
-import ./names { Name, NameKey }
+import ./kitchen { Kitchen }
+import ./names { NameKey }
 import ./unused
 import ./wording
 
 pub fn find(
-  cookbook: Cookbook,
+  kitchen: Kitchen,
   meals: [NameKey],
   gone_unused: [NameKey],
   listed: [NameKey],
   today: Date,
 ) -> List<Text> {
+  cookbook = kitchen.cookbook
   served = Set.of(meals.flat_map(meal => cookbook.parts_of(meal)))
   var found = Set.of(gone_unused.map(key => unused.describe(key, cookbook)))
 
   // The sheet may have come before its stock, or its product may be misspelled.
   excused = Set.of(listed)
-  for product, filed in cookbook.sheets {
-    if not filed.is_stocked and not excused.has(product) {
-      _ = found.add("sheets.csv: no stock uses {filed.product}")
-    }
+  for product in kitchen.products.unstocked() {
+    if not excused.has(product.key) { _ = found.add("sheets.csv: no stock uses {product}") }
   }
 
+  overruled = kitchen.products.overruled_claims()
   for _, stocks in cookbook.stocks {
     for stock in stocks {
-      filed = cookbook.sheets.get(Name(Str(stock.product)).key) else continue
-      dropped = filed.stated.suitable_for.filter(diet => not food.supports(stock.sheet, diet))
-      if dropped.is_empty() { continue }
+      dropped = overruled.get(stock.product) else continue
       _ = found.add(
         "sheets.csv: the allergens of {stock.product} rule out {wording.diet_list(dropped)}"
       )
