@@ -134,12 +134,12 @@ pub fn Cookbook.meal(self, key: NameKey) -> Meal {
   bought = parts.filter(part => not @recipes.has(part))
   Meal {
     name: @name(key),
-    ingredients: bought.map(part => Ingredient {
-      name: @name(part).spelling,
-      routes: @routes_to(part, users),
-      stocks: @stocks_of(part),
-    }),
+    ingredients: bought.map(part => @ingredient(part, @routes_to(part, users))),
   }
+}
+
+pub fn Cookbook.ingredient(self, key: NameKey, take routes: List<Text>) -> Ingredient {
+  Ingredient { name: @name(key).spelling, routes, stocks: @stocks_of(key) }
 }
 
 pub spec fn has_no_kosher_shellfish(stocks: Map<NameKey, List<Stock>>) -> Bool {

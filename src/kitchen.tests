@@ -1,6 +1,5 @@
 import unicode
 import ./samples { key, march }
-import ./unused
 import ./wording
 
 pub fn cookbook_of(
@@ -50,7 +49,7 @@ test "each name is printed in lower case, as recipes.csv or else stock.csv first
   )
   [mince] = cookbook.meal(key("tepsi")).ingredients else panic("it has one ingredient")
   expect mince.name == "kıyma" and mince.routes == ["tepsi", "tepsi > fırın"]
-  expect unused.describe(key("sarimsak"), cookbook) == "stock.csv: no meal on a menu uses sarımsak"
+  expect cookbook.name(key("sarimsak")).spelling == "sarımsak"
   expect refusal(() => cookbook_of(recipes: "fırın,FIRIN"))
     == "recipes.csv: a recipe contains itself: fırın > fırın"
 }

@@ -110,18 +110,14 @@ fn working_date(requested: Date?, ledger: Ledger) -> Date {
 
 // Prints the warnings, and refuses a kitchen that has unused names.
 fn check_kitchen(path: Path, kitchen: Kitchen, today: Date) {
-  listed = folder.read_unused(path)
-  unused_names = unused.find(kitchen, listed)
-  meals = kitchen.menus.map(item => item.meal)
-  for warning in warnings.find(kitchen, meals, unused_names.gone, listed, today) {
+  unused_names = unused.find(kitchen, folder.read_unused(path))
+  for warning in warnings.find(kitchen, unused_names, today) {
     io.print_error("meal-notices: warning: {warning}")
   }
 
-  if not unused_names.current.is_empty() {
-    for name in unused_names.current {
-      io.print_error("meal-notices: {unused.describe(name, kitchen.cookbook)}")
-    }
-
+  refusals = unused_names.refusals()
+  if not refusals.is_empty() {
+    for refusal in refusals { io.print_error("meal-notices: {refusal}") }
     fail Refusal { message: "correct the spelling of each unused name, or list it in unused.csv" }
   }
 }

@@ -261,18 +261,20 @@ pub proof fn same_stocks_declare_alike(declared: Declaration, meal: Meal, one: D
 pub data Gap { first_day: Date, source: Source }
 
 pub fn Meal.gaps_from(self, today: Date) -> List<Gap> {
-  var gaps = List<Gap>()
-  for ingredient in @ingredients {
-    var next: Date? = today, products = Set<Spelling?>()
-    while next is some(day) {
-      for source in ingredient.sources_on(day) {
-        if source.sheet is none and products.add(source.product) {
-          gaps.push(Gap { first_day: day, source })
-        }
-      }
+  @ingredients.flat_map(ingredient => ingredient.gaps_from(today))
+}
 
-      next = ingredient.next_changeover(day)
+// Gives each product with no sheet once, and only the first gap in stock.
+pub fn Ingredient.gaps_from(self, today: Date) -> List<Gap> {
+  var gaps = List<Gap>(), next: Date? = today, products = Set<Spelling?>()
+  while next is some(day) {
+    for source in @sources_on(day) {
+      if source.sheet is none and products.add(source.product) {
+        gaps.push(Gap { first_day: day, source })
+      }
     }
+
+    next = @next_changeover(day)
   }
 
   gaps

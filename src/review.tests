@@ -91,10 +91,7 @@ fn check_refusal(plain: Model) {
   read = plain.kitchen()
   listed =
     kitchen.read_unused("name\n{plain.listed.map(name => name.name.upper_ascii()).join("\n")}")
-  expect unused.find(read, listed).current
-      .map(name => unused.describe(name, read.cookbook))
-      .sorted()
-    == plain.left_out()
+  expect unused.find(read, listed).refusals().sorted() == plain.left_out()
 }
 
 // After a refusal, this goes on as if the names had been listed for that run.
