@@ -4,8 +4,7 @@ part proofs/cookbook
 import graph
 import time { Date }
 import ./deliveries { are_left_on }
-import ./food { Declaration, is_kosher_shellfish }
-import ./meal { Ingredient, Meal, Stock, describes }
+import ./meal { Ingredient, Meal, Stock }
 import ./names { Name, NameKey, Spellings }
 
 pub data Cookbook {
@@ -140,26 +139,6 @@ pub fn Cookbook.meal(self, key: NameKey) -> Meal {
 
 pub fn Cookbook.ingredient(self, key: NameKey, take routes: List<Text>) -> Ingredient {
   Ingredient { name: @name(key).spelling, routes, stocks: @stocks_of(key) }
-}
-
-pub spec fn has_no_kosher_shellfish(stocks: Map<NameKey, List<Stock>>) -> Bool {
-  every _, listed in stocks {
-    every stock in listed {
-      if stock.sheet is some(sheet) { not is_kosher_shellfish(sheet.contains, sheet.suitable_for) }
-    }
-  }
-}
-
-// No passenger who keeps kosher is told that a meal with crustaceans or molluscs is.
-pub proof fn shellfish_is_never_kosher(
-  cookbook: Cookbook,
-  meal: Meal,
-  day: Date,
-  declared: Declaration,
-) {
-  require has_no_kosher_shellfish(cookbook.stocks)
-  require is_traced(meal, cookbook), describes(declared, meal, day)
-  claim not is_kosher_shellfish(declared.contains, declared.suitable_for)
 }
 
 // Returns the recipes that directly use each part, in the order of `parts`.

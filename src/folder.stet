@@ -5,13 +5,14 @@ import json
 import time { Date }
 import ./airline { Reference }
 import ./attention
-import ./cookbook { Cookbook, has_no_kosher_shellfish, is_left_on }
+import ./cookbook { Cookbook, is_left_on }
 import ./kitchen { Kitchen }
 import ./ledger { Ledger }
 import ./letter
 import ./names { NameKey }
 import ./products { Products }
 import ./rows { InputError }
+import ./typed_sheet { has_no_kosher_shellfish }
 
 pub fn read_cookbook(folder: Path) -> (Cookbook, Products) {
   claim if succeeds { has_no_kosher_shellfish(result.0.stocks) }

@@ -32,7 +32,7 @@ claim Presence.absent.risk
   < Presence.unknown.risk
   < Presence.contains.risk
 
-// What a supplier states about one product, or what it was taken to mean (see `as_read`).
+// What a supplier's sheet was taken to mean when it was read (see typed_sheet.stet).
 pub data Sheet {
   contains: List<Allergen> = [],
   may_contain: List<Allergen> = [],
@@ -73,7 +73,7 @@ pub fn presence_in(sheet: Sheet?, allergen: Allergen) -> Presence {
 }
 
 // Traces spoil a "free from" claim, but not a vegetarian or a vegan one. A row that's added here
-// would reword the notices already sent, so kosher is ruled out by `as_read`.
+// would reword the notices already sent, so a new rule goes in typed_sheet.stet, as kosher's did.
 table rules_out(diet: Diet, allergen: Allergen, presence: Presence) -> Bool {
   :vegetarian or :vegan | :fish or :crustaceans or :molluscs | :contains                 => true
   :vegan                | :milk or :eggs                     | :contains                 => true
@@ -82,54 +82,9 @@ table rules_out(diet: Diet, allergen: Allergen, presence: Presence) -> Bool {
   _                     | _                                  | _                         => false
 }
 
-fn Sheet.contradicts(self, diet: Diet) -> Bool {
+pub fn Sheet.contradicts(self, diet: Diet) -> Bool {
   @contains.any(allergen => rules_out(diet, allergen, :contains))
     or @may_contain.any(allergen => rules_out(diet, allergen, :may_contain))
-}
-
-// These rules are applied as a sheet is read, and not by `supports`, which also works out the
-// causes in notices already sent.
-pub fn Sheet.as_read(self) -> Sheet {
-  claim not is_kosher_shellfish(result.contains, result.suitable_for)
-
-  @without_false_kosher().with_implied_claims()
-}
-
-fn Sheet.without_false_kosher(self) -> Sheet {
-  claim result.contains == @contains and result.may_contain == @may_contain
-  claim every diet: Diet {
-    result.suitable_for.has(diet)
-      == (@suitable_for.has(diet) and not is_kosher_shellfish(@contains, [diet]))
-  }
-
-  if not @contains.any(allergen => allergen is :crustaceans | :molluscs) { return self }
-  Sheet { ..self, suitable_for: @suitable_for.filter(diet => diet is not :kosher) }
-}
-
-// Vegan brings vegetarian and dairy free, unless the allergens rule them out.
-fn Sheet.with_implied_claims(self) -> Sheet {
-  claim is_read_as(self, result)
-
-  if not @suitable_for.has(:vegan) { return self }
-  implied = [Diet.vegetarian, Diet.dairy_free].filter(
-    diet => not @suitable_for.has(diet) and not @contradicts(diet)
-  )
-  Sheet { ..self, suitable_for: @suitable_for + implied }
-}
-
-spec fn comes_with_vegan(diet: Diet) -> Bool { diet is :vegetarian | :dairy_free }
-
-// Whether the sheet is the one that was typed, with just the claims that vegan brings added.
-spec fn is_read_as(typed: Sheet?, sheet: Sheet?) -> Bool {
-  stated = typed else return sheet is none
-  taken = sheet else return false
-  taken.contains == stated.contains
-    and taken.may_contain == stated.may_contain
-    and every diet: Diet {
-      taken.suitable_for.has(diet)
-        == (stated.suitable_for.has(diet)
-          or (stated.suitable_for.has(:vegan) and comes_with_vegan(diet) and allows(stated, diet)))
-    }
 }
 
 pub fn supports(sheet: Sheet?, diet: Diet) -> Bool {
@@ -139,7 +94,7 @@ pub fn supports(sheet: Sheet?, diet: Diet) -> Bool {
 }
 
 // Whether the sheet's own allergens leave room for the claim.
-spec fn allows(sheet: Sheet, diet: Diet) -> Bool {
+pub spec fn allows(sheet: Sheet, diet: Diet) -> Bool {
   has_seafood =
     sheet.contains.has(:fish) or sheet.contains.has(:crustaceans) or sheet.contains.has(:molluscs)
   match diet {
@@ -147,12 +102,12 @@ spec fn allows(sheet: Sheet, diet: Diet) -> Bool {
     :vegan => not has_seafood and not sheet.contains.has(:milk) and not sheet.contains.has(:eggs)
     :gluten_free => not sheet.contains.has(:gluten) and not sheet.may_contain.has(:gluten)
     :dairy_free => not sheet.contains.has(:milk) and not sheet.may_contain.has(:milk)
-    :halal | :kosher => true
-  }
-}
+    :halal => true
 
-pub spec fn is_kosher_shellfish(contains: [Allergen], suitable_for: [Diet]) -> Bool {
-  suitable_for.has(:kosher) and (contains.has(:crustaceans) or contains.has(:molluscs))
+    // Shellfish takes kosher off a sheet as it's read. If both are here, the sheet is in a notice
+    // from before that rule, and has to go on meaning what it did.
+    :kosher => true
+  }
 }
 
 // Declares a food that's made of these products. A none is a product that has no sheet.
@@ -205,64 +160,4 @@ pub proof fn claims_never_mislead(sheets: [Sheet?], declared: Declaration) {
       and not declared.contains.has(:crustaceans)
       and not declared.contains.has(:molluscs)
   }
-}
-
-// Implied claims cost a food no claim, change none of its allergens, and never make it vegan,
-// halal, kosher or gluten free.
-pub proof fn implied_claims_only_add(typed: [Sheet?], sheets: [Sheet?]) {
-  require typed.size == sheets.size
-  require every i in 0..typed.size { is_read_as(typed[i], sheets[i]) }
-
-  spec before = declare(typed)
-  spec after = declare(sheets)
-  claim every allergen: Allergen { after.presence(allergen) == before.presence(allergen) }
-  claim every diet in before.suitable_for { after.suitable_for.has(diet) }
-  claim every diet in after.suitable_for {
-    before.suitable_for.has(diet) or diet is :vegetarian | :dairy_free
-  }
-
-  // No airline is told that a vegan meal isn't vegetarian, or that one with no milk has dairy.
-  claim if after.suitable_for.has(:vegan) {
-    after.suitable_for.has(:vegetarian)
-      and after.suitable_for.has(:dairy_free) == (after.presence(:milk) is :absent)
-  }
-
-  prove every i in 0..typed.size { only_gains(typed[i], sheets[i]) } by {
-    sheet_only_gains(typed[i], sheets[i])
-  }
-
-  same_allergens_add_up_alike(typed, sheets)
-}
-
-// Whether both sheets say vegan, and differ only in what they spell out of the claims it brings.
-spec fn are_vegan_twins(one: Sheet?, other: Sheet?) -> Bool {
-  first = one else return false
-  second = other else return false
-  first.suitable_for.has(:vegan) and has_same_allergens(one, other) and every diet: Diet {
-    comes_with_vegan(diet) or first.suitable_for.has(diet) == second.suitable_for.has(diet)
-  }
-}
-
-spec fn has_same_allergens(one: Sheet?, other: Sheet?) -> Bool {
-  (one is none) == (other is none)
-    and every allergen: Allergen { presence_in(one, allergen) == presence_in(other, allergen) }
-}
-
-// Whatever else is in a food, swapping products for their twins leaves its declaration as it was.
-pub proof fn vegan_swap_changes_nothing(
-  typed: [Sheet?],
-  sheets: [Sheet?],
-  typed_after: [Sheet?],
-  sheets_after: [Sheet?],
-) {
-  require typed.size == sheets.size == typed_after.size == sheets_after.size
-  require every i in 0..typed.size {
-    is_read_as(typed[i], sheets[i])
-      and is_read_as(typed_after[i], sheets_after[i])
-      and (typed[i] == typed_after[i] or are_vegan_twins(typed[i], typed_after[i]))
-  }
-
-  claim declare(sheets) == declare(sheets_after)
-
-  like_sheets_declare_alike(sheets, sheets_after)
 }

@@ -1,11 +1,12 @@
 // Reads and checks the files that the kitchen keeps.
 import time { Date }
 import ./airline { Airline }
-import ./cookbook { Cookbook, has_no_kosher_shellfish }
-import ./food { Allergen, Diet, Sheet }
+import ./cookbook { Cookbook }
+import ./food { Allergen, Diet }
 import ./names { Name, NameKey }
 import ./products { Products, SheetRow, StockRow }
 import ./rows { InputError, Row }
+import ./typed_sheet { TypedSheet, has_no_kosher_shellfish }
 
 pub data MenuItem { airline: Airline, meal: NameKey }
 
@@ -63,7 +64,7 @@ fn read_sheets(text: Str) -> Map<NameKey, SheetRow> {
   rows.for_each("sheets.csv", text, ["product", "contains", "may_contain", "suitable_for"], row => {
     product = row.name_as_typed("product")
     if sheets.has(product.key) { fail row.error("{product} already has a sheet") }
-    typed = Sheet {
+    typed = TypedSheet {
       contains: read_allergens(row, "contains"),
       may_contain: read_allergens(row, "may_contain"),
       suitable_for: read_diets(row),

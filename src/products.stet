@@ -1,11 +1,12 @@
 // Matches the products in stock.csv with their sheets.
 import time { Date }
-import ./food { Diet, Sheet }
+import ./food { Diet }
 import ./meal { Stock }
 import ./names { Name, NameKey, Spelling, Spellings }
+import ./typed_sheet { TypedSheet }
 
 // A row of sheets.csv.
-pub data SheetRow { product: Name, typed: Sheet }
+pub data SheetRow { product: Name, typed: TypedSheet }
 
 // A row of stock.csv.
 pub data StockRow { ingredient: Name, product: Name, first_day: Date?, gone_on: Date? }
@@ -42,8 +43,7 @@ pub fn Products.overruled_claims(self) -> Map<Spelling, List<Diet>> {
   var overruled = Map<Spelling, List<Diet>>()
   for key, row in @sheets {
     if not @stocked.has(key) { continue }
-    sheet: Sheet? = row.typed.as_read()
-    diets = row.typed.suitable_for.filter(diet => not food.supports(sheet, diet))
+    diets = row.typed.overruled_claims()
     if not diets.is_empty() { overruled[@stocked.name(key).spelling] = diets }
   }
 

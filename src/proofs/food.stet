@@ -1,15 +1,8 @@
 part of food
 
-spec fn only_gains(typed: Sheet?, sheet: Sheet?) -> Bool {
-  has_same_allergens(typed, sheet) and every diet: Diet {
-    supports(sheet, diet) == supports(typed, diet)
-      or (supports(sheet, diet) and comes_with_vegan(diet))
-  }
-}
-
-proof fn sheet_only_gains(typed: Sheet?, sheet: Sheet?) {
-  require is_read_as(typed, sheet)
-  claim only_gains(typed, sheet)
+pub spec fn has_same_allergens(one: Sheet?, other: Sheet?) -> Bool {
+  (one is none) == (other is none)
+    and every allergen: Allergen { presence_in(one, allergen) == presence_in(other, allergen) }
 }
 
 spec fn mean_alike(one: Sheet?, other: Sheet?) -> Bool {
@@ -17,7 +10,7 @@ spec fn mean_alike(one: Sheet?, other: Sheet?) -> Bool {
     and every diet: Diet { supports(one, diet) == supports(other, diet) }
 }
 
-proof fn same_allergens_add_up_alike(one: [Sheet?], other: [Sheet?]) {
+pub proof fn same_allergens_add_up_alike(one: [Sheet?], other: [Sheet?]) {
   require one.size == other.size
   require every i in 0..one.size { has_same_allergens(one[i], other[i]) }
   claim declare(one).is_complete == declare(other).is_complete
@@ -63,7 +56,7 @@ proof fn traces_are_listed(sheets: [Sheet?], declared: Declaration) {
     == Allergen.all.filter(allergen => is_trace(allergen, sheets, declared))
 }
 
-proof fn like_sheets_declare_alike(one: [Sheet?], other: [Sheet?]) {
+pub proof fn like_sheets_declare_alike(one: [Sheet?], other: [Sheet?]) {
   require one.size == other.size
   require every i in 0..one.size { mean_alike(one[i], other[i]) }
   claim declare(one) == declare(other)
