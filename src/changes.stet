@@ -5,7 +5,7 @@ import time { Date }
 import ./account { Notice }
 import ./deliveries
 import ./food { Allergen, Declaration, Diet, Presence, Sheet }
-import ./meal { Meal, Source, describes, has_same_stocks, has_sheet, is_before, is_source }
+import ./meal { Meal, Source, describes, has_same_products, has_sheet, is_before, is_source }
 import ./schedule { is_right_from, is_right_on }
 
 pub type Change =
@@ -156,7 +156,7 @@ pub fn compare(earlier: Notice, later: Notice) -> List<Span> {
         explains(findings, other, earlier, later)
       }
     } by {
-      same_stocks_explain_alike(findings, day, other, earlier, later)
+      same_products_explain_alike(findings, day, other, earlier, later)
     }
 
     if spans.last()?.findings == findings {

@@ -3,7 +3,7 @@ part proofs/cookbook
 
 import graph
 import time { Date }
-import ./deliveries { are_left_on }
+import ./deliveries { is_faithful_join }
 import ./meal { Ingredient, Meal, Stock }
 import ./names { Name, NameKey, Spellings }
 
@@ -32,22 +32,22 @@ fn Cookbook.components_of(self, key: NameKey) -> List<NameKey> { @recipes.get(ke
 
 fn Cookbook.stocks_of(self, key: NameKey) -> List<Stock> { @stocks.get(key) else [] }
 
-// Whether `left` has the same recipes, just the same products in use on each day from today onward,
-// and no stock that has gone.
-pub spec fn is_left_on(today: Date, left: Cookbook, whole: Cookbook) -> Bool {
-  identical(left.recipes, whole.recipes) and every key: NameKey {
-    left.has(key) == whole.has(key)
-      and are_left_on(today, left.stocks_of(key), whole.stocks_of(key))
+// Whether `joined` has the same recipes, just the same products in use on each day from today
+// onward, and no stock that has gone.
+pub spec fn is_faithfully_joined(today: Date, joined: Cookbook, whole: Cookbook) -> Bool {
+  identical(joined.recipes, whole.recipes) and every key: NameKey {
+    joined.has(key) == whole.has(key)
+      and is_faithful_join(today, joined.stocks_of(key), whole.stocks_of(key))
   }
 }
 
 // Each notice keeps its meal's stocks for good, so a run leaves out those that no longer matter,
 // and joins the deliveries of each product.
-pub fn Cookbook.left_on(take self, today: Date) -> Cookbook {
-  claim is_left_on(today, result, old self)
+pub fn Cookbook.with_remaining_joined(take self, today: Date) -> Cookbook {
+  claim is_faithfully_joined(today, result, old self)
 
   var stocks = @stocks
-  for _, edit listed in stocks { listed = deliveries.left_on(today, listed) }
+  for _, edit listed in stocks { listed = deliveries.join_remaining(today, listed) }
 
   Cookbook { recipes: @recipes, stocks, spellings: @spellings }
 }

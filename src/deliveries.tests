@@ -7,7 +7,7 @@ import ./commands/kitchens {
 import ./kitchen { cookbook_of }
 import ./samples { SmallStock, key, march, product, small_soup, soup }
 
-test "joined deliveries keep the place of their first row" {
+test "joined deliveries keep the place of their first one" {
   var cookbook = cookbook_of()
   cookbook.stocks[key("broth")] = [
     product("Z", [], 8, 15),
@@ -15,7 +15,7 @@ test "joined deliveries keep the place of their first row" {
     product("Z", [], 20),
     product("Z", [], 1, 8),
   ]
-  expect cookbook.left_on(march(1)).stocks[key("broth")]
+  expect cookbook.with_remaining_joined(march(1)).stocks[key("broth")]
     == [product("Z", [], 1, 15), product("A", [], 1, 9), product("Z", [], 20)]
 }
 
@@ -26,7 +26,7 @@ type Extra = Int where 0 <= it <= 3
 
 fn Delivery.last(self) -> Int? { @extra_days.map(days => (@first else 1) + days) }
 
-test "a run has one stock for each unbroken stretch of a product, on just its days" (
+test "a run has one stock for as long as a product is used without a break, on just its days" (
   deliveries: List<Delivery>,
   today: Day,
 ) {
@@ -37,20 +37,20 @@ test "a run has one stock for each unbroken stretch of a product, on just its da
   })
 
   whole = cookbook_of(sheets: "B1,soya,none,\nB2,soya,none,", stock: lines.join("\n"))
-  left = whole.left_on(march(today)).stocks.get(key("broth")) else []
+  joined = whole.with_remaining_joined(march(today)).stocks.get(key("broth")) else []
   for brand in Brand.all {
-    stocks = left.filter(stock => Str(stock.product).lower_ascii() == brand.name)
-    var stretches = 0, was_used = false
+    stocks = joined.filter(stock => Str(stock.product).lower_ascii() == brand.name)
+    var starts = 0, was_used = false
     for day in today..=20 {
       is_used = deliveries.any(
         row => row.brand == brand and (row.first else day) <= day <= (row.last() else day)
       )
       expect stocks.any(stock => stock.is_used_on(march(day))) == is_used
-      if is_used and not was_used { stretches += 1 }
+      if is_used and not was_used { starts += 1 }
       was_used = is_used
     }
 
-    expect stocks.size == stretches
+    expect stocks.size == starts
   }
 }
 

@@ -5,7 +5,7 @@ import json
 import time { Date }
 import ./airline { Reference }
 import ./attention
-import ./cookbook { Cookbook, is_left_on }
+import ./cookbook { Cookbook, is_faithfully_joined }
 import ./kitchen { Kitchen }
 import ./ledger { Ledger }
 import ./letter
@@ -26,13 +26,13 @@ pub fn read_cookbook(folder: Path) -> (Cookbook, Products) {
 
 pub fn read_kitchen(folder: Path, today: Date) -> Kitchen {
   claim if succeeds {
-    last read_cookbook returned (whole, _) and is_left_on(today, result.cookbook, whole)
+    last read_cookbook returned (whole, _) and is_faithfully_joined(today, result.cookbook, whole)
   }
 
   claim if succeeds { has_no_kosher_shellfish(result.cookbook.stocks) }
 
   (whole, products) = read_cookbook(folder)
-  cookbook = whole.left_on(today)
+  cookbook = whole.with_remaining_joined(today)
   menus = kitchen.read_menus(io.read_text("{folder}/menus.csv"), cookbook)
   flights = kitchen.read_flights(io.read_text("{folder}/flights.csv"), cookbook, menus, today)
   Kitchen { cookbook, products, menus, flights }

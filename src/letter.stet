@@ -1,5 +1,5 @@
 // The text of a notice, as its airline reads it. It depends only on issued notices, so writing it
-// again later gives the same text.
+// again later gives the same text, apart from a first-version notice's repeats (see README.md).
 import time { Date }
 import ./account { Account, Notice }
 import ./airline { Airline, Reference }

@@ -195,7 +195,8 @@ fn Ingredient.sources_on(self, day: Date) -> List<Source> {
   }))
 }
 
-// Two deliveries of one product may overlap. There are too few at once for a Set to pay.
+// A run joins a product's deliveries, so they only overlap here in `show`, which doesn't, and in a
+// notice from before they were joined. There are too few at once for a Set to pay.
 fn without_repeats(take sources: List<Source>) -> List<Source> {
   claim result.all_distinct(source => source)
   claim every source: Source { result.has(source) == (old sources).has(source) }
@@ -210,7 +211,7 @@ fn without_repeats(take sources: List<Source>) -> List<Source> {
 pub fn Meal.next_changeover(self, after: Date) -> Date? {
   claim if result is some(next) { after < next }
   claim every day: Date {
-    if after <= day and is_before(day, result) { has_same_stocks(self, after, day) }
+    if after <= day and is_before(day, result) { has_same_products(self, after, day) }
   }
 
   @ingredients.filter_map(ingredient => ingredient.next_changeover(after)).min()
@@ -237,7 +238,7 @@ pub spec fn is_before(day: Date, end: Date?) -> Bool {
 }
 
 // Whether the same products are in use on both days, even if they're different deliveries.
-pub spec fn has_same_stocks(meal: Meal, one: Date, other: Date) -> Bool {
+pub spec fn has_same_products(meal: Meal, one: Date, other: Date) -> Bool {
   every ingredient in meal.ingredients {
     are_in_use_too(ingredient.stocks, one, other) and are_in_use_too(ingredient.stocks, other, one)
   }
@@ -250,8 +251,13 @@ pub spec fn are_in_use_too(stocks: [Stock], one: Date, other: Date) -> Bool {
   }
 }
 
-pub proof fn same_stocks_declare_alike(declared: Declaration, meal: Meal, one: Date, other: Date) {
-  require has_same_stocks(meal, one, other), describes(declared, meal, one)
+pub proof fn same_products_declare_alike(
+  declared: Declaration,
+  meal: Meal,
+  one: Date,
+  other: Date,
+) {
+  require has_same_products(meal, one, other), describes(declared, meal, one)
   claim describes(declared, meal, other)
 
   prove every sheet: Sheet? { has_sheet(meal, one, sheet) == has_sheet(meal, other, sheet) }

@@ -64,7 +64,7 @@ fn Model.kitchen(self) -> Kitchen {
   }
 
   (whole, products) = kitchen.read_cookbook(recipes, sheets, stock)
-  cookbook = whole.left_on(march(@today))
+  cookbook = whole.with_remaining_joined(march(@today))
   items = kitchen.read_menus(menus, cookbook)
   coming = kitchen.read_flights(flights, cookbook, items, march(@today))
   Kitchen { cookbook, products, menus: items, flights: coming }

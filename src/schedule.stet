@@ -3,7 +3,7 @@
 import json { Json }
 import time { Date }
 import ./food { Declaration }
-import ./meal { Meal, describes, is_before, same_stocks_declare_alike }
+import ./meal { Meal, describes, is_before, same_products_declare_alike }
 
 // A period lasts until the next one starts.
 pub data Period { start: Date, declaration: Declaration }
@@ -60,7 +60,7 @@ pub fn Schedule.of(meal: Meal, today: Date) -> Schedule {
     prove every day: Date {
       if start <= day and is_before(day, end) { describes(declared, meal, day) }
     } by {
-      same_stocks_declare_alike(declared, meal, start, day)
+      same_products_declare_alike(declared, meal, start, day)
     }
 
     schedule.extend(start, declared)

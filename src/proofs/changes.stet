@@ -35,7 +35,7 @@ proof fn day_before(start: Date, end: Date?) {
   }
 }
 
-proof fn same_stocks_explain_alike(
+proof fn same_products_explain_alike(
   findings: [Finding],
   one: Date,
   other: Date,
@@ -43,12 +43,12 @@ proof fn same_stocks_explain_alike(
   later: Notice,
 ) {
   require is_true(earlier), is_true(later), earlier.issued <= later.issued <= one <= other
-  require has_same_stocks(earlier.meal, one, other), has_same_stocks(later.meal, one, other)
+  require has_same_products(earlier.meal, one, other), has_same_products(later.meal, one, other)
   require explains(findings, one, earlier, later)
   claim explains(findings, other, earlier, later)
 
-  same_stocks_mean_alike(earlier, one, other)
-  same_stocks_mean_alike(later, one, other)
+  same_products_mean_alike(earlier, one, other)
+  same_products_mean_alike(later, one, other)
   prove every finding in findings {
     every change in finding.changes {
       names_causes(finding.causes, finding.adds_risk, change, other, earlier.meal, later.meal)
@@ -56,8 +56,8 @@ proof fn same_stocks_explain_alike(
   }
 }
 
-proof fn same_stocks_mean_alike(notice: Notice, one: Date, other: Date) {
-  require is_true(notice), notice.issued <= one <= other, has_same_stocks(notice.meal, one, other)
+proof fn same_products_mean_alike(notice: Notice, one: Date, other: Date) {
+  require is_true(notice), notice.issued <= one <= other, has_same_products(notice.meal, one, other)
   claim every source: Source {
     is_source(source, notice.meal, one) == is_source(source, notice.meal, other)
   }
@@ -70,7 +70,7 @@ proof fn same_stocks_mean_alike(notice: Notice, one: Date, other: Date) {
     and is_right_on(notice.schedule, notice.meal, other)
 
   if notice.schedule.on(one) is some(first) and notice.schedule.on(other) is some(second) {
-    meal.same_stocks_declare_alike(first, notice.meal, one, other)
+    meal.same_products_declare_alike(first, notice.meal, one, other)
   }
 }
 
