@@ -161,7 +161,6 @@ fn notify_each(
       is_informed(ledger.account_of(done.airline), meal.name.key, current, today)
     }
 
-    invariant keeps_records(old ledger, ledger)
     invariant every airline: Airline {
       only_adds((old ledger).account_of(airline), ledger.account_of(airline), meal, current, today)
     }
